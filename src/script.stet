@@ -1,0 +1,57 @@
+// Scripts, which are compiled to flat code as they're built.
+
+part of turns
+
+// A list of blocks. Each call adds one to the end and returns the longer script, so calls chain. A
+// script can also be the body of a loop, or a piece of another script.
+pub type Script<Action: Owned + Copy> {
+  ops: List<Op<Action>>,
+  // How deeply its `repeat` loops nest, which is how many counters a running copy needs.
+  depth: Size,
+}
+
+// Jumps are relative, and loops number their counters from the inside out, so code can be moved
+// into another script unchanged. An op that jumps back has to end the turn. That's what keeps an
+// endless loop from holding up the others.
+type Op<Action: Owned + Copy> =
+  | act(Action)
+  | wait(Size)
+  | begin_repeat(Repeat)
+  | end_repeat(Repeat)
+  | end_forever(Size)  // This holds the size of the loop's body.
+
+type Repeat { times: Size, counter: Size, body_size: Size }
+
+pub fn Script.new() -> Script<Action> { Script { ops: [], depth: 0 } }
+
+// Reports an action to the program that plays the story. The turn goes on.
+pub fn Script.act(take self, take action: Action) -> Script<Action> { @add(:act(action)) }
+
+// Ends the turn, and goes on that many frames later. Waiting for 0 frames is like waiting for 1.
+pub fn Script.wait(take self, frames: Size) -> Script<Action> { @add(:wait(frames)) }
+
+// Runs the body that many times. The end of each pass ends the turn.
+pub fn Script.repeat(take self, times: Size, take body: Script<Action>) -> Script<Action> {
+  if times == 0 { return self }
+  repeat = Repeat { times, counter: body.depth, body_size: body.ops.size }
+  @depth = max(@depth, body.depth + 1)
+  @add(:begin_repeat(repeat)).then(body).add(:end_repeat(repeat))
+}
+
+// Runs the body until the script is stopped. The end of each pass ends the turn.
+pub fn Script.forever(take self, take body: Script<Action>) -> Script<Action> {
+  body_size = body.ops.size
+  @then(body).add(:end_forever(body_size))
+}
+
+// Adds all of another script's blocks, so that a piece can be written once and used in many places.
+pub fn Script.then(take self, take next: Script<Action>) -> Script<Action> {
+  @depth = max(@depth, next.depth)
+  @ops.append(take next.ops)
+  self
+}
+
+fn Script.add(take self, take op: Op<Action>) -> Script<Action> {
+  @ops.push(op)
+  self
+}
