@@ -26,7 +26,18 @@ pub fn Stage.start(edit self) {
 }
 
 // The stop sign. Stops every script.
-pub fn Stage.stop_all(edit self) { @kernel.stop_all(@story) }
+pub fn Stage.stop_all(edit self) {
+  @kernel.stop_all(@story)
+  @kernel.settle(@story)
+}
+
+// Broadcasts from outside the story, as for a key press. The listeners start in the next frame.
+pub fn Stage.broadcast(edit self, message: Message) {
+  require @story.has_message(message), "the message is from another story"
+
+  _ = @kernel.send(message)
+  @kernel.settle(@story)
+}
 
 // Plays one round, and returns what happened, in order.
 pub fn Stage.play_frame(edit self) -> List<Event<Action>> {

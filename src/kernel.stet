@@ -4,7 +4,8 @@
 part of turns
 
 type Kernel<Action: Owned + Copy> {
-  members: List<Member>,  // These are in the order of their turns.
+  members: List<Member>,    // These are in the order of their turns.
+  channels: List<Channel>,  // There's one for each message.
   events: List<Event<Action>> = [],
 }
 
@@ -20,7 +21,17 @@ type State =
   | finished
   | stopped
   | ready
-  | sleeping(Size)  // It sits out this many more rounds, which is at least 1.
+  | sleeping(Size)          // It sits out this many more rounds, which is at least 1.
+  | awaiting(Message, Int)  // It goes on when this delivery of the message is done.
+
+// All the broadcasts of a message in one round make a single delivery, and deliveries are numbered
+// from 1. Each one restarts all the listeners, so once none is running, all of them are done.
+type Channel {
+  is_sent: Bool = false,  // A delivery is due when this round ends.
+  delivered: Int = 0,
+  done: Int = 0,
+  running_listeners: Int = 0,
+}
 
 fn Task.is_running(self) -> Bool { @state is not (:not_started | :finished | :stopped) }
 
@@ -38,7 +49,7 @@ fn Kernel.new(story: Story<Action>) -> Kernel<Action> {
     })
   }
 
-  Kernel { members }
+  Kernel { members, channels: List.filled(story.message_names.size, Channel {}) }
 }
 
 fn Kernel.is_running(self) -> Bool {
@@ -59,10 +70,57 @@ fn Kernel.start(edit self, story: Story<Action>) {
   }
 }
 
-fn Kernel.stop_all(edit self, _story: Story<Action>) {
+fn Kernel.stop_all(edit self, story: Story<Action>) {
+  for place in 0..@members.size {
+    for index in 0..@members[place].tasks.size { @end_task(story, place, index, :stopped) }
+  }
+}
+
+// Does nothing to a task that isn't running.
+fn Kernel.end_task(edit self, story: Story<Action>, place: Size, index: Size, ending: State) {
+  edit member = @members[place]
+  if not member.tasks[index].is_running() { return }
+  member.tasks[index].state = ending
+  if story.routines(member.actor)[index].trigger is :heard(message) {
+    @channels[message.index].running_listeners -= 1
+  }
+}
+
+// Returns the number of the delivery that will carry the broadcast.
+fn Kernel.send(edit self, message: Message) -> Int {
+  edit channel = @channels[message.index]
+  channel.is_sent = true
+  channel.delivered + 1
+}
+
+// Does what has to wait until no round is under way.
+fn Kernel.settle(edit self, story: Story<Action>) {
+  // This comes before the deliveries, or a loop that broadcasts in every round would hide from a
+  // waiting script that its listeners had finished.
+  for edit channel in @channels { channel.note_if_done() }
+  if not @channels.any(channel => channel.is_sent) { return }
+
+  @restart_listeners(story)
+  for edit channel in @channels {
+    if not channel.is_sent { continue }
+    channel.is_sent = false
+    channel.delivered += 1
+    channel.note_if_done()  // There may be no listeners.
+  }
+}
+
+fn Channel.note_if_done(edit self) {
+  if @running_listeners == 0 { @done = @delivered }
+}
+
+fn Kernel.restart_listeners(edit self, story: Story<Action>) {
   for edit member in @members {
-    for edit task in member.tasks {
-      if task.is_running() { task.state = :stopped }
+    for index, routine in story.routines(member.actor) {
+      :heard(message) = routine.trigger else continue
+      edit channel = @channels[message.index]
+      if not channel.is_sent { continue }
+      if not member.tasks[index].is_running() { channel.running_listeners += 1 }
+      member.tasks[index] = Task { state: :ready }
     }
   }
 }
@@ -77,12 +135,15 @@ fn Kernel.play_round(edit self, story: Story<Action>) {
           task.state = sleep_for(rounds - 1)
           continue
         }
+        :awaiting(message, delivery) => if @channels[message.index].done < delivery { continue }
         :ready => {}
       }
 
       @take_turn(story, place, index)
     }
   }
+
+  @settle(story)
 }
 
 // Runs a task until it waits, reaches the end of a loop or ends.
@@ -104,12 +165,17 @@ fn Kernel.take_turn(edit self, story: Story<Action>, place: Size, index: Size) {
         return @pause(place, index, :ready, next)
       }
       :end_forever(body_size) => return @pause(place, index, :ready, at - body_size)
+      :broadcast(message) => _ = @send(message)
+      :broadcast_and_wait(message) => {
+        delivery = @send(message)
+        return @pause(place, index, :awaiting(message, delivery), at + 1)
+      }
     }
 
     at += 1
   }
 
-  @members[place].tasks[index].state = :finished
+  @end_task(story, place, index, :finished)
 }
 
 fn Kernel.pause(edit self, place: Size, index: Size, state: State, at: Size) {

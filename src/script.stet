@@ -19,6 +19,8 @@ type Op<Action: Owned + Copy> =
   | begin_repeat(Repeat)
   | end_repeat(Repeat)
   | end_forever(Size)  // This holds the size of the loop's body.
+  | broadcast(Message)
+  | broadcast_and_wait(Message)
 
 type Repeat { times: Size, counter: Size, body_size: Size }
 
@@ -42,6 +44,16 @@ pub fn Script.repeat(take self, times: Size, take body: Script<Action>) -> Scrip
 pub fn Script.forever(take self, take body: Script<Action>) -> Script<Action> {
   body_size = body.ops.size
   @then(body).add(:end_forever(body_size))
+}
+
+// When the round ends, every script that listens for the message starts, or starts over if it's
+// still running. The turn goes on.
+pub fn Script.broadcast(take self, message: Message) -> Script<Action> { @add(:broadcast(message)) }
+
+// Broadcasts and ends the turn. The script goes on in the frame after all the listeners have
+// finished or been stopped. If one starts over, it still has to finish.
+pub fn Script.broadcast_and_wait(take self, message: Message) -> Script<Action> {
+  @add(:broadcast_and_wait(message))
 }
 
 // Adds all of another script's blocks, so that a piece can be written once and used in many places.

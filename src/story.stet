@@ -5,19 +5,21 @@ part of turns
 // Use a handle only with the story that it came from. Indexes count from 0, in the order that
 // things were added.
 pub type Character { pub readonly index: u32 }
+pub type Message { pub readonly index: u32 }
 pub type ScriptId { pub readonly character: Character, pub readonly index: u32 }
 
 // Whoever runs a script.
 pub type Actor { pub readonly character: Character }
 
 Character is Equal
+Message is Equal
 ScriptId is Equal
 Actor is Equal
 
 // What starts a script.
-pub type Trigger = started
+pub type Trigger = started | heard(Message)
 
-pub type Story<Action: Owned + Copy> { roles: List<Role<Action>> }
+pub type Story<Action: Owned + Copy> { roles: List<Role<Action>>, message_names: List<Text> }
 
 // What a character does. Its scripts' loops need `counter_count` counters between them.
 type Role<Action: Owned + Copy> { name: Text, routines: List<Routine<Action>>, counter_count: Size }
@@ -30,12 +32,22 @@ type Routine<Action: Owned + Copy> {
   first_counter: Size,
 }
 
-pub fn Story.new() -> Story<Action> { Story { roles: [] } }
+pub fn Story.new() -> Story<Action> { Story { roles: [], message_names: [] } }
 
 // Characters take their turns in the order that they're added.
 pub fn Story.add_character(edit self, name: Str) -> Character {
   @roles.push(Role { name, routines: [], counter_count: 0 })
   Character { index: u32(@roles.size - 1) }
+}
+
+// Returns the message with this name, and adds it if it's new.
+pub fn Story.message(edit self, name: Str) -> Message {
+  index = @message_names.find_where(known => known == name) else {
+    @message_names.push(name)
+    @message_names.size - 1
+  }
+
+  Message { index: u32(index) }
 }
 
 // A character's scripts take their turns in the order that they're added.
@@ -46,7 +58,10 @@ pub fn Story.add_script(
   trigger: Trigger,
   take script: Script<Action>,
 ) -> ScriptId {
-  require character.index < @roles.size, "the character is from another story"
+  require @has_character(character), "the character is from another story"
+  require trigger is not :heard(message) or @has_message(message),
+    "the message is from another story"
+  require script.ops.all(op => @has_handle_in(op)), "the script uses a handle from another story"
 
   edit role = @roles[character.index]
   first_counter = role.counter_count
@@ -59,4 +74,14 @@ pub fn Character.original(self) -> Actor { Actor { character: self } }
 
 fn Story.routines(self, actor: Actor) -> [Routine<Action>] {
   @roles[actor.character.index].routines
+}
+
+fn Story.has_character(self, character: Character) -> Bool { character.index < @roles.size }
+fn Story.has_message(self, message: Message) -> Bool { message.index < @message_names.size }
+
+fn Story.has_handle_in(self, op: Op<Action>) -> Bool {
+  match op {
+    :broadcast(message) | :broadcast_and_wait(message) => @has_message(message)
+    else => true
+  }
 }

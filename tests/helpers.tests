@@ -13,6 +13,11 @@ pub fn started(take story: Story) -> Stage {
   stage
 }
 
+// Adds a script that belongs to a character of its own.
+pub fn cast(edit story: Story, trigger: turns.Trigger, take script: Script) {
+  _ = story.add_script(story.add_character("Extra"), "script", trigger, script)
+}
+
 // Plays some frames, and writes them down with a bar between each and the next.
 pub fn play(edit stage: Stage, frames: Size) -> Text {
   var lines = List<Text>()
