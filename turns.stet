@@ -8,14 +8,24 @@ pub module
 
 part src/script, src/story, src/kernel
 
-pub type Event<Action: Owned + Copy> = acted(Actor, Action)
+pub type Event<Action: Owned + Copy> =
+  | acted(Actor, Action)
+  | cloned(Actor, Actor)  // The second is the new clone, which should start as a copy of the first.
+  | clone_refused(Actor)  // The pool was full, so this actor wasn't cloned.
+  | deleted(Actor)
+
+pub const default_max_clones = 300
 
 // A story that's being played.
 pub type Stage<Action: Owned + Copy> { story: Story<Action>, kernel: Kernel<Action> }
 
-// Nothing runs until `start` is called.
-pub fn Stage.new(take story: Story<Action>) -> Stage<Action> {
-  kernel = Kernel<Action>.new(story)
+// Sets aside the tasks for `max_clones` clones. Nothing runs until `start` or `broadcast` is
+// called.
+pub fn Stage.new(
+  take story: Story<Action>,
+  max_clones: Size = default_max_clones,
+) -> Stage<Action> {
+  kernel = Kernel<Action>.new(story, max_clones)
   Stage { story, kernel }
 }
 
@@ -25,7 +35,7 @@ pub fn Stage.start(edit self) {
   @kernel.start(@story)
 }
 
-// The stop sign. Stops every script.
+// The stop sign. Stops every script and deletes every clone. The next frame reports the deletions.
 pub fn Stage.stop_all(edit self) {
   @kernel.stop_all(@story)
   @kernel.settle(@story)
@@ -47,3 +57,6 @@ pub fn Stage.play_frame(edit self) -> List<Event<Action>> {
 
 // Whether any script is running, even if it's only waiting.
 pub fn Stage.is_running(self) -> Bool { @kernel.is_running() }
+
+// The characters and then the clones, oldest first, which is the order of their turns.
+pub fn Stage.actors(self) -> List<Actor> { @kernel.cast().map(member => member.actor) }

@@ -4,14 +4,19 @@
 part of turns
 
 type Kernel<Action: Owned + Copy> {
-  members: List<Member>,    // These are in the order of their turns.
-  channels: List<Channel>,  // There's one for each message.
+  // The first `cast_size` members are on stage, in the order of their turns. The rest are the pool.
+  members: List<Member>,
+  cast_size: Size,
+  clones_made: Int = 0,
+  has_deletions: Bool = false,  // Some member on stage is marked as deleted.
+  channels: List<Channel>,      // There's one for each message.
   events: List<Event<Action>> = [],
 }
 
 // An actor has exactly one task for each of its scripts, at the script's index, so there's nowhere
-// to keep a second running instance.
-type Member { actor: Actor, tasks: List<Task>, counters: List<Size> }
+// to keep a second running instance. A member from the pool has enough for any character, and the
+// tasks that it doesn't need never run.
+type Member { actor: Actor, is_deleted: Bool = false, tasks: List<Task>, counters: List<Size> }
 
 // `at` is the position of the next op.
 type Task { state: State = :not_started, at: Size = 0 }
@@ -39,21 +44,33 @@ fn sleep_for(rounds: Int) -> State {
   if rounds > 0 { :sleeping(rounds) } else { :ready }
 }
 
-fn Kernel.new(story: Story<Action>) -> Kernel<Action> {
-  var members = List<Member>()
-  for index, role in story.roles {
-    members.push(Member {
-      actor: Character { index: u32(index) }.original(),
-      tasks: List.filled(role.routines.size, Task {}),
-      counters: List.filled(role.counter_count, Size(0)),
-    })
+fn Member.new(index: u32, task_count: Size, counter_count: Size) -> Member {
+  Member {
+    actor: Character { index }.original(),
+    tasks: List.filled(task_count, Task {}),
+    counters: List.filled(counter_count, Size(0)),
   }
-
-  Kernel { members, channels: List.filled(story.message_names.size, Channel {}) }
 }
 
+fn Kernel.new(story: Story<Action>, max_clones: Size) -> Kernel<Action> {
+  var members = List<Member>(), most_tasks: Size = 0, most_counters: Size = 0
+  for index, role in story.roles {
+    members.push(Member(u32(index), role.routines.size, role.counter_count))
+    most_tasks = max(most_tasks, role.routines.size)
+    most_counters = max(most_counters, role.counter_count)
+  }
+
+  // A member of the pool gets its real actor when it's used.
+  for _ in 0..max_clones { members.push(Member(0, most_tasks, most_counters)) }
+
+  channels = List.filled(story.message_names.size, Channel {})
+  Kernel { members, cast_size: story.roles.size, channels }
+}
+
+fn Kernel.cast(self) -> [Member] { @members[..@cast_size] }
+
 fn Kernel.is_running(self) -> Bool {
-  @members.any(member => member.tasks.any(task => task.is_running()))
+  @cast().any(member => member.tasks.any(task => task.is_running()))
 }
 
 fn Kernel.take_events(edit self) -> List<Event<Action>> {
@@ -63,7 +80,7 @@ fn Kernel.take_events(edit self) -> List<Event<Action>> {
 }
 
 fn Kernel.start(edit self, story: Story<Action>) {
-  for edit member in @members {
+  for edit member in @members[..story.roles.size] {
     for index, routine in story.routines(member.actor) {
       if routine.trigger is :started { member.tasks[index] = Task { state: :ready } }
     }
@@ -71,9 +88,49 @@ fn Kernel.start(edit self, story: Story<Action>) {
 }
 
 fn Kernel.stop_all(edit self, story: Story<Action>) {
-  for place in 0..@members.size {
-    for index in 0..@members[place].tasks.size { @end_task(story, place, index, :stopped) }
+  for place in 0..story.roles.size { @stop_member(story, place) }
+  for place in story.roles.size..@cast_size { @delete_clone(story, place) }
+}
+
+fn Kernel.stop_member(edit self, story: Story<Action>, place: Size) {
+  for index in 0..@members[place].tasks.size { @end_task(story, place, index, :stopped) }
+}
+
+fn Kernel.make_clone(edit self, story: Story<Action>, parent: Actor) {
+  if @cast_size == @members.size { return @events.push(:clone_refused(parent)) }
+
+  @clones_made += 1
+  edit member = @members[@cast_size]
+  member.actor = Actor { character: parent.character, clone_number: @clones_made }
+  member.is_deleted = false
+  for index, routine in story.routines(parent) {
+    member.tasks[index] = if routine.trigger is :cloned { Task { state: :ready } } else { Task {} }
   }
+
+  @events.push(:cloned(parent, member.actor))
+  @cast_size += 1
+}
+
+// The clone keeps its place until the round ends, so that nobody moves while the round goes by.
+fn Kernel.delete_clone(edit self, story: Story<Action>, place: Size) {
+  if @members[place].is_deleted { return }
+  @stop_member(story, place)
+  @members[place].is_deleted = true
+  @has_deletions = true
+  @events.push(:deleted(@members[place].actor))
+}
+
+// Moves the deleted clones back to the pool, and keeps the others in order.
+fn Kernel.recycle_clones(edit self) {
+  var kept: Size = 0
+  for place in 0..@cast_size {
+    if @members[place].is_deleted { continue }
+    if kept < place { @members.swap(kept, place) }
+    kept += 1
+  }
+
+  @cast_size = kept
+  @has_deletions = false
 }
 
 // Does nothing to a task that isn't running.
@@ -95,6 +152,8 @@ fn Kernel.send(edit self, message: Message) -> Int {
 
 // Does what has to wait until no round is under way.
 fn Kernel.settle(edit self, story: Story<Action>) {
+  if @has_deletions { @recycle_clones() }
+
   // This comes before the deliveries, or a loop that broadcasts in every round would hide from a
   // waiting script that its listeners had finished.
   for edit channel in @channels { channel.note_if_done() }
@@ -114,7 +173,7 @@ fn Channel.note_if_done(edit self) {
 }
 
 fn Kernel.restart_listeners(edit self, story: Story<Action>) {
-  for edit member in @members {
+  for edit member in @members[..@cast_size] {
     for index, routine in story.routines(member.actor) {
       :heard(message) = routine.trigger else continue
       edit channel = @channels[message.index]
@@ -126,7 +185,9 @@ fn Kernel.restart_listeners(edit self, story: Story<Action>) {
 }
 
 fn Kernel.play_round(edit self, story: Story<Action>) {
-  for place in 0..@members.size {
+  // New clones wait for the next round, or each could make another and the round would never end.
+  cast_size = @cast_size
+  for place in 0..cast_size {
     for index in 0..story.routines(@members[place].actor).size {
       edit task = @members[place].tasks[index]
       match task.state {
@@ -170,6 +231,9 @@ fn Kernel.take_turn(edit self, story: Story<Action>, place: Size, index: Size) {
         delivery = @send(message)
         return @pause(place, index, :awaiting(message, delivery), at + 1)
       }
+      :clone_myself => @make_clone(story, actor)
+      :clone_of(character) => @make_clone(story, character.original())
+      :delete_this_clone => if actor.is_clone() { return @delete_clone(story, place) }
     }
 
     at += 1

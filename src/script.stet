@@ -21,6 +21,9 @@ type Op<Action: Owned + Copy> =
   | end_forever(Size)  // This holds the size of the loop's body.
   | broadcast(Message)
   | broadcast_and_wait(Message)
+  | clone_myself
+  | clone_of(Character)
+  | delete_this_clone
 
 type Repeat { times: Size, counter: Size, body_size: Size }
 
@@ -55,6 +58,19 @@ pub fn Script.broadcast(take self, message: Message) -> Script<Action> { @add(:b
 pub fn Script.broadcast_and_wait(take self, message: Message) -> Script<Action> {
   @add(:broadcast_and_wait(message))
 }
+
+// Makes a clone of whoever runs this, unless the pool is full. The turn goes on, and the clone's
+// `:cloned` scripts start in the next frame.
+pub fn Script.clone_myself(take self) -> Script<Action> { @add(:clone_myself) }
+
+// Like `clone_myself`, but clones a character's original.
+pub fn Script.clone_of(take self, character: Character) -> Script<Action> {
+  @add(:clone_of(character))
+}
+
+// Stops all of this clone's scripts. Its place in the pool is free from the next frame. An original
+// passes over this block.
+pub fn Script.delete_this_clone(take self) -> Script<Action> { @add(:delete_this_clone) }
 
 // Adds all of another script's blocks, so that a piece can be written once and used in many places.
 pub fn Script.then(take self, take next: Script<Action>) -> Script<Action> {

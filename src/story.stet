@@ -8,16 +8,18 @@ pub type Character { pub readonly index: u32 }
 pub type Message { pub readonly index: u32 }
 pub type ScriptId { pub readonly character: Character, pub readonly index: u32 }
 
-// Whoever runs a script.
-pub type Actor { pub readonly character: Character }
+// Whoever runs a script. An original's `clone_number` is 0. A stage numbers all of its clones from
+// 1 and never uses a number twice, so a deleted clone can't be mistaken for a later one.
+pub type Actor { pub readonly character: Character, pub readonly clone_number: Int }
 
 Character is Equal
 Message is Equal
 ScriptId is Equal
 Actor is Equal
 
-// What starts a script.
-pub type Trigger = started | heard(Message)
+// What starts a script. Only originals get `:started`, only clones get `:cloned`, and both hear
+// messages.
+pub type Trigger = started | heard(Message) | cloned
 
 pub type Story<Action: Owned + Copy> { roles: List<Role<Action>>, message_names: List<Text> }
 
@@ -70,7 +72,8 @@ pub fn Story.add_script(
   ScriptId { character, index: u32(role.routines.size - 1) }
 }
 
-pub fn Character.original(self) -> Actor { Actor { character: self } }
+pub fn Character.original(self) -> Actor { Actor { character: self, clone_number: 0 } }
+pub fn Actor.is_clone(self) -> Bool { @clone_number > 0 }
 
 fn Story.routines(self, actor: Actor) -> [Routine<Action>] {
   @roles[actor.character.index].routines
@@ -82,6 +85,7 @@ fn Story.has_message(self, message: Message) -> Bool { message.index < @message_
 fn Story.has_handle_in(self, op: Op<Action>) -> Bool {
   match op {
     :broadcast(message) | :broadcast_and_wait(message) => @has_message(message)
+    :clone_of(character) => @has_character(character)
     else => true
   }
 }

@@ -7,8 +7,8 @@ pub type Stage = turns.Stage<Text>
 
 pub fn say(word: Str) -> Script { Script().act(word) }
 
-pub fn started(take story: Story) -> Stage {
-  var stage = Stage(story)
+pub fn started(take story: Story, max_clones: Size = 10) -> Stage {
+  var stage = Stage(story, max_clones)
   stage.start()
   stage
 }
@@ -18,7 +18,8 @@ pub fn cast(edit story: Story, trigger: turns.Trigger, take script: Script) {
   _ = story.add_script(story.add_character("Extra"), "script", trigger, script)
 }
 
-// Plays some frames, and writes them down with a bar between each and the next.
+// Plays some frames, and writes them down with a bar between each and the next. A clone's
+// actions end with its number, +1 is the making of clone 1, and -1 is its deletion.
 pub fn play(edit stage: Stage, frames: Size) -> Text {
   var lines = List<Text>()
   for _ in 0..frames {
@@ -30,6 +31,9 @@ pub fn play(edit stage: Stage, frames: Size) -> Text {
 
 fn word_for(event: turns.Event<Text>) -> Text {
   match event {
-    :acted(_, word) => word
+    :acted(actor, word) => if actor.is_clone() { "{word}{actor.clone_number}" } else { word }
+    :cloned(_, clone) => "+{clone.clone_number}"
+    :clone_refused(_) => "full"
+    :deleted(clone) => "-{clone.clone_number}"
   }
 }
