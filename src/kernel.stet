@@ -90,6 +90,13 @@ fn Kernel.start(edit self, story: Story<Action>) {
 fn Kernel.stop_all(edit self, story: Story<Action>) {
   for place in 0..story.roles.size { @stop_member(story, place) }
   for place in story.roles.size..@cast_size { @delete_clone(story, place) }
+  for edit channel in @channels { channel.is_sent = false }
+}
+
+fn Kernel.stop_others(edit self, story: Story<Action>, place: Size, spared: Size) {
+  for index in 0..@members[place].tasks.size {
+    if index != spared { @end_task(story, place, index, :stopped) }
+  }
 }
 
 fn Kernel.stop_member(edit self, story: Story<Action>, place: Size) {
@@ -234,6 +241,9 @@ fn Kernel.take_turn(edit self, story: Story<Action>, place: Size, index: Size) {
       :clone_myself => @make_clone(story, actor)
       :clone_of(character) => @make_clone(story, character.original())
       :delete_this_clone => if actor.is_clone() { return @delete_clone(story, place) }
+      :stop_this_script => return @end_task(story, place, index, :stopped)
+      :stop_other_scripts => @stop_others(story, place, index)
+      :stop_all => return @stop_all(story)
     }
 
     at += 1

@@ -24,6 +24,9 @@ type Op<Action: Owned + Copy> =
   | clone_myself
   | clone_of(Character)
   | delete_this_clone
+  | stop_this_script
+  | stop_other_scripts
+  | stop_all
 
 type Repeat { times: Size, counter: Size, body_size: Size }
 
@@ -71,6 +74,14 @@ pub fn Script.clone_of(take self, character: Character) -> Script<Action> {
 // Stops all of this clone's scripts. Its place in the pool is free from the next frame. An original
 // passes over this block.
 pub fn Script.delete_this_clone(take self) -> Script<Action> { @add(:delete_this_clone) }
+
+pub fn Script.stop_this_script(take self) -> Script<Action> { @add(:stop_this_script) }
+
+// Stops the other running scripts of this original or clone, at once. The turn goes on.
+pub fn Script.stop_other_scripts(take self) -> Script<Action> { @add(:stop_other_scripts) }
+
+// Stops every script at once, deletes every clone, and cancels this round's broadcasts.
+pub fn Script.stop_all(take self) -> Script<Action> { @add(:stop_all) }
 
 // Adds all of another script's blocks, so that a piece can be written once and used in many places.
 pub fn Script.then(take self, take next: Script<Action>) -> Script<Action> {
