@@ -2,11 +2,11 @@
 //
 // Build a Story out of characters and Scripts, put it on a Stage, and play a frame at a time. Each
 // frame is one round, in which every script that's ready takes one turn. The kernel never looks
-// inside an Action. It only says who does what, and when.
+// inside an Action or a Condition, which are your own types. It only says who does what, and when.
 
 pub module
 
-part src/script, src/story, src/kernel
+part src/script, src/story, src/kernel, src/world
 
 pub type Event<Action: Owned + Copy> =
   | acted(Actor, Action)
@@ -17,15 +17,18 @@ pub type Event<Action: Owned + Copy> =
 pub const default_max_clones = 300
 
 // A story that's being played.
-pub type Stage<Action: Owned + Copy> { story: Story<Action>, kernel: Kernel<Action> }
+pub type Stage<Action: Owned + Copy, Condition: Owned + Copy = NoCondition> {
+  story: Story<Action, Condition>,
+  kernel: Kernel<Action, Condition>,
+}
 
 // Sets aside the tasks for `max_clones` clones. Nothing runs until `start` or `broadcast` is
 // called.
 pub fn Stage.new(
-  take story: Story<Action>,
+  take story: Story<Action, Condition>,
   max_clones: Size = default_max_clones,
-) -> Stage<Action> {
-  kernel = Kernel<Action>.new(story, max_clones)
+) -> Stage<Action, Condition> {
+  kernel = Kernel<Action, Condition>.new(story, max_clones)
   Stage { story, kernel }
 }
 
@@ -49,10 +52,28 @@ pub fn Stage.broadcast(edit self, message: Message) {
   @kernel.settle(@story)
 }
 
-// Plays one round, and returns what happened, in order.
-pub fn Stage.play_frame(edit self) -> List<Event<Action>> {
-  @kernel.play_round(@story)
+// Plays one round of a story that has no conditions, and returns what happened, in order.
+pub fn Stage.play_frame<Action, Condition: Unaskable>(edit self) -> List<Event<Action>> {
+  @kernel.play_round(@story, (_, _, condition) => condition.ask())
   @kernel.take_events()
+}
+
+// Plays one round, and returns what happened, in order. The world is given each of those events
+// too, and has had all the earlier ones whenever it's asked about a condition.
+pub fn Stage.play_frame_in<Action, Condition, W: World<Action, Condition>>(
+  edit self,
+  edit world: W,
+) -> List<Event<Action>> {
+  var applied: Size = 0
+  @kernel.play_round(@story, (so_far, actor, condition) => {
+    for event in so_far[applied..] { world.apply(event) }
+    applied = so_far.size
+    world.holds(actor, condition)
+  })
+
+  events = @kernel.take_events()
+  for event in events[applied..] { world.apply(event) }
+  events
 }
 
 // Whether any script is running, even if it's only waiting.

@@ -3,7 +3,7 @@
 
 part of turns
 
-type Kernel<Action: Owned + Copy> {
+type Kernel<Action: Owned + Copy, Condition: Owned + Copy> {
   // The first `cast_size` members are on stage, in the order of their turns. The rest are the pool.
   members: List<Member>,
   cast_size: Size,
@@ -26,6 +26,7 @@ type State =
   | finished
   | stopped
   | ready
+  | watching                // It's at a `wait_until`, and the last answer was no.
   | sleeping(Size)          // It sits out this many more rounds, which is at least 1.
   | awaiting(Message, Int)  // It goes on when this delivery of the message is done.
 
@@ -52,7 +53,7 @@ fn Member.new(index: u32, task_count: Size, counter_count: Size) -> Member {
   }
 }
 
-fn Kernel.new(story: Story<Action>, max_clones: Size) -> Kernel<Action> {
+fn Kernel.new(story: Story<Action, Condition>, max_clones: Size) -> Kernel<Action, Condition> {
   var members = List<Member>(), most_tasks: Size = 0, most_counters: Size = 0
   for index, role in story.roles {
     members.push(Member(u32(index), role.routines.size, role.counter_count))
@@ -79,7 +80,7 @@ fn Kernel.take_events(edit self) -> List<Event<Action>> {
   events
 }
 
-fn Kernel.start(edit self, story: Story<Action>) {
+fn Kernel.start(edit self, story: Story<Action, Condition>) {
   for edit member in @members[..story.roles.size] {
     for index, routine in story.routines(member.actor) {
       if routine.trigger is :started { member.tasks[index] = Task { state: :ready } }
@@ -87,23 +88,23 @@ fn Kernel.start(edit self, story: Story<Action>) {
   }
 }
 
-fn Kernel.stop_all(edit self, story: Story<Action>) {
+fn Kernel.stop_all(edit self, story: Story<Action, Condition>) {
   for place in 0..story.roles.size { @stop_member(story, place) }
   for place in story.roles.size..@cast_size { @delete_clone(story, place) }
   for edit channel in @channels { channel.is_sent = false }
 }
 
-fn Kernel.stop_others(edit self, story: Story<Action>, place: Size, spared: Size) {
+fn Kernel.stop_others(edit self, story: Story<Action, Condition>, place: Size, spared: Size) {
   for index in 0..@members[place].tasks.size {
     if index != spared { @end_task(story, place, index, :stopped) }
   }
 }
 
-fn Kernel.stop_member(edit self, story: Story<Action>, place: Size) {
+fn Kernel.stop_member(edit self, story: Story<Action, Condition>, place: Size) {
   for index in 0..@members[place].tasks.size { @end_task(story, place, index, :stopped) }
 }
 
-fn Kernel.make_clone(edit self, story: Story<Action>, parent: Actor) {
+fn Kernel.make_clone(edit self, story: Story<Action, Condition>, parent: Actor) {
   if @cast_size == @members.size { return @events.push(:clone_refused(parent)) }
 
   @clones_made += 1
@@ -119,7 +120,7 @@ fn Kernel.make_clone(edit self, story: Story<Action>, parent: Actor) {
 }
 
 // The clone keeps its place until the round ends, so that nobody moves while the round goes by.
-fn Kernel.delete_clone(edit self, story: Story<Action>, place: Size) {
+fn Kernel.delete_clone(edit self, story: Story<Action, Condition>, place: Size) {
   if @members[place].is_deleted { return }
   @stop_member(story, place)
   @members[place].is_deleted = true
@@ -141,7 +142,13 @@ fn Kernel.recycle_clones(edit self) {
 }
 
 // Does nothing to a task that isn't running.
-fn Kernel.end_task(edit self, story: Story<Action>, place: Size, index: Size, ending: State) {
+fn Kernel.end_task(
+  edit self,
+  story: Story<Action, Condition>,
+  place: Size,
+  index: Size,
+  ending: State,
+) {
   edit member = @members[place]
   if not member.tasks[index].is_running() { return }
   member.tasks[index].state = ending
@@ -158,7 +165,7 @@ fn Kernel.send(edit self, message: Message) -> Int {
 }
 
 // Does what has to wait until no round is under way.
-fn Kernel.settle(edit self, story: Story<Action>) {
+fn Kernel.settle(edit self, story: Story<Action, Condition>) {
   if @has_deletions { @recycle_clones() }
 
   // This comes before the deliveries, or a loop that broadcasts in every round would hide from a
@@ -179,7 +186,7 @@ fn Channel.note_if_done(edit self) {
   if @running_listeners == 0 { @done = @delivered }
 }
 
-fn Kernel.restart_listeners(edit self, story: Story<Action>) {
+fn Kernel.restart_listeners(edit self, story: Story<Action, Condition>) {
   for edit member in @members[..@cast_size] {
     for index, routine in story.routines(member.actor) {
       :heard(message) = routine.trigger else continue
@@ -191,7 +198,12 @@ fn Kernel.restart_listeners(edit self, story: Story<Action>) {
   }
 }
 
-fn Kernel.play_round(edit self, story: Story<Action>) {
+// `holds` is given the frame's events so far.
+fn Kernel.play_round(
+  edit self,
+  story: Story<Action, Condition>,
+  holds: fn([Event<Action>], Actor, Condition) -> Bool,
+) {
   // New clones wait for the next round, or each could make another and the round would never end.
   cast_size = @cast_size
   for place in 0..cast_size {
@@ -204,10 +216,10 @@ fn Kernel.play_round(edit self, story: Story<Action>) {
           continue
         }
         :awaiting(message, delivery) => if @channels[message.index].done < delivery { continue }
-        :ready => {}
+        :ready | :watching => {}
       }
 
-      @take_turn(story, place, index)
+      @take_turn(story, place, index, holds)
     }
   }
 
@@ -215,7 +227,13 @@ fn Kernel.play_round(edit self, story: Story<Action>) {
 }
 
 // Runs a task until it waits, reaches the end of a loop or ends.
-fn Kernel.take_turn(edit self, story: Story<Action>, place: Size, index: Size) {
+fn Kernel.take_turn(
+  edit self,
+  story: Story<Action, Condition>,
+  place: Size,
+  index: Size,
+  holds: fn([Event<Action>], Actor, Condition) -> Bool,
+) {
   actor = @members[place].actor
   routine = story.routines(actor)[index]
   var at = @members[place].tasks[index].at
@@ -232,7 +250,13 @@ fn Kernel.take_turn(edit self, story: Story<Action>, place: Size, index: Size) {
         next = if passes_left > 0 { at - repeat.body_size } else { at + 1 }
         return @pause(place, index, :ready, next)
       }
-      :end_forever(body_size) => return @pause(place, index, :ready, at - body_size)
+      :end_forever(back) | :end_repeat_until(back) => return @pause(place, index, :ready, at - back)
+      :skip(count) => at += count
+      :skip_if(condition, count) => if holds(@events, actor, condition) { at += count }
+      :skip_unless(condition, count) => if not holds(@events, actor, condition) { at += count }
+      :wait_until(condition) => {
+        if not holds(@events, actor, condition) { return @pause(place, index, :watching, at) }
+      }
       :broadcast(message) => _ = @send(message)
       :broadcast_and_wait(message) => {
         delivery = @send(message)

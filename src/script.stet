@@ -4,8 +4,8 @@ part of turns
 
 // A list of blocks. Each call adds one to the end and returns the longer script, so calls chain. A
 // script can also be the body of a loop, or a piece of another script.
-pub type Script<Action: Owned + Copy> {
-  ops: List<Op<Action>>,
+pub type Script<Action: Owned + Copy, Condition: Owned + Copy = NoCondition> {
+  ops: List<Op<Action, Condition>>,
   // How deeply its `repeat` loops nest, which is how many counters a running copy needs.
   depth: Size,
 }
@@ -13,12 +13,18 @@ pub type Script<Action: Owned + Copy> {
 // Jumps are relative, and loops number their counters from the inside out, so code can be moved
 // into another script unchanged. An op that jumps back has to end the turn. That's what keeps an
 // endless loop from holding up the others.
-type Op<Action: Owned + Copy> =
+type Op<Action: Owned + Copy, Condition: Owned + Copy> =
   | act(Action)
   | wait(Size)
   | begin_repeat(Repeat)
   | end_repeat(Repeat)
-  | end_forever(Size)  // This holds the size of the loop's body.
+  // These hold the number of ops to go back by, or to pass over.
+  | end_forever(Size)
+  | end_repeat_until(Size)
+  | skip(Size)
+  | skip_if(Condition, Size)
+  | skip_unless(Condition, Size)
+  | wait_until(Condition)
   | broadcast(Message)
   | broadcast_and_wait(Message)
   | clone_myself
@@ -30,16 +36,22 @@ type Op<Action: Owned + Copy> =
 
 type Repeat { times: Size, counter: Size, body_size: Size }
 
-pub fn Script.new() -> Script<Action> { Script { ops: [], depth: 0 } }
+pub fn Script.new() -> Script<Action, Condition> { Script { ops: [], depth: 0 } }
 
 // Reports an action to the program that plays the story. The turn goes on.
-pub fn Script.act(take self, take action: Action) -> Script<Action> { @add(:act(action)) }
+pub fn Script.act(take self, take action: Action) -> Script<Action, Condition> {
+  @add(:act(action))
+}
 
 // Ends the turn, and goes on that many frames later. Waiting for 0 frames is like waiting for 1.
-pub fn Script.wait(take self, frames: Size) -> Script<Action> { @add(:wait(frames)) }
+pub fn Script.wait(take self, frames: Size) -> Script<Action, Condition> { @add(:wait(frames)) }
 
 // Runs the body that many times. The end of each pass ends the turn.
-pub fn Script.repeat(take self, times: Size, take body: Script<Action>) -> Script<Action> {
+pub fn Script.repeat(
+  take self,
+  times: Size,
+  take body: Script<Action, Condition>,
+) -> Script<Action, Condition> {
   if times == 0 { return self }
   repeat = Repeat { times, counter: body.depth, body_size: body.ops.size }
   @depth = max(@depth, body.depth + 1)
@@ -47,50 +59,90 @@ pub fn Script.repeat(take self, times: Size, take body: Script<Action>) -> Scrip
 }
 
 // Runs the body until the script is stopped. The end of each pass ends the turn.
-pub fn Script.forever(take self, take body: Script<Action>) -> Script<Action> {
+pub fn Script.forever(
+  take self,
+  take body: Script<Action, Condition>,
+) -> Script<Action, Condition> {
   body_size = body.ops.size
   @then(body).add(:end_forever(body_size))
 }
 
+// Runs the body until the condition holds, which is asked before each pass. The end of each pass
+// ends the turn.
+pub fn Script.repeat_until(
+  take self,
+  take condition: Condition,
+  take body: Script<Action, Condition>,
+) -> Script<Action, Condition> {
+  distance = body.ops.size + 1
+  @add(:skip_if(condition, distance)).then(body).add(:end_repeat_until(distance))
+}
+
+// Asks once a round until the condition holds. If it already does, the turn goes on.
+pub fn Script.wait_until(take self, take condition: Condition) -> Script<Action, Condition> {
+  @add(:wait_until(condition))
+}
+
+pub fn Script.if_then(
+  take self,
+  take condition: Condition,
+  take body: Script<Action, Condition>,
+) -> Script<Action, Condition> {
+  @add(:skip_unless(condition, body.ops.size)).then(body)
+}
+
+pub fn Script.if_else(
+  take self,
+  take condition: Condition,
+  take body: Script<Action, Condition>,
+  take otherwise: Script<Action, Condition>,
+) -> Script<Action, Condition> {
+  @if_then(condition, body.add(:skip(otherwise.ops.size))).then(otherwise)
+}
+
 // When the round ends, every script that listens for the message starts, or starts over if it's
 // still running. The turn goes on.
-pub fn Script.broadcast(take self, message: Message) -> Script<Action> { @add(:broadcast(message)) }
+pub fn Script.broadcast(take self, message: Message) -> Script<Action, Condition> {
+  @add(:broadcast(message))
+}
 
 // Broadcasts and ends the turn. The script goes on in the frame after all the listeners have
 // finished or been stopped. If one starts over, it still has to finish.
-pub fn Script.broadcast_and_wait(take self, message: Message) -> Script<Action> {
+pub fn Script.broadcast_and_wait(take self, message: Message) -> Script<Action, Condition> {
   @add(:broadcast_and_wait(message))
 }
 
 // Makes a clone of whoever runs this, unless the pool is full. The turn goes on, and the clone's
 // `:cloned` scripts start in the next frame.
-pub fn Script.clone_myself(take self) -> Script<Action> { @add(:clone_myself) }
+pub fn Script.clone_myself(take self) -> Script<Action, Condition> { @add(:clone_myself) }
 
 // Like `clone_myself`, but clones a character's original.
-pub fn Script.clone_of(take self, character: Character) -> Script<Action> {
+pub fn Script.clone_of(take self, character: Character) -> Script<Action, Condition> {
   @add(:clone_of(character))
 }
 
 // Stops all of this clone's scripts. Its place in the pool is free from the next frame. An original
 // passes over this block.
-pub fn Script.delete_this_clone(take self) -> Script<Action> { @add(:delete_this_clone) }
+pub fn Script.delete_this_clone(take self) -> Script<Action, Condition> { @add(:delete_this_clone) }
 
-pub fn Script.stop_this_script(take self) -> Script<Action> { @add(:stop_this_script) }
+pub fn Script.stop_this_script(take self) -> Script<Action, Condition> { @add(:stop_this_script) }
 
 // Stops the other running scripts of this original or clone, at once. The turn goes on.
-pub fn Script.stop_other_scripts(take self) -> Script<Action> { @add(:stop_other_scripts) }
+pub fn Script.stop_other_scripts(take self) -> Script<Action, Condition> {
+  @add(:stop_other_scripts)
+}
 
 // Stops every script at once, deletes every clone, and cancels this round's broadcasts.
-pub fn Script.stop_all(take self) -> Script<Action> { @add(:stop_all) }
+pub fn Script.stop_all(take self) -> Script<Action, Condition> { @add(:stop_all) }
 
 // Adds all of another script's blocks, so that a piece can be written once and used in many places.
-pub fn Script.then(take self, take next: Script<Action>) -> Script<Action> {
+pub fn Script.then(take self, take next: Script<Action, Condition>) -> Script<Action, Condition> {
   @depth = max(@depth, next.depth)
   @ops.append(take next.ops)
   self
 }
 
-fn Script.add(take self, take op: Op<Action>) -> Script<Action> {
+fn Script.add(take self, take op: Op<Action, Condition>) -> Script<Action, Condition> {
   @ops.push(op)
   self
 }

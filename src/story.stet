@@ -21,20 +21,27 @@ Actor is Equal
 // messages.
 pub type Trigger = started | heard(Message) | cloned
 
-pub type Story<Action: Owned + Copy> { roles: List<Role<Action>>, message_names: List<Text> }
+pub type Story<Action: Owned + Copy, Condition: Owned + Copy = NoCondition> {
+  roles: List<Role<Action, Condition>>,
+  message_names: List<Text>,
+}
 
 // What a character does. Its scripts' loops need `counter_count` counters between them.
-type Role<Action: Owned + Copy> { name: Text, routines: List<Routine<Action>>, counter_count: Size }
+type Role<Action: Owned + Copy, Condition: Owned + Copy> {
+  name: Text,
+  routines: List<Routine<Action, Condition>>,
+  counter_count: Size,
+}
 
 // A script that's been given to a character.
-type Routine<Action: Owned + Copy> {
+type Routine<Action: Owned + Copy, Condition: Owned + Copy> {
   name: Text,
   trigger: Trigger,
-  ops: List<Op<Action>>,
+  ops: List<Op<Action, Condition>>,
   first_counter: Size,
 }
 
-pub fn Story.new() -> Story<Action> { Story { roles: [], message_names: [] } }
+pub fn Story.new() -> Story<Action, Condition> { Story { roles: [], message_names: [] } }
 
 // Characters take their turns in the order that they're added.
 pub fn Story.add_character(edit self, name: Str) -> Character {
@@ -58,7 +65,7 @@ pub fn Story.add_script(
   character: Character,
   name: Str,
   trigger: Trigger,
-  take script: Script<Action>,
+  take script: Script<Action, Condition>,
 ) -> ScriptId {
   require @has_character(character), "the character is from another story"
   require trigger is not :heard(message) or @has_message(message),
@@ -75,14 +82,14 @@ pub fn Story.add_script(
 pub fn Character.original(self) -> Actor { Actor { character: self, clone_number: 0 } }
 pub fn Actor.is_clone(self) -> Bool { @clone_number > 0 }
 
-fn Story.routines(self, actor: Actor) -> [Routine<Action>] {
+fn Story.routines(self, actor: Actor) -> [Routine<Action, Condition>] {
   @roles[actor.character.index].routines
 }
 
 fn Story.has_character(self, character: Character) -> Bool { character.index < @roles.size }
 fn Story.has_message(self, message: Message) -> Bool { message.index < @message_names.size }
 
-fn Story.has_handle_in(self, op: Op<Action>) -> Bool {
+fn Story.has_handle_in(self, op: Op<Action, Condition>) -> Bool {
   match op {
     :broadcast(message) | :broadcast_and_wait(message) => @has_message(message)
     :clone_of(character) => @has_character(character)

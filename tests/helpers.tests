@@ -29,7 +29,7 @@ pub fn play(edit stage: Stage, frames: Size) -> Text {
   lines.join("|")
 }
 
-fn word_for(event: turns.Event<Text>) -> Text {
+pub fn word_for(event: turns.Event<Text>) -> Text {
   match event {
     :acted(actor, word) => if actor.is_clone() { "{word}{actor.clone_number}" } else { word }
     :cloned(_, clone) => "+{clone.clone_number}"
