@@ -1,0 +1,189 @@
+// A slow, plain kernel, written from the rules in NOTES.md. It uses nothing from the package. It
+// runs trees of blocks, keeps only a list of the scripts that are running, and searches for the
+// rest.
+
+// Characters, messages and conditions are numbers, and so are actions.
+pub type Block =
+  | act(Int)
+  | wait(Size)
+  | repeat(Size, List<Block>)
+  | forever(List<Block>)
+  | repeat_until(Int, List<Block>)
+  | wait_until(Int)
+  | if_then(Int, List<Block>)
+  | if_else(Int, List<Block>, List<Block>)
+  | broadcast(Int)
+  | broadcast_and_wait(Int)
+  | clone_myself
+  | clone_of(Int)
+  | delete_this_clone
+  | stop_this_script
+  | stop_other_scripts
+  | stop_all
+
+pub type Hat = started | heard(Int) | cloned
+pub data Source { character: Int, hat: Hat, blocks: List<Block> }
+pub data Who { clone: Int, character: Int }
+pub type Happening = acted(Who, Int) | cloned(Who, Who) | clone_refused(Who) | deleted(Who)
+
+pub data Run {
+  who: Who,
+  script: Int,
+  to_do: List<Block>,
+  wakes_at: Int = 0,
+  waits_for: Int? = none,  // This is a message.
+  sent_at: Int = 0,
+}
+
+pub data Model {
+  sources: List<Source>,
+  max_clones: Int,
+  actors: List<Who>,
+  runs: List<Run> = [],
+  sent: List<Int> = [],
+  frame: Int = 0,
+  clones_made: Int = 0,
+  places_taken: Int = 0,
+  history: List<Happening> = [],
+  reported: Size = 0,
+}
+
+// A condition's answer depends on all that has happened, so a stale world would get it wrong.
+pub fn answer(event_count: Int, who: Who, condition: Int) -> Bool {
+  (event_count + who.clone + who.character) % (condition + 2) == 0
+}
+
+pub fn Model.new(sources: [Source], characters: Size, max_clones: Int) -> Model {
+  actors = List.filled_by(characters, character => Who { clone: 0, character })
+  Model { sources, max_clones, actors }
+}
+
+pub fn Model.start(edit self) {
+  @stop_all()
+  for who in copy @actors { @begin(who, :started) }
+}
+
+pub fn Model.stop_all(edit self) {
+  for who in @actors.filter(actor => actor.clone > 0) { @delete(who) }
+  @runs.clear()
+  @sent.clear()
+}
+
+pub fn Model.broadcast(edit self, message: Int) {
+  @sent.push(message)
+  @deliver()
+}
+
+pub fn Model.play_frame(edit self) -> List<Happening> {
+  @frame += 1
+  @places_taken = @actors.count(who => who.clone > 0)
+  due = @runs.filter(run => run.waits_for is none and run.wakes_at <= @frame)
+  for planned in due.sorted_by(run => (run.who.clone, run.who.character, run.script)) {
+    at = @find(planned.who, planned.script) else continue
+    if @take_turn(@runs.remove(at)) is some(paused) { @runs.push(paused) }
+  }
+
+  @release(sent_before: @frame)
+  @deliver()
+  news = copy @history[@reported..]
+  @reported = @history.size
+  news
+}
+
+pub fn Model.find(self, who: Who, script: Int) -> Size? {
+  @runs.find_where(run => run.who == who and run.script == script)
+}
+
+pub fn Model.listeners(self, message: Int) -> List<Run> {
+  @runs.filter(run => @sources[run.script].hat == :heard(message))
+}
+
+fn Model.release(edit self, sent_before: Int) {
+  for at in 0..@runs.size {
+    message = @runs[at].waits_for else continue
+    if @runs[at].sent_at < sent_before and @listeners(message).is_empty() {
+      @runs[at].waits_for = none
+    }
+  }
+}
+
+fn Model.deliver(edit self) {
+  for message in replace(edit @sent, []) {
+    for who in copy @actors { @begin(who, :heard(message)) }
+  }
+
+  @release(sent_before: @frame + 1)
+}
+
+fn Model.begin(edit self, who: Who, hat: Hat) {
+  for script, source in @sources {
+    if source.character != who.character or source.hat != hat { continue }
+    @runs.retain(run => run.who != who or run.script != script)
+    @runs.push(Run { who, script, to_do: source.blocks })
+  }
+}
+
+fn Model.clone(edit self, parent: Who) {
+  if @places_taken == @max_clones { return @history.push(:clone_refused(parent)) }
+  @places_taken += 1
+  @clones_made += 1
+  child = Who { clone: @clones_made, character: parent.character }
+  @actors.push(child)
+  @history.push(:cloned(parent, child))
+  @begin(child, :cloned)
+}
+
+fn Model.delete(edit self, who: Who) {
+  @actors.retain(actor => actor != who)
+  @runs.retain(run => run.who != who)
+  @history.push(:deleted(who))
+}
+
+// The run has been taken off the list. It's returned unless it has ended.
+fn Model.take_turn(edit self, take run: Run) -> Run? {
+  loop_end: List<Block> = [:wait(1)]
+  while not run.to_do.is_empty() {
+    block = run.to_do.remove(0)
+    event_count = @history.size
+    var next = List<Block>()
+    match block {
+      :act(action) => @history.push(:acted(run.who, action))
+      :wait(frames) => return Run { ..run, wakes_at: @frame + frames }
+      :repeat(times, body) => if times > 0 { next = body + loop_end + [:repeat(times - 1, body)] }
+      :forever(body) => next = body + loop_end + [block]
+      :repeat_until(condition, body) => {
+        if not answer(event_count, run.who, condition) { next = body + loop_end + [block] }
+      }
+      :wait_until(condition) => {
+        if not answer(event_count, run.who, condition) {
+          return Run { ..run, to_do: [block] + run.to_do }
+        }
+      }
+      :if_then(condition, body) => if answer(event_count, run.who, condition) { next = body }
+      :if_else(condition, body, otherwise) => {
+        next = if answer(event_count, run.who, condition) { body } else { otherwise }
+      }
+      :broadcast(message) => @sent.push(message)
+      :broadcast_and_wait(message) => {
+        @sent.push(message)
+        return Run { ..run, waits_for: message, sent_at: @frame }
+      }
+      :clone_myself => @clone(run.who)
+      :clone_of(character) => @clone(Who { clone: 0, character })
+      :delete_this_clone => if run.who.clone > 0 {
+        @delete(run.who)
+        return none
+      }
+      :stop_this_script => return none
+      :stop_other_scripts => @runs.retain(other => other.who != run.who)
+      :stop_all => {
+        @stop_all()
+        return none
+      }
+    }
+
+    run.to_do = next + run.to_do
+  }
+
+  none
+}

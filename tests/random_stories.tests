@@ -1,0 +1,196 @@
+// Plays random stories on the package and on the model, side by side.
+
+import random
+import turns { Actor, Event, World }
+import ./model { Block, Happening, Hat, Model, Source, Who }
+
+type Script = turns.Script<Int, Int>
+
+// With so few, scripts often get in each other's way.
+const character_count = 3
+const message_count = 3
+
+// Actions are numbered in the order that they're written, across the whole story.
+type Writer { rng: random.Rng, actions_written: Int = 0 }
+
+fn Writer.blocks(edit self, depth: Int) -> List<Block> {
+  var blocks = List<Block>()
+  for _ in 0..@rng.below(if depth == 0 { 7 } else { 4 }) { blocks.push(@block(depth)) }
+  blocks
+}
+
+fn Writer.block(edit self, depth: Int) -> Block {
+  match @rng.below(if depth < 3 { 100 } else { 75 }) {
+    0..=29 => {
+      @actions_written += 1
+      :act(@actions_written)
+    }
+    30..=37 => :wait(@rng.below(4))
+    38..=40 => :wait_until(@rng.below(3))
+    41..=47 => :broadcast(@rng.below(message_count))
+    48..=57 => :broadcast_and_wait(@rng.below(message_count))
+    58..=61 => :clone_myself
+    62..=64 => :clone_of(@rng.below(character_count))
+    65..=69 => :delete_this_clone
+    70..=71 => :stop_this_script
+    72..=73 => :stop_other_scripts
+    74 => :stop_all
+    75..=84 => :repeat(@rng.below(4), @blocks(depth + 1))
+    85..=89 => :forever(@blocks(depth + 1))
+    90..=92 => :repeat_until(@rng.below(3), @blocks(depth + 1))
+    93..=95 => :if_then(@rng.below(3), @blocks(depth + 1))
+    else => :if_else(@rng.below(3), @blocks(depth + 1), @blocks(depth + 1))
+  }
+}
+
+fn Writer.story(edit self) -> List<Source> {
+  var sources = List<Source>()
+  for character in 0..character_count {
+    for _ in 0..@rng.below(5) {
+      hat: Hat = match @rng.below(5) {
+        0..=1 => :started
+        2 => :cloned
+        else => :heard(@rng.below(message_count))
+      }
+
+      sources.push(Source { character, hat, blocks: @blocks(0) })
+    }
+  }
+
+  sources
+}
+
+type Handles { characters: List<turns.Character>, messages: List<turns.Message> }
+
+fn Handles.build(self, blocks: [Block]) -> Script {
+  var script = Script()
+  for block in blocks {
+    script = match block {
+      :act(action) => script.act(action)
+      :wait(frames) => script.wait(frames)
+      :repeat(times, body) => script.repeat(times, @build(body))
+      :forever(body) => script.forever(@build(body))
+      :repeat_until(condition, body) => script.repeat_until(condition, @build(body))
+      :wait_until(condition) => script.wait_until(condition)
+      :if_then(condition, body) => script.if_then(condition, @build(body))
+      :if_else(condition, body, other) => script.if_else(condition, @build(body), @build(other))
+      :broadcast(message) => script.broadcast(@messages[message])
+      :broadcast_and_wait(message) => script.broadcast_and_wait(@messages[message])
+      :clone_myself => script.clone_myself()
+      :clone_of(character) => script.clone_of(@characters[character])
+      :delete_this_clone => script.delete_this_clone()
+      :stop_this_script => script.stop_this_script()
+      :stop_other_scripts => script.stop_other_scripts()
+      :stop_all => script.stop_all()
+    }
+  }
+
+  script
+}
+
+fn who_is(actor: Actor) -> Who {
+  Who { clone: actor.clone_number, character: actor.character.index }
+}
+
+fn happening(event: Event<Int>) -> Happening {
+  match event {
+    :acted(actor, action) => :acted(who_is(actor), action)
+    :cloned(parent, clone) => :cloned(who_is(parent), who_is(clone))
+    :clone_refused(parent) => :clone_refused(who_is(parent))
+    :deleted(clone) => :deleted(who_is(clone))
+  }
+}
+
+type Tally { event_count: Int = 0 }
+
+Tally is World<Int, Int> {
+  fn apply(edit self, _event: Event<Int>) { @event_count += 1 }
+
+  fn holds(self, actor: Actor, condition: Int) -> Bool {
+    model.answer(@event_count, who_is(actor), condition)
+  }
+}
+
+// This doesn't rely on the model. If a script ran twice in a round, or out of its order, the
+// numbers of the frame's actions wouldn't keep rising.
+fn expect_one_turn_each_in_order(events: [Happening]) {
+  var last = (0, 0)
+  for event in events {
+    :acted(who, action) = event else continue
+    expect last < (who.clone, action)
+    last = (who.clone, action)
+  }
+}
+
+// Nor does this. Only an actor that's on stage does anything, and no number is used twice.
+fn expect_no_ghosts(history: [Happening], max_clones: Int) {
+  var alive = Set<Int>(), newest = 0
+  for event in history {
+    match event {
+      :acted(who, _) | :clone_refused(who) => expect who.clone == 0 or alive.has(who.clone)
+      :cloned(parent, child) => {
+        expect parent.clone == 0 or alive.has(parent.clone)
+        expect child.clone > newest and alive.size < max_clones
+        newest = child.clone
+        alive.add(child.clone)
+      }
+      :deleted(who) => expect alive.swap_remove(who.clone)
+    }
+  }
+}
+
+fn compare(seed: u64) {
+  var writer = Writer { rng: random.new(seed) }, story = turns.Story<Int, Int>.new()
+  sources = writer.story()
+  handles = Handles {
+    characters: List.filled_by(character_count, index => story.add_character("C{index}")),
+    messages: List.filled_by(message_count, index => story.message("M{index}")),
+  }
+
+  for index, source in sources {
+    trigger: turns.Trigger = match source.hat {
+      :started => :started
+      :heard(message) => :heard(handles.messages[message])
+      :cloned => :cloned
+    }
+
+    character = handles.characters[source.character]
+    _ = story.add_script(character, "S{index}", trigger, handles.build(source.blocks))
+  }
+
+  max_clones = writer.rng.below(6)
+  var stage = turns.Stage.new(story, max_clones)
+  var plain = Model(sources, character_count, max_clones)
+  var world = Tally {}, history = List<Happening>()
+  for step in 0..50 {
+    match if step == 0 { 0 } else { writer.rng.below(60) } {
+      0..=1 => {
+        stage.start()
+        plain.start()
+      }
+      2 => {
+        stage.stop_all()
+        plain.stop_all()
+      }
+      3..=8 => {
+        message = writer.rng.below(message_count)
+        stage.broadcast(handles.messages[message])
+        plain.broadcast(message)
+      }
+      else => {
+        events = stage.play_frame_in(edit world).map(event => happening(event))
+        expect_one_turn_each_in_order(events)
+        expect events == plain.play_frame()
+        history.append(events)
+      }
+    }
+
+    expect stage.actors().map(actor => who_is(actor)) == plain.actors
+    expect stage.is_running() == not plain.runs.is_empty()
+  }
+
+  expect_no_ghosts(history, max_clones)
+}
+
+test "a thousand stories play as they do on the model" { compare(u64(each(0..1000))) }
+test "any story plays as it does on the model" (seed: u64) { compare(seed) }
