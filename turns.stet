@@ -6,7 +6,7 @@
 
 pub module
 
-part src/script, src/story, src/kernel, src/world
+part src/script, src/story, src/kernel, src/world, src/explain
 
 pub type Event<Action: Owned + Copy> =
   | acted(Actor, Action)
@@ -48,7 +48,7 @@ pub fn Stage.stop_all(edit self) {
 pub fn Stage.broadcast(edit self, message: Message) {
   require @story.has_message(message), "the message is from another story"
 
-  _ = @kernel.send(message)
+  _ = @kernel.send(message, none)
   @kernel.settle(@story)
 }
 

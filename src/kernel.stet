@@ -18,13 +18,20 @@ type Kernel<Action: Owned + Copy, Condition: Owned + Copy> {
 // tasks that it doesn't need never run.
 type Member { actor: Actor, is_deleted: Bool = false, tasks: List<Task>, counters: List<Size> }
 
-// `at` is the position of the next op.
-type Task { state: State = :not_started, at: Size = 0 }
+type Task {
+  state: State = :not_started,
+  at: Size = 0,       // This is the position of the next op.
+  restarts: Int = 0,  // These are counted from when it last wasn't running.
+}
+
+// One actor's instance of one script.
+type Instance { actor: Actor, index: Size }
 
 type State =
   | not_started
   | finished
   | stopped
+  | starting  // It's ready, and hasn't had a turn yet.
   | ready
   | watching                // It's at a `wait_until`, and the last answer was no.
   | sleeping(Size)          // It sits out this many more rounds, which is at least 1.
@@ -37,6 +44,7 @@ type Channel {
   delivered: Int = 0,
   done: Int = 0,
   running_listeners: Int = 0,
+  last_sender: Instance? = none,  // This is none if it came from outside the story.
 }
 
 fn Task.is_running(self) -> Bool { @state is not (:not_started | :finished | :stopped) }
@@ -83,7 +91,7 @@ fn Kernel.take_events(edit self) -> List<Event<Action>> {
 fn Kernel.start(edit self, story: Story<Action, Condition>) {
   for edit member in @members[..story.roles.size] {
     for index, routine in story.routines(member.actor) {
-      if routine.trigger is :started { member.tasks[index] = Task { state: :ready } }
+      if routine.trigger is :started { member.tasks[index] = Task { state: :starting } }
     }
   }
 }
@@ -112,7 +120,11 @@ fn Kernel.make_clone(edit self, story: Story<Action, Condition>, parent: Actor) 
   member.actor = Actor { character: parent.character, clone_number: @clones_made }
   member.is_deleted = false
   for index, routine in story.routines(parent) {
-    member.tasks[index] = if routine.trigger is :cloned { Task { state: :ready } } else { Task {} }
+    member.tasks[index] = if routine.trigger is :cloned {
+      Task { state: :starting }
+    } else {
+      Task {}
+    }
   }
 
   @events.push(:cloned(parent, member.actor))
@@ -158,9 +170,10 @@ fn Kernel.end_task(
 }
 
 // Returns the number of the delivery that will carry the broadcast.
-fn Kernel.send(edit self, message: Message) -> Int {
+fn Kernel.send(edit self, message: Message, sender: Instance?) -> Int {
   edit channel = @channels[message.index]
   channel.is_sent = true
+  channel.last_sender = sender
   channel.delivered + 1
 }
 
@@ -192,8 +205,13 @@ fn Kernel.restart_listeners(edit self, story: Story<Action, Condition>) {
       :heard(message) = routine.trigger else continue
       edit channel = @channels[message.index]
       if not channel.is_sent { continue }
-      if not member.tasks[index].is_running() { channel.running_listeners += 1 }
-      member.tasks[index] = Task { state: :ready }
+      edit task = member.tasks[index]
+      if not task.is_running() {
+        task = Task { state: :starting }
+        channel.running_listeners += 1
+      } else if task.state is not :starting {
+        task = Task { state: :starting, restarts: task.restarts + 1 }
+      }
     }
   }
 }
@@ -216,7 +234,7 @@ fn Kernel.play_round(
           continue
         }
         :awaiting(message, delivery) => if @channels[message.index].done < delivery { continue }
-        :ready | :watching => {}
+        :starting | :ready | :watching => {}
       }
 
       @take_turn(story, place, index, holds)
@@ -257,9 +275,9 @@ fn Kernel.take_turn(
       :wait_until(condition) => {
         if not holds(@events, actor, condition) { return @pause(place, index, :watching, at) }
       }
-      :broadcast(message) => _ = @send(message)
+      :broadcast(message) => _ = @send(message, Instance { actor, index })
       :broadcast_and_wait(message) => {
-        delivery = @send(message)
+        delivery = @send(message, Instance { actor, index })
         return @pause(place, index, :awaiting(message, delivery), at + 1)
       }
       :clone_myself => @make_clone(story, actor)

@@ -89,6 +89,10 @@ fn Story.routines(self, actor: Actor) -> [Routine<Action, Condition>] {
 fn Story.has_character(self, character: Character) -> Bool { character.index < @roles.size }
 fn Story.has_message(self, message: Message) -> Bool { message.index < @message_names.size }
 
+fn Story.has_script(self, script: ScriptId) -> Bool {
+  @has_character(script.character) and script.index < @roles[script.character.index].routines.size
+}
+
 fn Story.has_handle_in(self, op: Op<Action, Condition>) -> Bool {
   match op {
     :broadcast(message) | :broadcast_and_wait(message) => @has_message(message)

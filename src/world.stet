@@ -16,3 +16,7 @@ trait Unaskable { ask(self) -> Bool }
 pub NoCondition is Unaskable {
   fn ask(self) -> Bool { panic("a NoCondition can't be made") }
 }
+
+NoCondition is Shown {
+  fn text(self) -> Text { panic("a NoCondition can't be made") }
+}

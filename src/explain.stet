@@ -1,0 +1,175 @@
+// Says what a script is doing, and why, in words that a child can read. The words are only put
+// together when they're asked for, so they cost a frame nothing.
+
+part of turns
+
+pub type Status =
+  | not_started
+  | finished
+  | stopped
+  | ready           // It takes a turn in the next frame.
+  | sleeping(Size)  // It sits out this many more frames.
+  | waiting_for_condition
+  | waiting_for_listeners(Message)
+
+pub data Explanation {
+  actor: Actor,
+  script: ScriptId,
+  status: Status,
+  // How many times in a row it has started over without ending. It's 0 unless the script is
+  // running.
+  restarts: Int,
+  text: Text,
+}
+
+// One restart is ordinary. From this many in a row, a script counts as one that keeps starting
+// over.
+const notable_restarts = 2
+
+// A sentence names this many listeners, and counts the rest.
+const named_listeners = 3
+
+// Explains every script that's in the middle of a wait or keeps starting over, in turn order.
+pub fn Stage.explanations<Action, Condition: Shown>(self) -> List<Explanation> {
+  var found = List<Explanation>(), groups = Map<u32, Text>()
+  for member in @kernel.cast() {
+    for index in 0..@story.routines(member.actor).size {
+      task = member.tasks[index]
+      if task.is_running() and (@status(task) is not :ready or task.restarts >= notable_restarts) {
+        found.push(@explanation(member, index, edit groups))
+      }
+    }
+  }
+
+  found
+}
+
+// Explains any one script, even if it isn't running. Returns none if the actor is a deleted clone.
+pub fn Stage.explain<Action, Condition: Shown>(
+  self,
+  actor: Actor,
+  script: ScriptId,
+) -> Explanation? {
+  require script.character == actor.character, "the script belongs to another character"
+  require @story.has_script(script), "the script is from another story"
+
+  member = try @kernel.cast().first_where(member => member.actor == actor)
+  var groups = Map<u32, Text>()
+  @explanation(member, script.index, edit groups)
+}
+
+fn Stage.status(self, task: Task) -> Status {
+  match task.state {
+    :not_started => :not_started
+    :finished => :finished
+    :stopped => :stopped
+    :starting | :ready => :ready
+    :sleeping(frames) => :sleeping(frames)
+    :watching => :waiting_for_condition
+    :awaiting(message, delivery) => {
+      if @kernel.channels[message.index].done < delivery {
+        :waiting_for_listeners(message)
+      } else {
+        :ready
+      }
+    }
+  }
+}
+
+// Hundreds of clones may wait for the same listeners, so `groups` keeps the words for each message.
+fn Stage.explanation<Action, Condition: Shown>(
+  self,
+  member: Member,
+  index: Size,
+  edit groups: Map<u32, Text>,
+) -> Explanation {
+  actor = member.actor
+  task = member.tasks[index]
+  routine = @story.routines(actor)[index]
+  status = @status(task)
+  doing: Text = match status {
+    :not_started => @why_not_started(actor, routine.trigger)
+    :finished => "has finished"
+    :stopped => "was stopped"
+    :ready => "takes a turn in the next frame"
+    :sleeping(frames) => "is waiting for {frames.with_noun("more frame", "more frames")}"
+    :waiting_for_condition => {
+      :wait_until(condition) =
+        routine.ops[task.at] else panic("a task only watches at a wait_until")
+      "is waiting until {condition}"
+    }
+    :waiting_for_listeners(message) => {
+      group = groups.get_or_insert_by(message.index, () => @running_listeners(message))
+      "broadcast {@quoted(message)} and is waiting for {group} to finish"
+    }
+  }
+
+  var text = "{@name(Instance { actor, index })} {doing}."
+  restarts = if task.is_running() { task.restarts } else { 0 }
+  if restarts > 0 and routine.trigger is :heard(message) {
+    text.add(" {@why_restarted(message, restarts)}")
+  }
+
+  script = ScriptId { character: actor.character, index: u32(index) }
+  Explanation { actor, script, status, restarts, text }
+}
+
+fn Stage.why_not_started(self, actor: Actor, trigger: Trigger) -> Text {
+  match trigger {
+    :started if actor.is_clone() => "only runs for the original"
+    :started => "is waiting for the story to start"
+    :cloned => "only runs for clones"
+    :heard(message) => "is waiting to hear {@quoted(message)}"
+  }
+}
+
+// Every delivery reaches every listener, so the message's last sender is the one that restarted it.
+fn Stage.why_restarted(self, message: Message, restarts: Int) -> Text {
+  sender = @kernel.channels[message.index].last_sender.map(instance => @name(instance))
+    else "outside the story"
+  "It has started over {restarts.with_noun("time", "times")} without finishing, because each "
+    + "{@quoted(message)} sends it back to the top. The last one came from {sender}."
+}
+
+fn Stage.running_listeners(self, message: Message) -> Text {
+  var names = List<Text>(), others = 0
+  for member in @kernel.cast() {
+    for index, routine in @story.routines(member.actor) {
+      task = member.tasks[index]
+      if routine.trigger != :heard(message) or not task.is_running() { continue }
+      if names.size < named_listeners {
+        names.push(@name(Instance { actor: member.actor, index }) + routine.warning(task))
+      } else {
+        others += 1
+      }
+    }
+  }
+
+  if others > 0 { names.push(others.with_noun("more script", "more scripts")) }
+  last = names.pop() else panic("a delivery is done once none of its listeners is running")
+  if names.is_empty() { last } else { "{names.join(", ")} and {last}" }
+}
+
+// Points out a listener that may never finish.
+fn Routine.warning(self, task: Task) -> Text {
+  if @is_in_forever(task.at) { return " (which is in a forever loop)" }
+  if task.restarts < notable_restarts { return "" }
+  " (which has started over {task.restarts} times)"
+}
+
+fn Routine.is_in_forever(self, at: Size) -> Bool {
+  for distance, op in @ops[at..] {
+    if op is :end_forever(back) and back >= distance { return true }
+  }
+
+  false
+}
+
+fn Stage.name(self, instance: Instance) -> Text {
+  actor = instance.actor
+  role = @story.roles[actor.character.index]
+  clone: Text = if actor.is_clone() { " clone {actor.clone_number}" } else { "" }
+  "{role.name}{clone}'s \"{role.routines[instance.index].name}\""
+}
+
+fn Stage.quoted(self, message: Message) -> Text { "\"{@story.message_names[message.index]}\"" }
