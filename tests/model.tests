@@ -33,6 +33,9 @@ pub data Run {
   wakes_at: Int = 0,
   waits_for: Int? = none,  // This is a message.
   sent_at: Int = 0,
+  is_watching: Bool = false,
+  has_begun: Bool = false,
+  restarts: Int = 0,
 }
 
 pub data Model {
@@ -41,6 +44,7 @@ pub data Model {
   actors: List<Who>,
   runs: List<Run> = [],
   sent: List<Int> = [],
+  last_senders: Map<Int, (Who, Int)> = Map(),  // A message from outside has none.
   frame: Int = 0,
   clones_made: Int = 0,
   places_taken: Int = 0,
@@ -71,14 +75,16 @@ pub fn Model.stop_all(edit self) {
 
 pub fn Model.broadcast(edit self, message: Int) {
   @sent.push(message)
+  _ = @last_senders.swap_remove(message)
   @deliver()
 }
 
 pub fn Model.play_frame(edit self) -> List<Happening> {
   @frame += 1
   @places_taken = @actors.count(who => who.clone > 0)
-  due = @runs.filter(run => run.waits_for is none and run.wakes_at <= @frame)
-  for planned in due.sorted_by(run => (run.who.clone, run.who.character, run.script)) {
+  for planned in in_turn_order(
+    @runs.filter(run => run.waits_for is none and run.wakes_at <= @frame)
+  ) {
     at = @find(planned.who, planned.script) else continue
     if @take_turn(@runs.remove(at)) is some(paused) { @runs.push(paused) }
   }
@@ -90,7 +96,11 @@ pub fn Model.play_frame(edit self) -> List<Happening> {
   news
 }
 
-pub fn Model.find(self, who: Who, script: Int) -> Size? {
+pub fn in_turn_order(runs: [Run]) -> List<Run> {
+  runs.sorted_by(run => (run.who.clone, run.who.character, run.script))
+}
+
+fn Model.find(self, who: Who, script: Int) -> Size? {
   @runs.find_where(run => run.who == who and run.script == script)
 }
 
@@ -107,6 +117,11 @@ fn Model.release(edit self, sent_before: Int) {
   }
 }
 
+fn Model.send(edit self, message: Int, sender: Run) {
+  @sent.push(message)
+  @last_senders[message] = (sender.who, sender.script)
+}
+
 fn Model.deliver(edit self) {
   for message in replace(edit @sent, []) {
     for who in copy @actors { @begin(who, :heard(message)) }
@@ -118,8 +133,13 @@ fn Model.deliver(edit self) {
 fn Model.begin(edit self, who: Who, hat: Hat) {
   for script, source in @sources {
     if source.character != who.character or source.hat != hat { continue }
-    @runs.retain(run => run.who != who or run.script != script)
-    @runs.push(Run { who, script, to_do: source.blocks })
+    var run = Run { who, script, to_do: source.blocks }
+    if @find(who, script) is some(at) {
+      earlier = @runs.remove(at)
+      run.restarts = earlier.restarts + Int(earlier.has_begun)
+    }
+
+    @runs.push(run)
   }
 }
 
@@ -141,6 +161,8 @@ fn Model.delete(edit self, who: Who) {
 
 // The run has been taken off the list. It's returned unless it has ended.
 fn Model.take_turn(edit self, take run: Run) -> Run? {
+  run.has_begun = true
+  run.is_watching = false
   loop_end: List<Block> = [:wait(1)]
   while not run.to_do.is_empty() {
     block = run.to_do.remove(0)
@@ -156,16 +178,16 @@ fn Model.take_turn(edit self, take run: Run) -> Run? {
       }
       :wait_until(condition) => {
         if not answer(event_count, run.who, condition) {
-          return Run { ..run, to_do: [block] + run.to_do }
+          return Run { ..run, to_do: [block] + run.to_do, is_watching: true }
         }
       }
       :if_then(condition, body) => if answer(event_count, run.who, condition) { next = body }
       :if_else(condition, body, otherwise) => {
         next = if answer(event_count, run.who, condition) { body } else { otherwise }
       }
-      :broadcast(message) => @sent.push(message)
+      :broadcast(message) => @send(message, run)
       :broadcast_and_wait(message) => {
-        @sent.push(message)
+        @send(message, run)
         return Run { ..run, waits_for: message, sent_at: @frame }
       }
       :clone_myself => @clone(run.who)

@@ -2,7 +2,7 @@
 
 import random
 import turns { Actor, Event, World }
-import ./model { Block, Happening, Hat, Model, Source, Who }
+import ./model { Block, Happening, Hat, Model, Run, Source, Who }
 
 type Script = turns.Script<Int, Int>
 
@@ -139,6 +139,46 @@ fn expect_no_ghosts(history: [Happening], max_clones: Int) {
   }
 }
 
+fn name_of(who: Who, script: Int) -> Text {
+  clone: Text = if who.clone > 0 { " clone {who.clone}" } else { "" }
+  "C{who.character}{clone}'s \"S{script}\""
+}
+
+fn status_of(run: Run, plain: Model, handles: Handles) -> turns.Status {
+  if run.waits_for is some(message) { return :waiting_for_listeners(handles.messages[message]) }
+  if run.is_watching { return :waiting_for_condition }
+  frames = run.wakes_at - plain.frame - 1
+  if frames > 0 { :sleeping(frames) } else { :ready }
+}
+
+fn expect_true_explanations(explanations: [turns.Explanation], plain: Model, handles: Handles) {
+  runs = model.in_turn_order(plain.runs)
+    .filter(run => status_of(run, plain, handles) != :ready or run.restarts >= 2)
+
+  expect explanations.size == runs.size
+  for at, run in runs {
+    explanation = explanations[at]
+    text = explanation.text
+    expect who_is(explanation.actor) == run.who and text.starts_with(name_of(run.who, run.script))
+    expect explanation.status == status_of(run, plain, handles)
+    expect explanation.restarts == run.restarts
+
+    if run.waits_for is some(message) {
+      listeners = model.in_turn_order(plain.listeners(message))
+      for listener in listeners.first_items(3) {
+        expect text.contains(name_of(listener.who, listener.script))
+      }
+
+      expect text.contains(" and {listeners.size - 3} more script") == (listeners.size > 3)
+    }
+
+    if run.restarts > 0 and plain.sources[run.script].hat is :heard(message) {
+      sender = plain.last_senders.get(message).map(((who, script)) => name_of(who, script))
+      expect text.ends_with("came from {sender else "outside the story"}.")
+    }
+  }
+}
+
 fn compare(seed: u64) {
   var writer = Writer { rng: random.new(seed) }, story = turns.Story<Int, Int>.new()
   sources = writer.story()
@@ -187,6 +227,7 @@ fn compare(seed: u64) {
 
     expect stage.actors().map(actor => who_is(actor)) == plain.actors
     expect stage.is_running() == not plain.runs.is_empty()
+    expect_true_explanations(stage.explanations(), plain, handles)
   }
 
   expect_no_ghosts(history, max_clones)
