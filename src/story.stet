@@ -70,7 +70,11 @@ pub fn Story.add_script(
   require @has_character(character), "the character is from another story"
   require trigger is not :heard(message) or @has_message(message),
     "the message is from another story"
-  require script.ops.all(op => @has_handle_in(op)), "the script uses a handle from another story"
+
+  // As a `require`, this loop would give every caller a warning about a slow guard.
+  if not script.ops.all(op => @has_handle_in(op)) {
+    panic("the script uses a handle from another story")
+  }
 
   edit role = @roles[character.index]
   first_counter = role.counter_count
