@@ -58,6 +58,14 @@ pub fn Stage.explain<Action, Condition: Shown>(
   @explanation(member, script.index, edit groups)
 }
 
+// The name that explanations use, such as "Cat" or "Cat clone 3". The clone may have been deleted.
+pub fn Stage.name_of(self, actor: Actor) -> Text {
+  require @story.has_character(actor.character), "the actor is from another story"
+
+  name = @story.roles[actor.character.index].name
+  if actor.is_clone() { "{name} clone {actor.clone_number}" } else { name }
+}
+
 fn Stage.status(self, task: Task) -> Status {
   match task.state {
     :not_started => :not_started
@@ -166,10 +174,8 @@ fn Routine.is_in_forever(self, at: Size) -> Bool {
 }
 
 fn Stage.name(self, instance: Instance) -> Text {
-  actor = instance.actor
-  role = @story.roles[actor.character.index]
-  clone: Text = if actor.is_clone() { " clone {actor.clone_number}" } else { "" }
-  "{role.name}{clone}'s \"{role.routines[instance.index].name}\""
+  routine = @story.routines(instance.actor)[instance.index]
+  "{@name_of(instance.actor)}'s \"{routine.name}\""
 }
 
 fn Stage.quoted(self, message: Message) -> Text { "\"{@story.message_names[message.index]}\"" }
