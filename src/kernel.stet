@@ -222,10 +222,25 @@ fn Kernel.play_round(
   story: Story<Action, Condition>,
   holds: fn([Event<Action>], Actor, Condition) -> Bool,
 ) {
+  claim terminates
+
+  // Turns go strictly forward through the cast, so no task gets two.
+  claim before Kernel.take_turn(_, _, place, index) {
+    every Kernel.take_turn(_, _, earlier_place, earlier_index) returned _ {
+      (earlier_place, earlier_index) < (place, index)
+    }
+  }
+
   // New clones wait for the next round, or each could make another and the round would never end.
   cast_size = @cast_size
   for place in 0..cast_size {
+    invariant every Kernel.take_turn(_, _, earlier_place, _) returned _ { earlier_place < place }
+
     for index in 0..story.routines(@members[place].actor).size {
+      invariant every Kernel.take_turn(_, _, earlier_place, earlier_index) returned _ {
+        (earlier_place, earlier_index) < (place, index)
+      }
+
       edit task = @members[place].tasks[index]
       match task.state {
         :not_started | :finished | :stopped => continue
@@ -256,6 +271,8 @@ fn Kernel.take_turn(
   routine = story.routines(actor)[index]
   var at = @members[place].tasks[index].at
   while at < routine.ops.size {
+    decreases routine.ops.size - at
+
     match routine.ops[at] {
       :act(action) => @events.push(:acted(actor, action))
       :wait(frames) => return @pause(place, index, sleep_for(frames - 1), at + 1)
