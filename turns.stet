@@ -6,7 +6,7 @@
 
 pub module
 
-part src/script, src/story, src/kernel, src/world, src/explain
+part src/script, src/story, src/kernel, src/world, src/explain, src/terms
 
 pub type Event<Action: Owned + Copy> =
   | acted(Actor, Action)

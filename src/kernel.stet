@@ -223,7 +223,18 @@ fn Kernel.play_round(
   holds: fn([Event<Action>], Actor, Condition) -> Bool,
 ) {
   claim terminates
+  claim Kernel.give_turns.calls.size == 1
+  claim never uses Kernel.take_turn except [Kernel.give_turns]
 
+  @give_turns(story, holds)
+  @settle(story)
+}
+
+fn Kernel.give_turns(
+  edit self,
+  story: Story<Action, Condition>,
+  holds: fn([Event<Action>], Actor, Condition) -> Bool,
+) {
   // Turns go strictly forward through the cast, so no task gets two.
   claim before Kernel.take_turn(_, _, place, index) {
     every Kernel.take_turn(_, _, earlier_place, earlier_index) returned _ {
@@ -231,15 +242,27 @@ fn Kernel.play_round(
     }
   }
 
+  // Whatever the others do with their turns, a task that's due gets its own, unless it's stopped.
+  claim every place in 0..old @cast_size {
+    every index in 0..(old self).script_count(story, place) {
+      if (old self).is_due(place, index) { @is_served(place, index) }
+    }
+  }
+
   // New clones wait for the next round, or each could make another and the round would never end.
   cast_size = @cast_size
   for place in 0..cast_size {
     invariant every Kernel.take_turn(_, _, earlier_place, _) returned _ { earlier_place < place }
+    invariant @keeps_cast(old self)
+    invariant @has_skipped_nobody(old self, story, (place, 0))
 
     for index in 0..story.routines(@members[place].actor).size {
       invariant every Kernel.take_turn(_, _, earlier_place, earlier_index) returned _ {
         (earlier_place, earlier_index) < (place, index)
       }
+
+      invariant @keeps_cast(old self)
+      invariant @has_skipped_nobody(old self, story, (place, index))
 
       edit task = @members[place].tasks[index]
       match task.state {
@@ -255,8 +278,6 @@ fn Kernel.play_round(
       @take_turn(story, place, index, holds)
     }
   }
-
-  @settle(story)
 }
 
 // Runs a task until it waits, reaches the end of a loop or ends.
@@ -267,11 +288,16 @@ fn Kernel.take_turn(
   index: Size,
   holds: fn([Event<Action>], Actor, Condition) -> Bool,
 ) {
+  // A task that's asleep, is waiting for listeners or has been stopped gets no turn.
+  proved require @is_due(place, index)
+  claim @only_stops(old self, place, index)
+
   actor = @members[place].actor
   routine = story.routines(actor)[index]
   var at = @members[place].tasks[index].at
   while at < routine.ops.size {
     decreases routine.ops.size - at
+    invariant @only_stops(old self, place, index)
 
     match routine.ops[at] {
       :act(action) => @events.push(:acted(actor, action))
