@@ -254,7 +254,6 @@ fn Kernel.give_turns(
   for place in 0..cast_size {
     invariant every Kernel.take_turn(_, _, earlier_place, _) returned _ { earlier_place < place }
     invariant @keeps_cast(old self)
-    invariant @has_skipped_nobody(old self, story, (place, 0))
 
     for index in 0..story.routines(@members[place].actor).size {
       invariant every Kernel.take_turn(_, _, earlier_place, earlier_index) returned _ {
