@@ -1,0 +1,43 @@
+import turns
+import ./helpers { Script, Story, say, started }
+
+test "dozens of endless scripts and a full pool of clones each get one turn in every frame" {
+  var story = Story()
+  go = story.message("go")
+  for index in 0..60 {
+    sprite = story.add_character("Sprite {index}")
+    pester = Script().forever(say("beat").clone_myself().broadcast(go))
+    _ = story.add_script(sprite, "pester", :started, pester)
+    _ = story.add_script(sprite, "multiply", :cloned, pester)
+    _ = story.add_script(sprite, "listen", :heard(go), Script().forever(say("heard")))
+  }
+
+  var stage = started(story, turns.default_max_clones)
+  _ = stage.play_frame()
+  for _ in 0..20 {
+    var expected = List<turns.Event<Text>>()
+    for actor in stage.actors() {
+      expected.push(:acted(actor, "beat"))
+      expected.push(:acted(actor, "heard"))
+    }
+
+    expect stage.play_frame().filter(event => event is :acted(_, _)) == expected
+  }
+
+  expect stage.actors().size == 360
+}
+
+test "a script can be very long, and its loops can nest very deeply" {
+  var long = Script(), deep = say("core"), story = Story()
+  for _ in 0..100_000 { long = long.act("step") }
+  for _ in 0..500 { deep = Script().repeat(1, deep) }
+  _ = story.add_script(story.add_character("Cat"), "epic", :started, long.then(deep))
+  var stage = started(story), frames = 1
+  expect stage.play_frame().size == 100_001
+  while stage.is_running() {
+    expect stage.play_frame().is_empty()
+    frames += 1
+  }
+
+  expect frames == 501
+}
