@@ -13,3 +13,14 @@
 5. Scripts always take their turns in the same order.
 6. There are never more clones than the pool holds, and a deleted clone does nothing more.
 7. An explanation is true: it names what the script is really waiting for, or who really restarted it.
+
+## Other rules that a user would notice
+- The last pass of a loop ends the turn too, so a script that ends with a loop finishes a frame after that pass. Where two loops end together, each takes a turn.
+- Several broadcasts of a message in one round count as one. An explanation names the last sender.
+- A broadcast reaches whoever is on stage when the round ends. That includes a clone made later in that round, and a listener that `stop_other_scripts` stopped in it. Only `stop_all` cancels a broadcast.
+- If a message is broadcast again while a script waits for its listeners, the script waits until none of them is running, including those that had already finished once.
+- A script that broadcasts its own message and waits starts over, and never gets past that block.
+- A deleted clone's place in the pool is free from the next frame.
+- Clones are numbered from 1 across the whole stage, and a number is never used again, even after `start`.
+- `start` stops everything first. Clones that `start` or `stop_all` deletes between frames are reported at the top of the next frame.
+- A restart isn't counted if the script hadn't yet had a turn since it last started.
