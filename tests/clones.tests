@@ -1,3 +1,4 @@
+import turns
 import ./helpers { Script, Story, cast, play, say, started }
 
 test "each clone runs its own tasks, with its own counts, after the characters" {
@@ -98,4 +99,20 @@ test "starting again deletes the clones, and the next frame says so" {
   stage.start()
   expect stage.actors().size == 1
   expect play(edit stage, 2) == "-1 -2 +3 +4|"
+}
+
+test "a program can keep each actor's state in a Map, and copy it for a clone" {
+  var story = Story(), sizes = Map<turns.Actor, Int>()
+  star = story.add_character("Star")
+  _ = story.add_script(star, "spawn", :started, say("grow").clone_myself().act("grow"))
+  var stage = started(story)
+  for event in stage.play_frame() {
+    match event {
+      :acted(actor, _) => sizes.increment(actor)
+      :cloned(parent, clone) => sizes[clone] = try sizes.get(parent)
+      :clone_refused(_) | :deleted(_) => panic("the clone should be made, and stay")
+    }
+  }
+
+  expect stage.actors().map(actor => sizes.get(actor)) == [2, 1]
 }
