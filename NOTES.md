@@ -24,3 +24,4 @@
 - Clones are numbered from 1 across the whole stage, and a number is never used again, even after `start`.
 - `start` stops everything first. Clones that `start` or `stop_all` deletes between frames are reported at the top of the next frame.
 - A restart isn't counted if the script hadn't yet had a turn since it last started.
+- An explanation says that a listener "is in a forever loop" only once a turn has taken it into the loop. Otherwise it says how often the listener has started over, if that's twice or more.

@@ -310,6 +310,7 @@ fn Kernel.take_turn(
         next = if passes_left > 0 { at - repeat.body_size } else { at + 1 }
         return @pause(place, index, :ready, next)
       }
+      :begin_forever => {}
       :end_forever(back) | :end_repeat_until(back) => return @pause(place, index, :ready, at - back)
       :skip(count) => at += count
       :skip_if(condition, count) => if holds(@events, actor, condition) { at += count }

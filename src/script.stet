@@ -18,6 +18,9 @@ type Op<Action: Owned + Copy, Condition: Owned + Copy> =
   | wait(Size)
   | begin_repeat(Repeat)
   | end_repeat(Repeat)
+  // This does nothing, but without it a task that's paused just before the loop would be at the
+  // same position as one that's between two passes, and an explanation couldn't tell them apart.
+  | begin_forever
   // These hold the number of ops to go back by, or to pass over.
   | end_forever(Size)
   | end_repeat_until(Size)
@@ -64,7 +67,7 @@ pub fn Script.forever(
   take body: Script<Action, Condition>,
 ) -> Script<Action, Condition> {
   body_size = body.ops.size
-  @then(body).add(:end_forever(body_size))
+  @add(:begin_forever).then(body).add(:end_forever(body_size))
 }
 
 // Runs the body until the condition holds, which is asked before each pass. The end of each pass

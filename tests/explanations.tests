@@ -65,6 +65,38 @@ test "a waiting broadcaster names the listeners that are left, and points out an
   expect stage.explain(cat.original(), lead)?.status == :waiting_for_listeners(go)
 }
 
+// Cat broadcasts and waits for this listener. Returns a letter for each frame, which is F if Cat's
+// explanation then says that the listener is in a forever loop.
+fn forever_remarks(take story: Story, take listener: Script, frames: Size) -> Text {
+  a = story.message("a")
+  cat = story.add_character("Cat")
+  lead = story.add_script(cat, "lead", :started, Script().broadcast_and_wait(a))
+  _ = story.add_script(story.add_character("Dog"), "spin", :heard(a), listener)
+  var stage = started(story), letters = ""
+  for _ in 0..frames {
+    _ = play(edit stage, 1)
+    letters.add(if text(stage, cat.original(), lead).contains("forever loop") { "F" } else { "-" })
+  }
+
+  letters
+}
+
+test "a listener isn't in a forever loop while it's still waiting to get there" {
+  listener = Script().wait(100).forever(say("spin"))
+  expect forever_remarks(Story(), listener, 103) == "-".repeat(101) + "FF"
+}
+
+test "a listener is in a forever loop from the turn that enters it, whatever comes before" {
+  var story = Story()
+  b = story.message("b")
+  spin = Script().forever(say("spin"))
+  expect forever_remarks(story, spin, 3) == "-FF"
+  expect forever_remarks(story, Script().forever(Script()), 3) == "-FF"
+  expect forever_remarks(story, Script().forever(Script().wait(3)), 7) == "-FFFFFF"
+  expect forever_remarks(story, Script().repeat(2, say("hop")).then(spin), 5) == "---FF"
+  expect forever_remarks(story, Script().broadcast_and_wait(b).then(spin), 4) == "--FF"
+}
+
 test "a crowd of listeners is counted" {
   var story = Story()
   go = story.message("go")
