@@ -35,6 +35,7 @@ pub data Run {
   sent_at: Int = 0,
   is_watching: Bool = false,
   has_begun: Bool = false,
+  is_in_forever: Bool = false,  // Nothing but a stop or a restart gets a script out of one.
   restarts: Int = 0,
 }
 
@@ -43,6 +44,8 @@ pub data Model {
   max_clones: Int,
   actors: List<Who>,
   runs: List<Run> = [],
+  // Each script that has ever been started is here, with whether its latest run got to the end.
+  has_finished: Map<(Who, Int), Bool> = Map(),
   sent: List<Int> = [],
   last_senders: Map<Int, (Who, Int)> = Map(),  // A message from outside has none.
   frame: Int = 0,
@@ -100,7 +103,7 @@ pub fn in_turn_order(runs: [Run]) -> List<Run> {
   runs.sorted_by(run => (run.who.clone, run.who.character, run.script))
 }
 
-fn Model.find(self, who: Who, script: Int) -> Size? {
+pub fn Model.find(self, who: Who, script: Int) -> Size? {
   @runs.find_where(run => run.who == who and run.script == script)
 }
 
@@ -140,6 +143,7 @@ fn Model.begin(edit self, who: Who, hat: Hat) {
     }
 
     @runs.push(run)
+    @has_finished[(who, script)] = false
   }
 }
 
@@ -172,7 +176,10 @@ fn Model.take_turn(edit self, take run: Run) -> Run? {
       :act(action) => @history.push(:acted(run.who, action))
       :wait(frames) => return Run { ..run, wakes_at: @frame + frames }
       :repeat(times, body) => if times > 0 { next = body + loop_end + [:repeat(times - 1, body)] }
-      :forever(body) => next = body + loop_end + [block]
+      :forever(body) => {
+        run.is_in_forever = true
+        next = body + loop_end + [block]
+      }
       :repeat_until(condition, body) => {
         if not answer(event_count, run.who, condition) { next = body + loop_end + [block] }
       }
@@ -207,5 +214,6 @@ fn Model.take_turn(edit self, take run: Run) -> Run? {
     run.to_do = next + run.to_do
   }
 
+  @has_finished[(run.who, run.script)] = true
   none
 }

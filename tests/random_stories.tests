@@ -2,9 +2,11 @@
 
 import random
 import turns { Actor, Event, World }
-import ./model { Block, Happening, Hat, Model, Run, Source, Who }
+import ./model { Block, Happening, Hat, Model, Source, Who }
+import ./model_words
 
 type Script = turns.Script<Int, Int>
+type Stage = turns.Stage<Int, Int>
 
 // With so few, scripts often get in each other's way.
 const character_count = 3
@@ -60,7 +62,11 @@ fn Writer.story(edit self) -> List<Source> {
   sources
 }
 
-type Handles { characters: List<turns.Character>, messages: List<turns.Message> }
+type Handles {
+  characters: List<turns.Character>,
+  messages: List<turns.Message>,
+  scripts: List<turns.ScriptId> = [],
+}
 
 fn Handles.build(self, blocks: [Block]) -> Script {
   var script = Script()
@@ -101,10 +107,13 @@ fn happening(event: Event<Int>) -> Happening {
   }
 }
 
-type Tally { event_count: Int = 0 }
+type Tally { event_count: Int = 0, deleted: List<Actor> = [] }
 
 Tally is World<Int, Int> {
-  fn apply(edit self, _event: Event<Int>) { @event_count += 1 }
+  fn apply(edit self, event: Event<Int>) {
+    @event_count += 1
+    if event is :deleted(clone) { @deleted.push(clone) }
+  }
 
   fn holds(self, actor: Actor, condition: Int) -> Bool {
     model.answer(@event_count, who_is(actor), condition)
@@ -139,42 +148,50 @@ fn expect_no_ghosts(history: [Happening], max_clones: Int) {
   }
 }
 
-fn name_of(who: Who, script: Int) -> Text {
-  clone: Text = if who.clone > 0 { " clone {who.clone}" } else { "" }
-  "C{who.character}{clone}'s \"S{script}\""
-}
+fn status_of(plain: Model, who: Who, script: Int, handles: Handles) -> turns.Status {
+  at = plain.find(who, script) else return match plain.has_finished.get((who, script)) {
+    none => :not_started
+    some(true) => :finished
+    some(false) => :stopped
+  }
 
-fn status_of(run: Run, plain: Model, handles: Handles) -> turns.Status {
+  run = plain.runs[at]
   if run.waits_for is some(message) { return :waiting_for_listeners(handles.messages[message]) }
   if run.is_watching { return :waiting_for_condition }
-  frames = run.wakes_at - plain.frame - 1
+  frames = model_words.frames_asleep(plain, run)
   if frames > 0 { :sleeping(frames) } else { :ready }
 }
 
-fn expect_true_explanations(explanations: [turns.Explanation], plain: Model, handles: Handles) {
-  runs = model.in_turn_order(plain.runs)
-    .filter(run => status_of(run, plain, handles) != :ready or run.restarts >= 2)
-
-  expect explanations.size == runs.size
-  for at, run in runs {
-    explanation = explanations[at]
-    text = explanation.text
-    expect who_is(explanation.actor) == run.who and text.starts_with(name_of(run.who, run.script))
-    expect explanation.status == status_of(run, plain, handles)
-    expect explanation.restarts == run.restarts
-
-    if run.waits_for is some(message) {
-      listeners = model.in_turn_order(plain.listeners(message))
-      for listener in listeners.first_items(3) {
-        expect text.contains(name_of(listener.who, listener.script))
+// Asks about every script of everyone who's on stage, whether or not it's running.
+fn expect_true_explanations(stage: Stage, plain: Model, handles: Handles) {
+  var notable = List<turns.Explanation>()
+  for actor in stage.actors() {
+    who = who_is(actor)
+    for index, script in handles.scripts {
+      if plain.sources[index].character != who.character { continue }
+      expected = turns.Explanation {
+        actor,
+        script,
+        status: status_of(plain, who, index, handles),
+        restarts: plain.find(who, index).map(at => plain.runs[at].restarts) else 0,
+        text: model_words.explain(plain, who, index),
       }
 
-      expect text.contains(" and {listeners.size - 3} more script") == (listeners.size > 3)
+      expect stage.explain(actor, script) == expected
+      is_waiting =
+        expected.status is :sleeping(_) | :waiting_for_condition | :waiting_for_listeners(_)
+      if is_waiting or expected.restarts >= 2 { notable.push(expected) }
     }
+  }
 
-    if run.restarts > 0 and plain.sources[run.script].hat is :heard(message) {
-      sender = plain.last_senders.get(message).map(((who, script)) => name_of(who, script))
-      expect text.ends_with("came from {sender else "outside the story"}.")
+  expect stage.explanations() == notable
+}
+
+// A deleted clone has no explanation, even once another clone has its place in the pool.
+fn expect_no_explanations(stage: Stage, deleted: [Actor], handles: Handles) {
+  for actor in deleted {
+    for script in handles.scripts {
+      if script.character == actor.character { expect stage.explain(actor, script) is none }
     }
   }
 }
@@ -182,7 +199,7 @@ fn expect_true_explanations(explanations: [turns.Explanation], plain: Model, han
 fn compare(seed: u64) {
   var writer = Writer { rng: random.new(seed) }, story = turns.Story<Int, Int>.new()
   sources = writer.story()
-  handles = Handles {
+  var handles = Handles {
     characters: List.filled_by(character_count, index => story.add_character("C{index}")),
     messages: List.filled_by(message_count, index => story.message("M{index}")),
   }
@@ -195,13 +212,15 @@ fn compare(seed: u64) {
     }
 
     character = handles.characters[source.character]
-    _ = story.add_script(character, "S{index}", trigger, handles.build(source.blocks))
+    script = story.add_script(character, "S{index}", trigger, handles.build(source.blocks))
+    handles.scripts.push(script)
   }
 
   max_clones = writer.rng.below(6)
   var stage = turns.Stage.new(story, max_clones)
   var plain = Model(sources, character_count, max_clones)
   var world = Tally {}, history = List<Happening>()
+  expect_true_explanations(stage, plain, handles)
   for step in 0..50 {
     match if step == 0 { 0 } else { writer.rng.below(60) } {
       0..=1 => {
@@ -227,7 +246,8 @@ fn compare(seed: u64) {
 
     expect stage.actors().map(actor => who_is(actor)) == plain.actors
     expect stage.is_running() == not plain.runs.is_empty()
-    expect_true_explanations(stage.explanations(), plain, handles)
+    expect_true_explanations(stage, plain, handles)
+    expect_no_explanations(stage, world.deleted, handles)
   }
 
   expect_no_ghosts(history, max_clones)
