@@ -1,0 +1,119 @@
+// A handle that a story doesn't have is refused by the call that's given it, and not frames later.
+
+import runtime
+import sim
+import tasks
+import turns
+import ./helpers { Script, Stage, Story, cast, play, say, started }
+
+// A story, some handles that it has, and some from a longer story, each just past the end.
+type Mixup {
+  story: Story,
+  cat: turns.Character,
+  go: turns.Message,
+  nap: turns.ScriptId,
+  other_character: turns.Character,
+  other_message: turns.Message,
+  other_cat_script: turns.ScriptId,
+  other_character_script: turns.ScriptId,
+}
+
+fn Mixup.new() -> Mixup {
+  var story = Story()
+  cat = story.add_character("Cat")
+  go = story.message("go")
+  nap = story.add_script(cat, "nap", :started, Script())
+
+  var other = copy story
+  dog = other.add_character("Dog")
+  Mixup {
+    story,
+    cat,
+    go,
+    nap,
+    other_character: dog,
+    other_message: other.message("sit"),
+    other_cat_script: other.add_script(cat, "purr", :started, Script()),
+    other_character_script: other.add_script(dog, "bark", :started, Script()),
+  }
+}
+
+fn Mixup.add(self, character: turns.Character, trigger: turns.Trigger, script: Script) {
+  var story = copy @story
+  _ = story.add_script(character, "new", trigger, script)
+}
+
+fn Mixup.broadcast(self, message: turns.Message) {
+  var stage = Stage(@story)
+  stage.broadcast(message)
+}
+
+fn Mixup.explain(self, character: turns.Character, script: turns.ScriptId) {
+  _ = Stage(@story).explain(character.original(), script)
+}
+
+// A `require` has no message at run time, but its kind tells it from a bad index further in.
+const refused = "Requires"
+
+// Returns the panic's message if it has one, and otherwise its kind.
+fn panic_of(call: concurrent fn()) -> Text? {
+  sim.allow_panics(1)
+  tasks.isolated(f: call) catch tasks.StopReport(_) {
+    stop = try runtime.last_stop()
+    return if stop.message.is_empty() { stop.kind } else { stop.message }
+  }
+
+  none
+}
+
+test "a script can't be given to another story's character, or listen for its message" {
+  mixup = Mixup()
+  expect panic_of(() => mixup.add(mixup.cat, :heard(mixup.go), Script())) is none
+  expect panic_of(() => mixup.add(mixup.other_character, :started, Script())) == refused
+  expect panic_of(() => mixup.add(mixup.cat, :heard(mixup.other_message), Script())) == refused
+}
+
+test "a block can't use another story's handle, even if it would never run" {
+  mixup = Mixup()
+  for (own, other) in [
+    (Script().broadcast(mixup.go), Script().broadcast(mixup.other_message)),
+    (Script().broadcast_and_wait(mixup.go), Script().broadcast_and_wait(mixup.other_message)),
+    (Script().clone_of(mixup.cat), Script().clone_of(mixup.other_character)),
+  ] {
+    before = each(Script(), say("first").stop_this_script())
+    expect panic_of(() => mixup.add(mixup.cat, :started, before.forever(own))) is none
+    expect panic_of(() => mixup.add(mixup.cat, :started, before.forever(other)))
+      == "the script uses a handle from another story"
+  }
+}
+
+test "another story's message can't be broadcast from outside" {
+  mixup = Mixup()
+  expect panic_of(() => mixup.broadcast(mixup.go)) is none
+  expect panic_of(() => mixup.broadcast(mixup.other_message)) == refused
+}
+
+test "another story's script or actor can't be explained or named" {
+  mixup = Mixup()
+  dog = mixup.other_character
+  expect panic_of(() => mixup.explain(mixup.cat, mixup.nap)) is none
+  expect panic_of(() => mixup.explain(mixup.cat, mixup.other_cat_script)) == refused
+  expect panic_of(() => mixup.explain(dog, mixup.other_character_script)) == refused
+  expect panic_of(() => { _ = Stage(mixup.story).name_of(dog.original()) }) == refused
+}
+
+test "a script can't be explained for a character that doesn't have it" {
+  var mixup = Mixup()
+  bird = mixup.story.add_character("Bird")
+  _ = mixup.story.add_script(bird, "sing", :started, Script())
+  expect panic_of(() => mixup.explain(bird, mixup.nap)) == refused
+}
+
+test "another story's handle that's in range is taken for this story's" {
+  var story = Story(), other = Story()
+  go = story.message("go")
+  cast(edit story, :heard(go), say("heard"))
+  var stage = started(story)
+  stage.broadcast(other.message("sit"))
+  expect play(edit stage, 1) == "heard"
+}
