@@ -9,6 +9,7 @@ pub type Script<Action: Owned + Copy, Condition: Owned + Copy = NoCondition> {
   // How deeply its `repeat` loops nest, which is how many counters a running copy needs.
   depth: Size,
 }
+  claim is_valid_code(@ops, @depth) and @depth <= @ops.size
 
 // Jumps are relative, and loops number their counters from the inside out, so code can be moved
 // into another script unchanged. An op that jumps back has to end the turn. That's what keeps an
@@ -39,6 +40,22 @@ type Op<Action: Owned + Copy, Condition: Owned + Copy> =
 
 type Repeat { times: Size, counter: Size, body_size: Size }
 
+// No jump leaves the code, and no loop uses a counter beyond the first `counter_count`.
+spec fn is_valid_code<Action: Owned + Copy, Condition: Owned + Copy>(
+  ops: [Op<Action, Condition>],
+  counter_count: Int,
+) -> Bool {
+  every at, op in ops {
+    match op {
+      :begin_repeat(repeat) => repeat.counter < counter_count
+      :end_repeat(repeat) => repeat.counter < counter_count and repeat.body_size <= at
+      :end_forever(back) | :end_repeat_until(back) => back <= at
+      :skip(count) | :skip_if(_, count) | :skip_unless(_, count) => at + count < ops.size
+      else => true
+    }
+  }
+}
+
 pub fn Script.new() -> Script<Action, Condition> { Script { ops: [], depth: 0 } }
 
 // Reports an action to the program that plays the story. The turn goes on.
@@ -58,7 +75,10 @@ pub fn Script.repeat(
   if times == 0 { return self }
   repeat = Repeat { times, counter: body.depth, body_size: body.ops.size }
   @depth = max(@depth, body.depth + 1)
-  @add(:begin_repeat(repeat)).then(body).add(:end_repeat(repeat))
+  @ops.push(:begin_repeat(repeat))
+  @ops.append(take body.ops)
+  @ops.push(:end_repeat(repeat))
+  self
 }
 
 // Runs the body until the script is stopped. The end of each pass ends the turn.
@@ -78,7 +98,11 @@ pub fn Script.repeat_until(
   take body: Script<Action, Condition>,
 ) -> Script<Action, Condition> {
   distance = body.ops.size + 1
-  @add(:skip_if(condition, distance)).then(body).add(:end_repeat_until(distance))
+  @depth = max(@depth, body.depth)
+  @ops.push(:skip_if(condition, distance))
+  @ops.append(take body.ops)
+  @ops.push(:end_repeat_until(distance))
+  self
 }
 
 // Asks once a round until the condition holds. If it already does, the turn goes on.
@@ -91,7 +115,10 @@ pub fn Script.if_then(
   take condition: Condition,
   take body: Script<Action, Condition>,
 ) -> Script<Action, Condition> {
-  @add(:skip_unless(condition, body.ops.size)).then(body)
+  @depth = max(@depth, body.depth)
+  @ops.push(:skip_unless(condition, body.ops.size))
+  @ops.append(take body.ops)
+  self
 }
 
 pub fn Script.if_else(
@@ -100,7 +127,12 @@ pub fn Script.if_else(
   take body: Script<Action, Condition>,
   take otherwise: Script<Action, Condition>,
 ) -> Script<Action, Condition> {
-  @if_then(condition, body.add(:skip(otherwise.ops.size))).then(otherwise)
+  @depth = max(@depth, max(body.depth, otherwise.depth))
+  @ops.push(:skip_unless(condition, body.ops.size + 1))
+  @ops.append(take body.ops)
+  @ops.push(:skip(otherwise.ops.size))
+  @ops.append(take otherwise.ops)
+  self
 }
 
 // When the round ends, every script that listens for the message starts, or starts over if it's
@@ -146,6 +178,8 @@ pub fn Script.then(take self, take next: Script<Action, Condition>) -> Script<Ac
 }
 
 fn Script.add(take self, take op: Op<Action, Condition>) -> Script<Action, Condition> {
+  proved require is_valid_code(@ops + [op], @depth)
+
   @ops.push(op)
   self
 }

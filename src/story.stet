@@ -25,6 +25,10 @@ pub type Story<Action: Owned + Copy, Condition: Owned + Copy = NoCondition> {
   roles: List<Role<Action, Condition>>,
   message_names: List<Text>,
 }
+  // Its scripts only name its own characters and messages.
+  claim every role in @roles {
+    every routine in role.routines { routine.stays_within(@roles.size, @message_names.size) }
+  }
 
 // What a character does. Its scripts' loops need `counter_count` counters between them.
 type Role<Action: Owned + Copy, Condition: Owned + Copy> {
@@ -32,6 +36,9 @@ type Role<Action: Owned + Copy, Condition: Owned + Copy> {
   routines: List<Routine<Action, Condition>>,
   counter_count: Size,
 }
+  claim every routine in @routines {
+    is_valid_code(routine.ops, @counter_count - routine.first_counter)
+  }
 
 // A script that's been given to a character.
 type Routine<Action: Owned + Copy, Condition: Owned + Copy> {
@@ -39,6 +46,16 @@ type Routine<Action: Owned + Copy, Condition: Owned + Copy> {
   trigger: Trigger,
   ops: List<Op<Action, Condition>>,
   first_counter: Size,
+}
+
+spec fn Routine.stays_within(self, character_count: Int, message_count: Int) -> Bool {
+  (@trigger is not :heard(message) or message.index < message_count) and every op in @ops {
+    match op {
+      :broadcast(sent) | :broadcast_and_wait(sent) => sent.index < message_count
+      :clone_of(character) => character.index < character_count
+      else => true
+    }
+  }
 }
 
 pub fn Story.new() -> Story<Action, Condition> { Story { roles: [], message_names: [] } }
