@@ -6,7 +6,7 @@
 
 pub module
 
-part src/script, src/story, src/kernel, src/world, src/explain, src/terms
+part src/script, src/story, src/kernel, src/world, src/explain, src/terms, src/soundness
 
 pub type Event<Action: Owned + Copy> =
   | acted(Actor, Action)
@@ -21,6 +21,9 @@ pub type Stage<Action: Owned + Copy, Condition: Owned + Copy = NoCondition> {
   story: Story<Action, Condition>,
   kernel: Kernel<Action, Condition>,
 }
+  claim @kernel.is_sound(@story) and @kernel.is_settled()
+  claim @kernel.runs_nothing_twice(@story)
+  claim every pub method { @pool_size() == (old self).pool_size() }
 
 // Sets aside the tasks for `max_clones` clones. Nothing runs until `start` or `broadcast` is
 // called.
@@ -28,6 +31,8 @@ pub fn Stage.new(
   take story: Story<Action, Condition>,
   max_clones: Size = default_max_clones,
 ) -> Stage<Action, Condition> {
+  claim result.pool_size() == max_clones
+
   kernel = Kernel<Action, Condition>.new(story, max_clones)
   Stage { story, kernel }
 }
@@ -80,4 +85,15 @@ pub fn Stage.play_frame_in<Action, Condition, W: World<Action, Condition>>(
 pub fn Stage.is_running(self) -> Bool { @kernel.is_running() }
 
 // The characters and then the clones, oldest first, which is the order of their turns.
-pub fn Stage.actors(self) -> List<Actor> { @kernel.cast().map(member => member.actor) }
+pub fn Stage.actors(self) -> List<Actor> {
+  // Nobody is on stage twice, and the order of two actors never changes.
+  claim every later in 0..result.size {
+    every earlier in 0..later { result[earlier].goes_before(result[later]) }
+  }
+
+  // All the originals are there, and no more clones than the pool holds.
+  claim 0 <= result.size - @story.roles.size <= @pool_size()
+  claim every place, actor in result { actor.is_clone() == (place >= @story.roles.size) }
+
+  @kernel.cast().map(member => member.actor)
+}

@@ -62,6 +62,9 @@ fn Member.new(index: u32, task_count: Size, counter_count: Size) -> Member {
 }
 
 fn Kernel.new(story: Story<Action, Condition>, max_clones: Size) -> Kernel<Action, Condition> {
+  claim result.is_sound(story) and result.is_settled()
+  claim result.members.size == story.roles.size + max_clones
+
   var members = List<Member>(), most_tasks: Size = 0, most_counters: Size = 0
   for index, role in story.roles {
     members.push(Member(u32(index), role.routines.size, role.counter_count))
@@ -89,6 +92,9 @@ fn Kernel.take_events(edit self) -> List<Event<Action>> {
 }
 
 fn Kernel.start(edit self, story: Story<Action, Condition>) {
+  proved require @is_sound(story)
+  claim @is_sound(story) and @members.size == old @members.size
+
   for edit member in @members[..story.roles.size] {
     for index, routine in story.routines(member.actor) {
       if routine.trigger is :started { member.tasks[index] = Task { state: :starting } }
@@ -97,22 +103,38 @@ fn Kernel.start(edit self, story: Story<Action, Condition>) {
 }
 
 fn Kernel.stop_all(edit self, story: Story<Action, Condition>) {
+  proved require @is_sound(story)
+  claim @is_sound(story) and @members.size == old @members.size
+
   for place in 0..story.roles.size { @stop_member(story, place) }
   for place in story.roles.size..@cast_size { @delete_clone(story, place) }
   for edit channel in @channels { channel.is_sent = false }
 }
 
 fn Kernel.stop_others(edit self, story: Story<Action, Condition>, place: Size, spared: Size) {
+  proved require @is_sound(story), place < @cast_size
+  claim @is_sound(story) and @members.size == old @members.size
+
   for index in 0..@members[place].tasks.size {
     if index != spared { @end_task(story, place, index, :stopped) }
   }
 }
 
 fn Kernel.stop_member(edit self, story: Story<Action, Condition>, place: Size) {
+  proved require @is_sound(story), place < @cast_size
+  claim @is_sound(story) and @members.size == old @members.size
+  claim @members[place].is_idle()
+
   for index in 0..@members[place].tasks.size { @end_task(story, place, index, :stopped) }
 }
 
 fn Kernel.make_clone(edit self, story: Story<Action, Condition>, parent: Actor) {
+  proved require @is_sound(story), story.has_character(parent.character)
+  claim @is_sound(story) and @members.size == old @members.size
+
+  // A clone is only refused if the pool is used up.
+  claim @cast_size == min(old @cast_size + 1, @members.size)
+
   if @cast_size == @members.size { return @events.push(:clone_refused(parent)) }
 
   @clones_made += 1
@@ -133,6 +155,9 @@ fn Kernel.make_clone(edit self, story: Story<Action, Condition>, parent: Actor) 
 
 // The clone keeps its place until the round ends, so that nobody moves while the round goes by.
 fn Kernel.delete_clone(edit self, story: Story<Action, Condition>, place: Size) {
+  proved require @is_sound(story), story.roles.size <= place < @cast_size
+  claim @is_sound(story) and @members.size == old @members.size
+
   if @members[place].is_deleted { return }
   @stop_member(story, place)
   @members[place].is_deleted = true
@@ -141,9 +166,15 @@ fn Kernel.delete_clone(edit self, story: Story<Action, Condition>, place: Size) 
 }
 
 // Moves the deleted clones back to the pool, and keeps the others in order.
-fn Kernel.recycle_clones(edit self) {
+fn Kernel.recycle_clones(edit self, story: Story<Action, Condition>) {
+  proved require @is_sound(story)
+  claim @is_sound(story) and @members.size == old @members.size
+
   var kept: Size = 0
   for place in 0..@cast_size {
+    invariant @is_sound(story) and min(place, story.roles.size) <= kept <= place
+    invariant every earlier in 0..place { @members[earlier].is_deleted == (earlier >= kept) }
+
     if @members[place].is_deleted { continue }
     if kept < place { @members.swap(kept, place) }
     kept += 1
@@ -161,6 +192,10 @@ fn Kernel.end_task(
   index: Size,
   ending: State,
 ) {
+  proved require @is_sound(story), place < @cast_size, index < @members[place].tasks.size
+  proved require ending is :finished | :stopped
+  claim @is_sound(story) and @members.size == old @members.size
+
   edit member = @members[place]
   if not member.tasks[index].is_running() { return }
   member.tasks[index].state = ending
@@ -179,7 +214,11 @@ fn Kernel.send(edit self, message: Message, sender: Instance?) -> Int {
 
 // Does what has to wait until no round is under way.
 fn Kernel.settle(edit self, story: Story<Action, Condition>) {
-  if @has_deletions { @recycle_clones() }
+  proved require @is_sound(story)
+  claim @is_sound(story) and @members.size == old @members.size
+  claim @is_settled()
+
+  if @has_deletions { @recycle_clones(story) }
 
   // This comes before the deliveries, or a loop that broadcasts in every round would hide from a
   // waiting script that its listeners had finished.
@@ -200,6 +239,9 @@ fn Channel.note_if_done(edit self) {
 }
 
 fn Kernel.restart_listeners(edit self, story: Story<Action, Condition>) {
+  proved require @is_sound(story), not @has_deletions
+  claim @is_sound(story) and @members.size == old @members.size
+
   for edit member in @members[..@cast_size] {
     for index, routine in story.routines(member.actor) {
       :heard(message) = routine.trigger else continue
@@ -222,6 +264,9 @@ fn Kernel.play_round(
   story: Story<Action, Condition>,
   holds: fn([Event<Action>], Actor, Condition) -> Bool,
 ) {
+  proved require @is_sound(story)
+  claim @is_sound(story) and @members.size == old @members.size
+  claim @is_settled()
   claim terminates
   claim Kernel.give_turns.calls.size == 1
   claim never uses Kernel.take_turn except [Kernel.give_turns]
@@ -235,6 +280,9 @@ fn Kernel.give_turns(
   story: Story<Action, Condition>,
   holds: fn([Event<Action>], Actor, Condition) -> Bool,
 ) {
+  proved require @is_sound(story)
+  claim @is_sound(story) and @members.size == old @members.size
+
   // Turns go strictly forward through the cast, so no task gets two.
   claim before Kernel.take_turn(_, _, place, index) {
     every Kernel.take_turn(_, _, earlier_place, earlier_index) returned _ {
@@ -253,14 +301,14 @@ fn Kernel.give_turns(
   cast_size = @cast_size
   for place in 0..cast_size {
     invariant every Kernel.take_turn(_, _, earlier_place, _) returned _ { earlier_place < place }
-    invariant @keeps_cast(old self)
+    invariant @is_sound(story) and @keeps_cast(old self)
 
     for index in 0..story.routines(@members[place].actor).size {
       invariant every Kernel.take_turn(_, _, earlier_place, earlier_index) returned _ {
         (earlier_place, earlier_index) < (place, index)
       }
 
-      invariant @keeps_cast(old self)
+      invariant @is_sound(story) and @keeps_cast(old self)
       invariant @has_skipped_nobody(old self, story, (place, index))
 
       edit task = @members[place].tasks[index]
@@ -287,8 +335,11 @@ fn Kernel.take_turn(
   index: Size,
   holds: fn([Event<Action>], Actor, Condition) -> Bool,
 ) {
+  proved require @is_sound(story), place < @cast_size
+
   // A task that's asleep, is waiting for listeners or has been stopped gets no turn.
   proved require @is_due(place, index)
+  claim @is_sound(story) and @members.size == old @members.size
   claim @only_stops(old self, place, index)
 
   actor = @members[place].actor
@@ -296,7 +347,8 @@ fn Kernel.take_turn(
   var at = @members[place].tasks[index].at
   while at < routine.ops.size {
     decreases routine.ops.size - at
-    invariant @only_stops(old self, place, index)
+    invariant @is_sound(story) and @only_stops(old self, place, index)
+    invariant @members[place].tasks[index].is_running() and at <= routine.ops.size
 
     match routine.ops[at] {
       :act(action) => @events.push(:acted(actor, action))

@@ -72,3 +72,27 @@ spec fn Kernel.only_stops(self, before: Kernel<Action, Condition>, place: Int, i
     }
   }
 }
+
+spec fn Stage.pool_size(self) -> Int { @kernel.members.size - @story.roles.size }
+
+spec fn Actor.goes_before(self, other: Actor) -> Bool {
+  (@clone_number, @character.index) < (other.clone_number, other.character.index)
+}
+
+spec fn Member.is_idle(self) -> Bool {
+  every task in @tasks { not task.is_running() }
+}
+
+// Each running task is one of its actor's scripts, and nothing else is running that script for
+// that actor, whether on stage or in the pool.
+spec fn Kernel.runs_nothing_twice(self, story: Story<Action, Condition>) -> Bool {
+  every place, member in @members {
+    every index, task in member.tasks {
+      if task.is_running() {
+        story.has_instance(member.actor, index) and every other_place, other in @members {
+          other_place == place or other.actor != member.actor or other.is_idle()
+        }
+      }
+    }
+  }
+}

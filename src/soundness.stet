@@ -1,0 +1,82 @@
+// What's true of the kernel between any two blocks of any script. None of this is compiled.
+
+part of turns
+
+spec fn Kernel.is_sound(self, story: Story<Action, Condition>) -> Bool {
+  @has_room(story)
+    and @is_in_order(story)
+    and @has_sound_tasks(story)
+    and @has_sound_channels(story)
+}
+
+// An original has a task and counters for each of its scripts, and a member of the pool has enough
+// to be anyone's clone.
+spec fn Kernel.has_room(self, story: Story<Action, Condition>) -> Bool {
+  story.roles.size <= @cast_size <= @members.size
+    and @channels.size == story.message_names.size
+    and every place, member in @members {
+      every character, role in story.roles {
+        if place == character or place >= story.roles.size {
+          member.tasks.size >= role.routines.size and member.counters.size >= role.counter_count
+        }
+      }
+    }
+}
+
+// The originals come first, and then the clones, oldest first.
+spec fn Kernel.is_in_order(self, story: Story<Action, Condition>) -> Bool {
+  @clones_made >= 0 and every place, member in @members {
+    if place < story.roles.size {
+      member.actor.character.index == place
+        and member.actor.clone_number == 0
+        and not member.is_deleted
+    } else if place < @cast_size {
+      member.actor.character.index < story.roles.size
+        and 0 < member.actor.clone_number <= @clones_made
+        and (@has_deletions or not member.is_deleted)
+        and every earlier in 0..place {
+          member.is_deleted
+            or @members[earlier].is_deleted
+            or @members[earlier].actor.clone_number < member.actor.clone_number
+        }
+    } else {
+      true
+    }
+  }
+}
+
+// Only someone who's on stage has a running task, and it's at a real position in a real script.
+spec fn Kernel.has_sound_tasks(self, story: Story<Action, Condition>) -> Bool {
+  every place, member in @members {
+    every index, task in member.tasks {
+      if task.is_running() {
+        place < @cast_size
+          and not member.is_deleted
+          and story.has_instance(member.actor, index)
+          and task.can_be_in(story.roles[member.actor.character.index].routines[index])
+          and (task.state is not :awaiting(message, _) or message.index < @channels.size)
+      }
+    }
+  }
+}
+
+spec fn Task.can_be_in<Action: Owned + Copy, Condition: Owned + Copy>(
+  self,
+  routine: Routine<Action, Condition>,
+) -> Bool {
+  @at <= routine.ops.size
+    and (@state is not :watching or routine.ops.get(@at) is some(:wait_until(_)))
+}
+
+spec fn Kernel.has_sound_channels(self, story: Story<Action, Condition>) -> Bool {
+  every channel in @channels {
+    if channel.last_sender is some(sender) { story.has_instance(sender.actor, sender.index) }
+  }
+}
+
+spec fn Story.has_instance(self, actor: Actor, index: Int) -> Bool {
+  actor.character.index < @roles.size and 0 <= index < @roles[actor.character.index].routines.size
+}
+
+// This is true between rounds.
+spec fn Kernel.is_settled(self) -> Bool { not @has_deletions }
