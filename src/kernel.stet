@@ -95,9 +95,13 @@ fn Kernel.start(edit self, story: Story<Action, Condition>) {
   proved require @is_sound(story)
   claim @is_sound(story) and @members.size == old @members.size
 
-  for edit member in @members[..story.roles.size] {
-    for index, routine in story.routines(member.actor) {
-      if routine.trigger is :started { member.tasks[index] = Task { state: :starting } }
+  for place, role in story.roles {
+    invariant @is_sound(story) and @members.size == old @members.size
+
+    for index, routine in role.routines {
+      invariant @is_sound(story) and @members.size == old @members.size
+
+      if routine.trigger is :started { @members[place].tasks[index] = Task { state: :starting } }
     }
   }
 }
@@ -242,19 +246,36 @@ fn Kernel.restart_listeners(edit self, story: Story<Action, Condition>) {
   proved require @is_sound(story), not @has_deletions
   claim @is_sound(story) and @members.size == old @members.size
 
-  for edit member in @members[..@cast_size] {
-    for index, routine in story.routines(member.actor) {
-      :heard(message) = routine.trigger else continue
-      edit channel = @channels[message.index]
-      if not channel.is_sent { continue }
-      edit task = member.tasks[index]
-      if not task.is_running() {
-        task = Task { state: :starting }
-        channel.running_listeners += 1
-      } else if task.state is not :starting {
-        task = Task { state: :starting, restarts: task.restarts + 1 }
+  for place in 0..@cast_size {
+    invariant @is_sound(story) and @members.size == old @members.size
+
+    for index, routine in story.routines(@members[place].actor) {
+      invariant @is_sound(story) and @members.size == old @members.size
+
+      if routine.trigger is :heard(message) and @channels[message.index].is_sent {
+        @restart_listener(story, place, index, message)
       }
     }
+  }
+}
+
+fn Kernel.restart_listener(
+  edit self,
+  story: Story<Action, Condition>,
+  place: Size,
+  index: Size,
+  message: Message,
+) {
+  proved require @is_sound(story), not @has_deletions, place < @cast_size
+  proved require story.hears(@members[place].actor, index, message.index)
+  claim @is_sound(story) and @members.size == old @members.size
+
+  edit task = @members[place].tasks[index]
+  if not task.is_running() {
+    task = Task { state: :starting }
+    @channels[message.index].running_listeners += 1
+  } else if task.state is not :starting {
+    task = Task { state: :starting, restarts: task.restarts + 1 }
   }
 }
 

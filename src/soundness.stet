@@ -7,6 +7,7 @@ spec fn Kernel.is_sound(self, story: Story<Action, Condition>) -> Bool {
     and @is_in_order(story)
     and @has_sound_tasks(story)
     and @has_sound_channels(story)
+    and @has_true_counts(story)
 }
 
 // An original has a task and counters for each of its scripts, and a member of the pool has enough
@@ -72,6 +73,24 @@ spec fn Kernel.has_sound_channels(self, story: Story<Action, Condition>) -> Bool
   every channel in @channels {
     if channel.last_sender is some(sender) { story.has_instance(sender.actor, sender.index) }
   }
+}
+
+spec fn Kernel.has_true_counts(self, story: Story<Action, Condition>) -> Bool {
+  every message, channel in @channels {
+    channel.running_listeners == @listener_count(story, message)
+  }
+}
+
+spec fn Kernel.listener_count(self, story: Story<Action, Condition>, message: Int) -> Int {
+  @members.sum(member => member.listener_count(story, message))
+}
+
+spec fn Member.listener_count<Action: Owned + Copy, Condition: Owned + Copy>(
+  self,
+  story: Story<Action, Condition>,
+  message: Int,
+) -> Int {
+  range_list(0, @tasks.size).count(index => @is_listening(story, index, message))
 }
 
 spec fn Story.has_instance(self, actor: Actor, index: Int) -> Bool {

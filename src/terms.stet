@@ -96,3 +96,20 @@ spec fn Kernel.runs_nothing_twice(self, story: Story<Action, Condition>) -> Bool
     }
   }
 }
+
+// Whether one of an actor's scripts is triggered by the message with this index.
+spec fn Story.hears(self, actor: Actor, index: Int, message: Int) -> Bool {
+  @has_instance(actor, index)
+    and @roles[actor.character.index].routines[index].trigger is :heard(heard)
+    and heard.index == message
+}
+
+// Whether a task is a listener of the message, and is running.
+spec fn Member.is_listening<Action: Owned + Copy, Condition: Owned + Copy>(
+  self,
+  story: Story<Action, Condition>,
+  index: Int,
+  message: Int,
+) -> Bool {
+  0 <= index < @tasks.size and @tasks[index].is_running() and story.hears(@actor, index, message)
+}
