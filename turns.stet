@@ -6,7 +6,7 @@
 
 pub module
 
-part src/script, src/story, src/kernel, src/world, src/explain, src/terms, src/soundness
+part src/script, src/story, src/kernel, src/world, src/explain, src/terms, src/soundness, src/lemmas
 
 pub type Event<Action: Owned + Copy> =
   | acted(Actor, Action)
@@ -23,6 +23,8 @@ pub type Stage<Action: Owned + Copy, Condition: Owned + Copy = NoCondition> {
 }
   claim @kernel.is_sound(@story) and @kernel.is_settled()
   claim @kernel.runs_nothing_twice(@story)
+  claim @kernel.holds_nobody_up_for_nothing(@story)
+  claim every pub method { @kernel.releases_nobody_early((old self).kernel, @story) }
   claim every pub method { @pool_size() == (old self).pool_size() }
 
 // Sets aside the tasks for `max_clones` clones. Nothing runs until `start` or `broadcast` is
@@ -40,11 +42,15 @@ pub fn Stage.new(
 // The green flag. Stops everything, and then starts the scripts whose trigger is `:started`.
 pub fn Stage.start(edit self) {
   @stop_all()
+  proof count_tells_if_any_runs(@kernel, @story)
   @kernel.start(@story)
+  proof count_tells_if_any_runs(@kernel, @story)
 }
 
 // The stop sign. Stops every script and deletes every clone. The next frame reports the deletions.
 pub fn Stage.stop_all(edit self) {
+  claim every member in @kernel.members { member.is_idle() }
+
   @kernel.stop_all(@story)
   @kernel.settle(@story)
 }

@@ -109,9 +109,21 @@ fn Kernel.start(edit self, story: Story<Action, Condition>) {
 fn Kernel.stop_all(edit self, story: Story<Action, Condition>) {
   proved require @is_sound(story)
   claim @is_sound(story) and @members.size == old @members.size
+  claim every member in @members { member.is_idle() }
+  claim every channel in @channels { not channel.is_sent }
 
-  for place in 0..story.roles.size { @stop_member(story, place) }
-  for place in story.roles.size..@cast_size { @delete_clone(story, place) }
+  for place in 0..story.roles.size {
+    invariant every earlier in 0..place { @members[earlier].is_idle() }
+
+    @stop_member(story, place)
+  }
+
+  for place in story.roles.size..@cast_size {
+    invariant every earlier in 0..place { @members[earlier].is_idle() }
+
+    @delete_clone(story, place)
+  }
+
   for edit channel in @channels { channel.is_sent = false }
 }
 
@@ -173,9 +185,18 @@ fn Kernel.delete_clone(edit self, story: Story<Action, Condition>, place: Size) 
 fn Kernel.recycle_clones(edit self, story: Story<Action, Condition>) {
   proved require @is_sound(story)
   claim @is_sound(story) and @members.size == old @members.size
+  claim identical(@members[..@cast_size], (old self).survivors())
 
   var kept: Size = 0
   for place in 0..@cast_size {
+    invariant identical(
+      @members[..kept],
+      (old @members)[..place].filter(member => not member.is_deleted),
+    )
+    invariant every later in place..@members.size {
+      identical(@members[later], (old @members)[later])
+    }
+
     invariant @is_sound(story) and min(place, story.roles.size) <= kept <= place
     invariant every earlier in 0..place { @members[earlier].is_deleted == (earlier >= kept) }
 
@@ -222,14 +243,72 @@ fn Kernel.settle(edit self, story: Story<Action, Condition>) {
   claim @is_sound(story) and @members.size == old @members.size
   claim @is_settled()
 
+  // Deleted clones leave, the listeners of each message that was sent start over, and that's all
+  // that happens to any task.
+  claim @cast_size == (old self).survivors().size
+  claim every place, member in (old self).survivors() {
+    @members[place].has_heard(member, old self, story)
+  }
+
+  // The earlier deliveries are done if no listener was running. The new one is too if there's no
+  // listener at all.
+  claim @channels.size == old @channels.size
+  claim every message, before in old @channels {
+    after = @channels[message]
+    after.delivered == before.delivered + Int(before.is_sent)
+      and after.done
+        == if (old self).has_running_listener(story, message) {
+          before.done
+        } else if @has_running_listener(story, message) {
+          before.delivered
+        } else {
+          after.delivered
+        }
+  }
+
+  claim @releases_nobody_early(old self, story) and @holds_nobody_up_for_nothing(story)
+
+  proof count_tells_if_any_runs(self, story)
   if @has_deletions { @recycle_clones(story) }
 
   // This comes before the deliveries, or a loop that broadcasts in every round would hide from a
   // waiting script that its listeners had finished.
-  for edit channel in @channels { channel.note_if_done() }
+  @note_done_deliveries(story)
+  proof count_tells_if_any_runs(self, story)
   if not @channels.any(channel => channel.is_sent) { return }
 
   @restart_listeners(story)
+  @number_deliveries(story)
+  proof count_tells_if_any_runs(self, story)
+}
+
+fn Kernel.note_done_deliveries(edit self, story: Story<Action, Condition>) {
+  proved require @is_sound(story)
+  claim @is_sound(story) and @channels.size == old @channels.size
+  claim every message, before in old @channels {
+    done = if before.running_listeners == 0 { before.delivered } else { before.done }
+    @channels[message] == Channel { ..before, done }
+  }
+
+  for edit channel in @channels { channel.note_if_done() }
+}
+
+fn Kernel.number_deliveries(edit self, story: Story<Action, Condition>) {
+  proved require @is_sound(story)
+  claim @is_sound(story) and @channels.size == old @channels.size
+  claim every message, before in old @channels {
+    after = @channels[message]
+    not after.is_sent
+      and after.running_listeners == before.running_listeners
+      and after.delivered == before.delivered + Int(before.is_sent)
+      and after.done
+        == if before.is_sent and before.running_listeners == 0 {
+          after.delivered
+        } else {
+          before.done
+        }
+  }
+
   for edit channel in @channels {
     if not channel.is_sent { continue }
     channel.is_sent = false
@@ -245,12 +324,46 @@ fn Channel.note_if_done(edit self) {
 fn Kernel.restart_listeners(edit self, story: Story<Action, Condition>) {
   proved require @is_sound(story), not @has_deletions
   claim @is_sound(story) and @members.size == old @members.size
+  claim @keeps_deliveries(old self)
+  claim every place in 0..@cast_size {
+    @members[place].has_heard((old @members)[place], old self, story)
+  }
 
   for place in 0..@cast_size {
-    invariant @is_sound(story) and @members.size == old @members.size
+    invariant @is_sound(story)
+      and @members.size == old @members.size
+      and @keeps_deliveries(old self)
+    invariant every other, member in @members {
+      if other < place {
+        member.has_heard((old @members)[other], old self, story)
+      } else {
+        identical(member, (old @members)[other])
+      }
+    }
 
     for index, routine in story.routines(@members[place].actor) {
-      invariant @is_sound(story) and @members.size == old @members.size
+      invariant @is_sound(story)
+        and @members.size == old @members.size
+        and @keeps_deliveries(old self)
+      invariant every other, member in @members {
+        before = (old @members)[other]
+        if other < place {
+          member.has_heard(before, old self, story)
+        } else if other > place {
+          identical(member, before)
+        } else {
+          member.actor == before.actor
+            and member.is_deleted == before.is_deleted
+            and member.tasks.size == before.tasks.size
+            and every at, task in member.tasks {
+              if at < index and (old self).is_calling(story, member.actor, at) {
+                task.is_restart_of(before.tasks[at])
+              } else {
+                task == before.tasks[at]
+              }
+            }
+        }
+      }
 
       if routine.trigger is :heard(message) and @channels[message.index].is_sent {
         @restart_listener(story, place, index, message)
@@ -288,6 +401,7 @@ fn Kernel.play_round(
   proved require @is_sound(story)
   claim @is_sound(story) and @members.size == old @members.size
   claim @is_settled()
+  claim @releases_nobody_early(old self, story) and @holds_nobody_up_for_nothing(story)
   claim terminates
   claim Kernel.give_turns.calls.size == 1
   claim never uses Kernel.take_turn except [Kernel.give_turns]
@@ -362,6 +476,11 @@ fn Kernel.take_turn(
   proved require @is_due(place, index)
   claim @is_sound(story) and @members.size == old @members.size
   claim @only_stops(old self, place, index)
+
+  // A script that waits for listeners waits for a delivery that hasn't been made yet.
+  claim if @state_of(place, index) is some(:awaiting(message, delivery)) {
+    delivery == @channels[message.index].delivered + 1
+  }
 
   actor = @members[place].actor
   routine = story.routines(actor)[index]

@@ -55,23 +55,36 @@ spec fn Kernel.has_sound_tasks(self, story: Story<Action, Condition>) -> Bool {
           and not member.is_deleted
           and story.has_instance(member.actor, index)
           and task.can_be_in(story.roles[member.actor.character.index].routines[index])
-          and (task.state is not :awaiting(message, _) or message.index < @channels.size)
+          and (task.state is not :awaiting(message, delivery) or @has_sent(message, delivery))
       }
     }
   }
+}
+
+// The delivery has been made, or will be when this round ends.
+spec fn Kernel.has_sent(self, message: Message, delivery: Int) -> Bool {
+  message.index < @channels.size
+    and delivery <= @channels[message.index].delivered + Int(@channels[message.index].is_sent)
 }
 
 spec fn Task.can_be_in<Action: Owned + Copy, Condition: Owned + Copy>(
   self,
   routine: Routine<Action, Condition>,
 ) -> Bool {
-  @at <= routine.ops.size
-    and (@state is not :watching or routine.ops.get(@at) is some(:wait_until(_)))
+  @at <= routine.ops.size and match @state {
+    :starting => @at == 0
+    :watching => routine.ops.get(@at) is some(:wait_until(_))
+    :awaiting(message, _) =>
+      routine.ops.get(@at - 1) is some(:broadcast_and_wait(sent)) and sent == message
+    else => true
+  }
 }
 
 spec fn Kernel.has_sound_channels(self, story: Story<Action, Condition>) -> Bool {
   every channel in @channels {
-    if channel.last_sender is some(sender) { story.has_instance(sender.actor, sender.index) }
+    0 <= channel.done <= channel.delivered
+      and (channel.last_sender is not some(sender)
+        or story.has_instance(sender.actor, sender.index))
   }
 }
 
@@ -98,4 +111,8 @@ spec fn Story.has_instance(self, actor: Actor, index: Int) -> Bool {
 }
 
 // This is true between rounds.
-spec fn Kernel.is_settled(self) -> Bool { not @has_deletions }
+spec fn Kernel.is_settled(self) -> Bool {
+  not @has_deletions and every channel in @channels {
+    not channel.is_sent and (channel.running_listeners > 0 or channel.done == channel.delivered)
+  }
+}
