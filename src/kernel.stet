@@ -108,7 +108,7 @@ fn Kernel.start(edit self, story: Story<Action, Condition>) {
 
 fn Kernel.stop_all(edit self, story: Story<Action, Condition>) {
   proved require @is_sound(story)
-  claim @is_sound(story) and @members.size == old @members.size
+  claim @is_sound(story) and @only_stops_in(old self, 0, @cast_size)
   claim every member in @members { member.is_idle() }
   claim every channel in @channels { not channel.is_sent }
 
@@ -128,8 +128,9 @@ fn Kernel.stop_all(edit self, story: Story<Action, Condition>) {
 }
 
 fn Kernel.stop_others(edit self, story: Story<Action, Condition>, place: Size, spared: Size) {
-  proved require @is_sound(story), place < @cast_size
-  claim @is_sound(story) and @members.size == old @members.size
+  proved require @is_sound(story), place < @cast_size, spared < @members[place].tasks.size
+  claim @is_sound(story) and @only_stops_in(old self, place, place + 1)
+  claim @members[place].tasks[spared] == old @members[place].tasks[spared]
 
   for index in 0..@members[place].tasks.size {
     if index != spared { @end_task(story, place, index, :stopped) }
@@ -138,7 +139,7 @@ fn Kernel.stop_others(edit self, story: Story<Action, Condition>, place: Size, s
 
 fn Kernel.stop_member(edit self, story: Story<Action, Condition>, place: Size) {
   proved require @is_sound(story), place < @cast_size
-  claim @is_sound(story) and @members.size == old @members.size
+  claim @is_sound(story) and @only_stops_in(old self, place, place + 1)
   claim @members[place].is_idle()
 
   for index in 0..@members[place].tasks.size { @end_task(story, place, index, :stopped) }
@@ -146,7 +147,7 @@ fn Kernel.stop_member(edit self, story: Story<Action, Condition>, place: Size) {
 
 fn Kernel.make_clone(edit self, story: Story<Action, Condition>, parent: Actor) {
   proved require @is_sound(story), story.has_character(parent.character)
-  claim @is_sound(story) and @members.size == old @members.size
+  claim @is_sound(story) and @only_stops_in(old self, 0, 0)
 
   // A clone is only refused if the pool is used up.
   claim @cast_size == min(old @cast_size + 1, @members.size)
@@ -172,7 +173,7 @@ fn Kernel.make_clone(edit self, story: Story<Action, Condition>, parent: Actor) 
 // The clone keeps its place until the round ends, so that nobody moves while the round goes by.
 fn Kernel.delete_clone(edit self, story: Story<Action, Condition>, place: Size) {
   proved require @is_sound(story), story.roles.size <= place < @cast_size
-  claim @is_sound(story) and @members.size == old @members.size
+  claim @is_sound(story) and @only_stops_in(old self, place, place + 1)
 
   if @members[place].is_deleted { return }
   @stop_member(story, place)
@@ -425,10 +426,17 @@ fn Kernel.give_turns(
     }
   }
 
-  // Whatever the others do with their turns, a task that's due gets its own, unless it's stopped.
-  claim every place in 0..old @cast_size {
-    every index in 0..(old self).script_count(story, place) {
-      if (old self).is_due(place, index) { @is_served(place, index) }
+  // Whatever the others do with their turns, a task that's due gets its own, unless a stop block
+  // stops it.
+  claim @has_skipped_nobody(old self, story, (old @cast_size, 0))
+
+  // Any other task sits the round out, with the same exception.
+  claim @has_disturbed_nobody(old self, story, (old @cast_size, 0))
+
+  // So loops and waits alone never cost anyone a turn.
+  claim story.has_stop_block() or every place in 0..old @cast_size {
+    every index in 0..(old @members)[place].tasks.size {
+      if (old self).is_due(place, index) { has_had_turn(place, index) }
     }
   }
 
@@ -436,14 +444,17 @@ fn Kernel.give_turns(
   cast_size = @cast_size
   for place in 0..cast_size {
     invariant every Kernel.take_turn(_, _, earlier_place, _) returned _ { earlier_place < place }
-    invariant @is_sound(story) and @keeps_cast(old self)
+    invariant @is_sound(story)
+    invariant @has_disturbed_nobody(old self, story, (place, 0))
+    invariant @has_skipped_nobody(old self, story, (place, 0))
 
     for index in 0..story.routines(@members[place].actor).size {
       invariant every Kernel.take_turn(_, _, earlier_place, earlier_index) returned _ {
         (earlier_place, earlier_index) < (place, index)
       }
 
-      invariant @is_sound(story) and @keeps_cast(old self)
+      invariant @is_sound(story)
+      invariant @has_disturbed_nobody(old self, story, (place, index))
       invariant @has_skipped_nobody(old self, story, (place, index))
 
       edit task = @members[place].tasks[index]
@@ -475,7 +486,15 @@ fn Kernel.take_turn(
   // A task that's asleep, is waiting for listeners or has been stopped gets no turn.
   proved require @is_due(place, index)
   claim @is_sound(story) and @members.size == old @members.size
-  claim @only_stops(old self, place, index)
+  claim @only_stops(old self, story, place, index)
+
+  // A turn stops at the first wait or loop end that it meets, and a script only ends at its last
+  // block or at one that stops it.
+  spec start = (old @members)[place].tasks[index].at
+  spec script = story.roles[(old @members)[place].actor.character.index].routines[index]
+  claim any last in 0..=script.ops.size {
+    script.can_reach(start, last) and script.can_end_turn(last, @members[place].tasks[index].state)
+  }
 
   // A script that waits for listeners waits for a delivery that hasn't been made yet.
   claim if @state_of(place, index) is some(:awaiting(message, delivery)) {
@@ -487,8 +506,13 @@ fn Kernel.take_turn(
   var at = @members[place].tasks[index].at
   while at < routine.ops.size {
     decreases routine.ops.size - at
-    invariant @is_sound(story) and @only_stops(old self, place, index)
+    invariant @is_sound(story) and @only_stops(old self, story, place, index)
     invariant @members[place].tasks[index].is_running() and at <= routine.ops.size
+    invariant every to in 0..=routine.ops.size {
+      if routine.can_reach(at, to) { routine.can_reach(start, to) }
+    }
+
+    invariant routine.can_reach(start, at)
 
     match routine.ops[at] {
       :act(action) => @events.push(:acted(actor, action))
