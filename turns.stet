@@ -25,6 +25,10 @@ pub type Stage<Action: Owned + Copy, Condition: Owned + Copy = NoCondition> {
   claim @kernel.runs_nothing_twice(@story)
   claim @kernel.holds_nobody_up_for_nothing(@story)
   claim every pub method { @kernel.releases_nobody_early((old self).kernel, @story) }
+  claim is_silent_after_deletions(@kernel.reported)
+  claim every pub method except [play_frame, play_frame_in] {
+    identical(@kernel.reported, old @kernel.reported)
+  }
   claim every pub method { @pool_size() == (old self).pool_size() }
 
 // Sets aside the tasks for `max_clones` clones. Nothing runs until `start` or `broadcast` is
@@ -65,6 +69,8 @@ pub fn Stage.broadcast(edit self, message: Message) {
 
 // Plays one round of a story that has no conditions, and returns what happened, in order.
 pub fn Stage.play_frame<Action, Condition: Unaskable>(edit self) -> List<Event<Action>> {
+  claim identical(@kernel.reported, old @kernel.reported + result)
+
   @kernel.play_round(@story, (_, _, condition) => condition.ask())
   @kernel.take_events()
 }
@@ -75,6 +81,8 @@ pub fn Stage.play_frame_in<Action, Condition, W: World<Action, Condition>>(
   edit self,
   edit world: W,
 ) -> List<Event<Action>> {
+  claim identical(@kernel.reported, old @kernel.reported + result)
+
   var applied: Size = 0
   @kernel.play_round(@story, (so_far, actor, condition) => {
     for event in so_far[applied..] { world.apply(event) }
@@ -100,6 +108,11 @@ pub fn Stage.actors(self) -> List<Actor> {
   // All the originals are there, and no more clones than the pool holds.
   claim 0 <= result.size - @story.roles.size <= @pool_size()
   claim every place, actor in result { actor.is_clone() == (place >= @story.roles.size) }
+
+  // A deleted clone never comes back.
+  claim every event in @kernel.reported {
+    if event is :deleted(clone) { not result.has(clone) }
+  }
 
   @kernel.cast().map(member => member.actor)
 }

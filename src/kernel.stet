@@ -11,6 +11,8 @@ type Kernel<Action: Owned + Copy, Condition: Owned + Copy> {
   has_deletions: Bool = false,  // Some member on stage is marked as deleted.
   channels: List<Channel>,      // There's one for each message.
   events: List<Event<Action>> = [],
+  // These are the earlier frames' events.
+  reported: ProofOnly<List<Event<Action>>> = proof_only([]),
 }
 
 // An actor has exactly one task for each of its scripts, at the script's index, so there's nowhere
@@ -86,6 +88,7 @@ fn Kernel.is_running(self) -> Bool {
 }
 
 fn Kernel.take_events(edit self) -> List<Event<Action>> {
+  @reported = proof_only(@reported + @events)
   events = replace(edit @events, [])
   @events.reserve(events.size)  // The next frame is likely to be as busy as this one.
   events
@@ -146,7 +149,7 @@ fn Kernel.stop_member(edit self, story: Story<Action, Condition>, place: Size) {
 }
 
 fn Kernel.make_clone(edit self, story: Story<Action, Condition>, parent: Actor) {
-  proved require @is_sound(story), story.has_character(parent.character)
+  proved require @is_sound(story), story.has_character(parent.character), not @is_gone(parent)
   claim @is_sound(story) and @only_stops_in(old self, 0, 0)
 
   // A clone is only refused if the pool is used up.
@@ -155,19 +158,36 @@ fn Kernel.make_clone(edit self, story: Story<Action, Condition>, parent: Actor) 
   if @cast_size == @members.size { return @events.push(:clone_refused(parent)) }
 
   @clones_made += 1
-  edit member = @members[@cast_size]
-  member.actor = Actor { character: parent.character, clone_number: @clones_made }
-  member.is_deleted = false
-  for index, routine in story.routines(parent) {
-    member.tasks[index] = if routine.trigger is :cloned {
-      Task { state: :starting }
-    } else {
-      Task {}
+  clone = Actor { character: parent.character, clone_number: @clones_made }
+  @members[@cast_size].become(story, clone)
+  @events.push(:cloned(parent, clone))
+  @cast_size += 1
+}
+
+fn Member.become<Action: Owned + Copy, Condition: Owned + Copy>(
+  edit self,
+  story: Story<Action, Condition>,
+  clone: Actor,
+) {
+  proved require @is_idle(), story.has_character(clone.character)
+  proved require story.roles[clone.character.index].routines.size <= @tasks.size
+  claim @actor == clone and not @is_deleted
+  claim @tasks.size == old @tasks.size and @counters.size == old @counters.size
+  claim every index, task in @tasks {
+    if task.is_running() {
+      story.has_instance(clone, index) and task.state is :starting and task.at == 0
     }
   }
 
-  @events.push(:cloned(parent, member.actor))
-  @cast_size += 1
+  claim every message in 0..story.message_names.size {
+    @listener_count(story, message) == 0 and (old self).listener_count(story, message) == 0
+  }
+
+  @actor = clone
+  @is_deleted = false
+  for index, routine in story.routines(clone) {
+    @tasks[index] = if routine.trigger is :cloned { Task { state: :starting } } else { Task {} }
+  }
 }
 
 // The clone keeps its place until the round ends, so that nobody moves while the round goes by.
@@ -515,7 +535,7 @@ fn Kernel.take_turn(
     invariant routine.can_reach(start, at)
 
     match routine.ops[at] {
-      :act(action) => @events.push(:acted(actor, action))
+      :act(action) => @act(story, place, action)
       :wait(frames) => return @pause(place, index, sleep_for(frames - 1), at + 1)
       :begin_repeat(repeat) => {
         @members[place].counters[routine.first_counter + repeat.counter] = repeat.times
@@ -551,6 +571,13 @@ fn Kernel.take_turn(
   }
 
   @end_task(story, place, index, :finished)
+}
+
+fn Kernel.act(edit self, story: Story<Action, Condition>, place: Size, take action: Action) {
+  proved require @is_sound(story), place < @cast_size, not @members[place].is_deleted
+  claim @is_sound(story)
+
+  @events.push(:acted(@members[place].actor, action))
 }
 
 fn Kernel.pause(edit self, place: Size, index: Size, state: State, at: Size) {

@@ -8,6 +8,7 @@ spec fn Kernel.is_sound(self, story: Story<Action, Condition>) -> Bool {
     and @has_sound_tasks(story)
     and @has_sound_channels(story)
     and @has_true_counts(story)
+    and @has_no_ghosts()
 }
 
 // An original has a task and counters for each of its scripts, and a member of the pool has enough
@@ -104,6 +105,21 @@ spec fn Member.listener_count<Action: Owned + Copy, Condition: Owned + Copy>(
   message: Int,
 ) -> Int {
   range_list(0, @tasks.size).count(index => @is_listening(story, index, message))
+}
+
+spec fn Kernel.has_no_ghosts(self) -> Bool {
+  is_silent_after_deletions(@history()) and every event in @history() {
+    if event is :deleted(clone) { @is_gone(clone) }
+  }
+}
+
+spec fn Kernel.history(self) -> [Event<Action>] { @reported + @events }
+
+// The clone's number has been used up, and nobody on stage has it.
+spec fn Kernel.is_gone(self, clone: Actor) -> Bool {
+  0 < clone.clone_number <= @clones_made and every place, member in @members {
+    place >= @cast_size or member.is_deleted or member.actor.clone_number != clone.clone_number
+  }
 }
 
 spec fn Story.has_instance(self, actor: Actor, index: Int) -> Bool {

@@ -313,3 +313,17 @@ spec fn Kernel.keeps_deliveries(self, before: Kernel<Action, Condition>) -> Bool
         or channel.running_listeners == before.channels[message].running_listeners)
   }
 }
+
+// Once a clone's deletion has been reported, no later event has anything to do with it.
+spec fn is_silent_after_deletions<Action: Owned + Copy>(events: [Event<Action>]) -> Bool {
+  every later, event in events {
+    every earlier in 0..later {
+      if events[earlier] is :deleted(clone) {
+        match event {
+          :acted(actor, _) | :clone_refused(actor) | :deleted(actor) => actor != clone
+          :cloned(parent, child) => parent != clone and child != clone
+        }
+      }
+    }
+  }
+}
