@@ -37,6 +37,7 @@ pub fn Stage.new(
   take story: Story<Action, Condition>,
   max_clones: Size = default_max_clones,
 ) -> Stage<Action, Condition> {
+  claim never panics
   claim result.pool_size() == max_clones
 
   kernel = Kernel<Action, Condition>.new(story, max_clones)
@@ -45,6 +46,8 @@ pub fn Stage.new(
 
 // The green flag. Stops everything, and then starts the scripts whose trigger is `:started`.
 pub fn Stage.start(edit self) {
+  claim never panics except [out_of_numbers]
+
   @stop_all()
   proof count_tells_if_any_runs(@kernel, @story)
   @kernel.start(@story)
@@ -53,6 +56,7 @@ pub fn Stage.start(edit self) {
 
 // The stop sign. Stops every script and deletes every clone. The next frame reports the deletions.
 pub fn Stage.stop_all(edit self) {
+  claim never panics except [out_of_numbers]
   claim every member in @kernel.members { member.is_idle() }
 
   @kernel.stop_all(@story)
@@ -62,6 +66,7 @@ pub fn Stage.stop_all(edit self) {
 // Broadcasts from outside the story, as for a key press. The listeners start in the next frame.
 pub fn Stage.broadcast(edit self, message: Message) {
   require @story.has_message(message), "the message is from another story"
+  claim never panics except [out_of_numbers]
 
   _ = @kernel.send(message, none)
   @kernel.settle(@story)
@@ -69,6 +74,7 @@ pub fn Stage.broadcast(edit self, message: Message) {
 
 // Plays one round of a story that has no conditions, and returns what happened, in order.
 pub fn Stage.play_frame<Action, Condition: Unaskable>(edit self) -> List<Event<Action>> {
+  claim never panics except [out_of_numbers, NoCondition.ask]
   claim identical(@kernel.reported, old @kernel.reported + result)
 
   @kernel.play_round(@story, (_, _, condition) => condition.ask())
@@ -85,21 +91,26 @@ pub fn Stage.play_frame_in<Action, Condition, W: World<Action, Condition>>(
 
   var applied: Size = 0
   @kernel.play_round(@story, (so_far, actor, condition) => {
-    for event in so_far[applied..] { world.apply(event) }
-    applied = so_far.size
+    catch_up<Action, Condition, W>(edit world, so_far, edit applied)
     world.holds(actor, condition)
   })
 
   events = @kernel.take_events()
-  for event in events[applied..] { world.apply(event) }
+  catch_up<Action, Condition, W>(edit world, events, edit applied)
   events
 }
 
 // Whether any script is running, even if it's only waiting.
-pub fn Stage.is_running(self) -> Bool { @kernel.is_running() }
+pub fn Stage.is_running(self) -> Bool {
+  claim never panics
+
+  @kernel.is_running()
+}
 
 // The characters and then the clones, oldest first, which is the order of their turns.
 pub fn Stage.actors(self) -> List<Actor> {
+  claim never panics
+
   // Nobody is on stage twice, and the order of two actors never changes.
   claim every later in 0..result.size {
     every earlier in 0..later { result[earlier].goes_before(result[later]) }

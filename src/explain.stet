@@ -31,6 +31,8 @@ const named_listeners = 3
 
 // Explains every script that's in the middle of a wait or keeps starting over, in turn order.
 pub fn Stage.explanations<Action, Condition: Shown>(self) -> List<Explanation> {
+  claim never panics except [out_of_numbers, NoCondition.text]
+
   var found = List<Explanation>(), groups = Map<u32, Text>()
   for member in @kernel.cast() {
     for index in 0..@story.routines(member.actor).size {
@@ -52,6 +54,7 @@ pub fn Stage.explain<Action, Condition: Shown>(
 ) -> Explanation? {
   require script.character == actor.character, "the script belongs to another character"
   require @story.has_script(script), "the script is from another story"
+  claim never panics except [out_of_numbers, NoCondition.text]
 
   member = try @kernel.cast().first_where(member => member.actor == actor)
   var groups = Map<u32, Text>()
@@ -61,12 +64,15 @@ pub fn Stage.explain<Action, Condition: Shown>(
 // The name that explanations use, such as "Cat" or "Cat clone 3". The clone may have been deleted.
 pub fn Stage.name_of(self, actor: Actor) -> Text {
   require @story.has_character(actor.character), "the actor is from another story"
+  claim never panics
 
   name = @story.roles[actor.character.index].name
   if actor.is_clone() { "{name} clone {actor.clone_number}" } else { name }
 }
 
 fn Stage.status(self, task: Task) -> Status {
+  proved require task.state is not :awaiting(message, _) or @story.has_message(message)
+
   match task.state {
     :not_started => :not_started
     :finished => :finished
@@ -91,6 +97,8 @@ fn Stage.explanation<Action, Condition: Shown>(
   index: Size,
   edit groups: Map<u32, Text>,
 ) -> Explanation {
+  proved require @kernel.cast().has(member), @story.has_instance(member.actor, index)
+
   actor = member.actor
   task = member.tasks[index]
   routine = @story.routines(actor)[index]
@@ -123,6 +131,8 @@ fn Stage.explanation<Action, Condition: Shown>(
 }
 
 fn Stage.why_not_started(self, actor: Actor, trigger: Trigger) -> Text {
+  proved require trigger is not :heard(message) or @story.has_message(message)
+
   match trigger {
     :started if actor.is_clone() => "only runs for the original"
     :started => "is waiting for the story to start"
@@ -133,6 +143,8 @@ fn Stage.why_not_started(self, actor: Actor, trigger: Trigger) -> Text {
 
 // Every delivery reaches every listener, so the message's last sender is the one that restarted it.
 fn Stage.why_restarted(self, message: Message, restarts: Int) -> Text {
+  proved require @story.has_message(message)
+
   sender = @kernel.channels[message.index].last_sender.map(instance => @name(instance))
     else "outside the story"
   "It has started over {restarts.with_noun("time", "times")} without finishing, because each "
@@ -140,15 +152,26 @@ fn Stage.why_restarted(self, message: Message, restarts: Int) -> Text {
 }
 
 fn Stage.running_listeners(self, message: Message) -> Text {
+  proved require @kernel.has_running_listener(@story, message.index)
+
   var names = List<Text>(), others = 0
-  for member in @kernel.cast() {
+  for place, member in @kernel.cast() {
+    invariant names.size > 0 or every earlier in 0..place {
+      every index in 0..@kernel.members[earlier].tasks.size {
+        not @kernel.members[earlier].is_listening(@story, index, message.index)
+      }
+    }
+
     for index, routine in @story.routines(member.actor) {
+      invariant names.size > 0
+        or every earlier in 0..index { not member.is_listening(@story, earlier, message.index) }
+
       task = member.tasks[index]
       if routine.trigger != :heard(message) or not task.is_running() { continue }
       if names.size < named_listeners {
         names.push(@name(Instance { actor: member.actor, index }) + routine.warning(task))
       } else {
-        others += 1
+        others = one_more(others)
       }
     }
   }
@@ -160,12 +183,16 @@ fn Stage.running_listeners(self, message: Message) -> Text {
 
 // Points out a listener that may never finish.
 fn Routine.warning(self, task: Task) -> Text {
+  proved require task.at <= @ops.size
+
   if @is_in_forever(task.at) { return " (which is in a forever loop)" }
   if task.restarts < notable_restarts { return "" }
   " (which has started over {task.restarts} times)"
 }
 
 fn Routine.is_in_forever(self, at: Size) -> Bool {
+  proved require at <= @ops.size
+
   for distance, op in @ops[at..] {
     if op is :end_forever(back) and back >= distance { return true }
   }
@@ -174,8 +201,14 @@ fn Routine.is_in_forever(self, at: Size) -> Bool {
 }
 
 fn Stage.name(self, instance: Instance) -> Text {
+  proved require @story.has_instance(instance.actor, instance.index)
+
   routine = @story.routines(instance.actor)[instance.index]
   "{@name_of(instance.actor)}'s \"{routine.name}\""
 }
 
-fn Stage.quoted(self, message: Message) -> Text { "\"{@story.message_names[message.index]}\"" }
+fn Stage.quoted(self, message: Message) -> Text {
+  proved require @story.has_message(message)
+
+  "\"{@story.message_names[message.index]}\""
+}

@@ -51,9 +51,12 @@ type Channel {
 
 fn Task.is_running(self) -> Bool { @state is not (:not_started | :finished | :stopped) }
 
-fn sleep_for(rounds: Int) -> State {
-  if rounds > 0 { :sleeping(rounds) } else { :ready }
+// The task's next turn is this many rounds after the current one, and at least 1.
+fn wake_in(rounds: Size) -> State {
+  if rounds > 1 { :sleeping(rounds - 1) } else { :ready }
 }
+
+fn one_more(count: Int) -> Int { count.checked_add(1) else out_of_numbers() }
 
 fn Member.new(index: u32, task_count: Size, counter_count: Size) -> Member {
   Member {
@@ -81,9 +84,15 @@ fn Kernel.new(story: Story<Action, Condition>, max_clones: Size) -> Kernel<Actio
   Kernel { members, cast_size: story.roles.size, channels }
 }
 
-fn Kernel.cast(self) -> [Member] { @members[..@cast_size] }
+fn Kernel.cast(self) -> [Member] {
+  proved require @cast_size <= @members.size
+
+  @members[..@cast_size]
+}
 
 fn Kernel.is_running(self) -> Bool {
+  proved require @cast_size <= @members.size
+
   @cast().any(member => member.tasks.any(task => task.is_running()))
 }
 
@@ -157,7 +166,7 @@ fn Kernel.make_clone(edit self, story: Story<Action, Condition>, parent: Actor) 
 
   if @cast_size == @members.size { return @events.push(:clone_refused(parent)) }
 
-  @clones_made += 1
+  @clones_made = one_more(@clones_made)
   clone = Actor { character: parent.character, clone_number: @clones_made }
   @members[@cast_size].become(story, clone)
   @events.push(:cloned(parent, clone))
@@ -252,10 +261,12 @@ fn Kernel.end_task(
 
 // Returns the number of the delivery that will carry the broadcast.
 fn Kernel.send(edit self, message: Message, sender: Instance?) -> Int {
+  proved require message.index < @channels.size
+
   edit channel = @channels[message.index]
   channel.is_sent = true
   channel.last_sender = sender
-  channel.delivered + 1
+  one_more(channel.delivered)
 }
 
 // Does what has to wait until no round is under way.
@@ -333,7 +344,7 @@ fn Kernel.number_deliveries(edit self, story: Story<Action, Condition>) {
   for edit channel in @channels {
     if not channel.is_sent { continue }
     channel.is_sent = false
-    channel.delivered += 1
+    channel.delivered = one_more(channel.delivered)
     channel.note_if_done()  // There may be no listeners.
   }
 }
@@ -407,9 +418,10 @@ fn Kernel.restart_listener(
   edit task = @members[place].tasks[index]
   if not task.is_running() {
     task = Task { state: :starting }
-    @channels[message.index].running_listeners += 1
+    edit channel = @channels[message.index]
+    channel.running_listeners = one_more(channel.running_listeners)
   } else if task.state is not :starting {
-    task = Task { state: :starting, restarts: task.restarts + 1 }
+    task = Task { state: :starting, restarts: one_more(task.restarts) }
   }
 }
 
@@ -481,7 +493,7 @@ fn Kernel.give_turns(
       match task.state {
         :not_started | :finished | :stopped => continue
         :sleeping(rounds) => {
-          task.state = sleep_for(rounds - 1)
+          task.state = wake_in(rounds)
           continue
         }
         :awaiting(message, delivery) => if @channels[message.index].done < delivery { continue }
@@ -536,15 +548,15 @@ fn Kernel.take_turn(
 
     match routine.ops[at] {
       :act(action) => @act(story, place, action)
-      :wait(frames) => return @pause(place, index, sleep_for(frames - 1), at + 1)
+      :wait(frames) => return @pause(place, index, wake_in(frames), at + 1)
       :begin_repeat(repeat) => {
         @members[place].counters[routine.first_counter + repeat.counter] = repeat.times
       }
       :end_repeat(repeat) => {
         edit passes_left = @members[place].counters[routine.first_counter + repeat.counter]
+        if passes_left <= 1 { return @pause(place, index, :ready, at + 1) }
         passes_left -= 1
-        next = if passes_left > 0 { at - repeat.body_size } else { at + 1 }
-        return @pause(place, index, :ready, next)
+        return @pause(place, index, :ready, at - repeat.body_size)
       }
       :begin_forever => {}
       :end_forever(back) | :end_repeat_until(back) => return @pause(place, index, :ready, at - back)
@@ -581,6 +593,8 @@ fn Kernel.act(edit self, story: Story<Action, Condition>, place: Size, take acti
 }
 
 fn Kernel.pause(edit self, place: Size, index: Size, state: State, at: Size) {
+  proved require @state_of(place, index) is not none
+
   edit task = @members[place].tasks[index]
   task.state = state
   task.at = at

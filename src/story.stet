@@ -25,6 +25,7 @@ pub type Story<Action: Owned + Copy, Condition: Owned + Copy = NoCondition> {
   roles: List<Role<Action, Condition>>,
   message_names: List<Text>,
 }
+  claim @roles.size <= 1 << 32
   // Its scripts only name its own characters and messages.
   claim every role in @roles {
     every routine in role.routines { routine.stays_within(@roles.size, @message_names.size) }
@@ -36,6 +37,7 @@ type Role<Action: Owned + Copy, Condition: Owned + Copy> {
   routines: List<Routine<Action, Condition>>,
   counter_count: Size,
 }
+  claim @routines.size <= 1 << 32
   claim every routine in @routines {
     is_valid_code(routine.ops, @counter_count - routine.first_counter)
   }
@@ -63,7 +65,7 @@ pub fn Story.new() -> Story<Action, Condition> { Story { roles: [], message_name
 // Characters take their turns in the order that they're added.
 pub fn Story.add_character(edit self, name: Str) -> Character {
   @roles.push(Role { name, routines: [], counter_count: 0 })
-  Character { index: u32(@roles.size - 1) }
+  Character { index: handle_index(@roles.size - 1) }
 }
 
 // Returns the message with this name, and adds it if it's new.
@@ -73,7 +75,7 @@ pub fn Story.message(edit self, name: Str) -> Message {
     @message_names.size - 1
   }
 
-  Message { index: u32(index) }
+  Message { index: handle_index(index) }
 }
 
 // A character's scripts take their turns in the order that they're added.
@@ -95,15 +97,22 @@ pub fn Story.add_script(
 
   edit role = @roles[character.index]
   first_counter = role.counter_count
-  role.counter_count += script.depth
+  role.counter_count = Size.of(first_counter + script.depth) else out_of_numbers()
   role.routines.push(Routine { name, trigger, ops: take script.ops, first_counter })
-  ScriptId { character, index: u32(role.routines.size - 1) }
+  ScriptId { character, index: handle_index(role.routines.size - 1) }
 }
 
 pub fn Character.original(self) -> Actor { Actor { character: self, clone_number: 0 } }
 pub fn Actor.is_clone(self) -> Bool { @clone_number > 0 }
 
+fn handle_index(position: Size) -> u32 { u32.of(position) else out_of_numbers() }
+
+// This takes 2^32 characters, messages or scripts, or 2^63 clones, deliveries or restarts.
+fn out_of_numbers() -> never { panic("the story has too many of something to count") }
+
 fn Story.routines(self, actor: Actor) -> [Routine<Action, Condition>] {
+  proved require @has_character(actor.character)
+
   @roles[actor.character.index].routines
 }
 

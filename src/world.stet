@@ -7,6 +7,18 @@ pub trait World<Action: Owned + Copy, Condition: Owned + Copy> {
   holds(self, actor: Actor, condition: Condition) -> Bool
 }
 
+// Gives the world the events that it hasn't had yet.
+fn catch_up<Action: Owned + Copy, Condition: Owned + Copy, W: World<Action, Condition>>(
+  edit world: W,
+  events: [Event<Action>],
+  edit applied: Size,
+) {
+  while applied < events.size {
+    world.apply(events[applied])
+    applied += 1
+  }
+}
+
 // The Condition of a story that asks about nothing. No value of this type can be made.
 pub type NoCondition { unmakeable: Bool }
 

@@ -1,0 +1,32 @@
+// Asks for a proof of every index, sum and conversion in the package. The `must` line isn't in
+// turns.stet, because there it would make each importer's release prove all of this again.
+
+must only panic explicitly
+
+import ./turns { Actor, Event, World }
+
+pub type Action = say(Text) | hop
+pub type Condition = is_lit | is_clone
+
+// It can't panic, so any panic in a frame would be the kernel's.
+pub type Lamp { is_lit: Bool }
+
+Lamp is World<Action, Condition> {
+  fn apply(edit self, event: Event<Action>) {
+    if event is :acted(_, :hop) { @is_lit = not @is_lit }
+  }
+
+  fn holds(self, actor: Actor, condition: Condition) -> Bool {
+    match condition {
+      :is_lit => @is_lit
+      :is_clone => actor.is_clone()
+    }
+  }
+}
+
+// `play_frame_in` can't claim this itself, since a caller's world may panic.
+pub fn play_frame_in_a_world(edit stage: turns.Stage<Action, Condition>, edit lamp: Lamp) {
+  claim never panics except [turns.out_of_numbers]
+
+  _ = stage.play_frame_in(edit lamp)
+}
