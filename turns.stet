@@ -76,6 +76,7 @@ pub fn Stage.broadcast(edit self, message: Message) {
 pub fn Stage.play_frame<Action, Condition: Unaskable>(edit self) -> List<Event<Action>> {
   claim never panics except [out_of_numbers, NoCondition.ask]
   claim identical(@kernel.reported, old @kernel.reported + result)
+  claim never uses Kernel.end_task except [Kernel.give_turns]
 
   @kernel.play_round(@story, (_, _, condition) => condition.ask())
   @kernel.take_events()
@@ -88,6 +89,7 @@ pub fn Stage.play_frame_in<Action, Condition, W: World<Action, Condition>>(
   edit world: W,
 ) -> List<Event<Action>> {
   claim identical(@kernel.reported, old @kernel.reported + result)
+  claim never uses Kernel.end_task except [Kernel.give_turns]
 
   var applied: Size = 0
   @kernel.play_round(@story, (so_far, actor, condition) => {

@@ -150,12 +150,15 @@ spec fn Routine.can_end_turn(self, at: Int, state: State) -> Bool {
   }
 }
 
-// Nobody has moved or left, and no delivery has been marked as done.
+// Nobody has moved or left, and no delivery has been made or marked as done.
 spec fn Kernel.keeps_cast(self, before: Kernel<Action, Condition>) -> Bool {
   @members.size == before.members.size
     and @cast_size >= before.cast_size
     and @channels.size == before.channels.size
-    and (every at in 0..@channels.size { @channels[at].done == before.channels[at].done })
+    and (every at in 0..@channels.size {
+      @channels[at].done == before.channels[at].done
+        and @channels[at].delivered == before.channels[at].delivered
+    })
     and every place in 0..min(before.cast_size, @members.size) {
       @members[place].actor == before.members[place].actor
         and @members[place].tasks.size == before.members[place].tasks.size
