@@ -362,40 +362,10 @@ fn Kernel.restart_listeners(edit self, story: Story<Action, Condition>) {
   }
 
   for place in 0..@cast_size {
-    invariant @is_sound(story)
-      and @members.size == old @members.size
-      and @keeps_deliveries(old self)
-    invariant every other, member in @members {
-      if other < place {
-        member.has_heard((old @members)[other], old self, story)
-      } else {
-        identical(member, (old @members)[other])
-      }
-    }
+    invariant @is_sound(story) and @has_called_up_to(old self, story, (place, 0))
 
     for index, routine in story.routines(@members[place].actor) {
-      invariant @is_sound(story)
-        and @members.size == old @members.size
-        and @keeps_deliveries(old self)
-      invariant every other, member in @members {
-        before = (old @members)[other]
-        if other < place {
-          member.has_heard(before, old self, story)
-        } else if other > place {
-          identical(member, before)
-        } else {
-          member.actor == before.actor
-            and member.is_deleted == before.is_deleted
-            and member.tasks.size == before.tasks.size
-            and every at, task in member.tasks {
-              if at < index and (old self).is_calling(story, member.actor, at) {
-                task.is_restart_of(before.tasks[at])
-              } else {
-                task == before.tasks[at]
-              }
-            }
-        }
-      }
+      invariant @is_sound(story) and @has_called_up_to(old self, story, (place, index))
 
       if routine.trigger is :heard(message) and @channels[message.index].is_sent {
         @restart_listener(story, place, index, message)
@@ -547,7 +517,7 @@ fn Kernel.take_turn(
     invariant routine.can_reach(start, at)
 
     match routine.ops[at] {
-      :act(action) => @act(story, place, action)
+      :act(action) => @act(story, actor, action)
       :wait(frames) => return @pause(place, index, wake_in(frames), at + 1)
       :begin_repeat(repeat) => {
         @members[place].counters[routine.first_counter + repeat.counter] = repeat.times
@@ -585,11 +555,16 @@ fn Kernel.take_turn(
   @end_task(story, place, index, :finished)
 }
 
-fn Kernel.act(edit self, story: Story<Action, Condition>, place: Size, take action: Action) {
-  proved require @is_sound(story), place < @cast_size, not @members[place].is_deleted
+inline fn Kernel.act(
+  edit self,
+  story: Story<Action, Condition>,
+  actor: Actor,
+  take action: Action,
+) {
+  proved require @is_sound(story), not @is_gone(actor)
   claim @is_sound(story)
 
-  @events.push(:acted(@members[place].actor, action))
+  @events.push(:acted(actor, action))
 }
 
 fn Kernel.pause(edit self, place: Size, index: Size, state: State, at: Size) {

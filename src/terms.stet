@@ -306,6 +306,30 @@ spec fn Member.has_heard<Action: Owned + Copy, Condition: Owned + Copy>(
     }
 }
 
+// The listeners that come before `next` have heard their messages, and no other task has changed.
+spec fn Kernel.has_called_up_to(
+  self,
+  before: Kernel<Action, Condition>,
+  story: Story<Action, Condition>,
+  next: (Int, Int),
+) -> Bool {
+  @keeps_deliveries(before)
+    and @members.size == before.members.size
+    and every place, member in @members {
+      earlier = before.members[place]
+      member.actor == earlier.actor
+        and member.is_deleted == earlier.is_deleted
+        and member.tasks.size == earlier.tasks.size
+        and every index, task in member.tasks {
+          if (place, index) < next and before.is_calling(story, member.actor, index) {
+            task.is_restart_of(earlier.tasks[index])
+          } else {
+            task == earlier.tasks[index]
+          }
+        }
+    }
+}
+
 // Nothing about the messages has changed, apart from the counts of those that are being delivered.
 spec fn Kernel.keeps_deliveries(self, before: Kernel<Action, Condition>) -> Bool {
   @channels.size == before.channels.size and every message, channel in @channels {
