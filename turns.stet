@@ -6,7 +6,10 @@
 
 pub module
 
-part src/script, src/story, src/kernel, src/world, src/explain, src/terms, src/soundness, src/lemmas
+part src/script, src/story, src/kernel, src/world, src/explain
+
+// These define the words that the claims use. None of them is compiled.
+part src/terms/soundness, src/terms/rounds, src/terms/broadcasts, src/terms/cast
 
 pub type Event<Action: Owned + Copy> =
   | acted(Actor, Action)
@@ -23,13 +26,15 @@ pub type Stage<Action: Owned + Copy, Condition: Owned + Copy = NoCondition> {
 }
   claim @kernel.is_sound(@story) and @kernel.is_settled()
   claim @kernel.runs_nothing_twice(@story)
+  claim every pub method { @pool_size() == (old self).pool_size() }
+  // A script that waits for listeners goes on when they've ended, and no sooner.
   claim @kernel.holds_nobody_up_for_nothing(@story)
   claim every pub method { @kernel.releases_nobody_early((old self).kernel, @story) }
+  // A deleted clone does nothing more. `reported` is all that the frames have returned.
   claim is_silent_after_deletions(@kernel.reported)
   claim every pub method except [play_frame, play_frame_in] {
     identical(@kernel.reported, old @kernel.reported)
   }
-  claim every pub method { @pool_size() == (old self).pool_size() }
 
 // Sets aside the tasks for `max_clones` clones. Nothing runs until `start` or `broadcast` is
 // called.

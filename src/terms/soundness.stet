@@ -1,4 +1,4 @@
-// What's true of the kernel between any two blocks of any script. None of this is compiled.
+// What's true of the kernel between any two blocks of any script.
 
 part of turns
 

@@ -1,356 +1,0 @@
-// The terms that the kernel's claims are written in. None of this is compiled.
-
-part of turns
-
-spec fn Kernel.state_of(self, place: Int, index: Int) -> State? {
-  if 0 <= place < @members.size and 0 <= index < @members[place].tasks.size {
-    @members[place].tasks[index].state
-  } else {
-    none
-  }
-}
-
-// Whether a task is owed a turn.
-spec fn Kernel.is_due(self, place: Int, index: Int) -> Bool {
-  match @state_of(place, index) {
-    some(:starting | :ready | :watching) => true
-    some(:awaiting(message, delivery)) => {
-      message.index < @channels.size and @channels[message.index].done >= delivery
-    }
-    else => false
-  }
-}
-
-spec fn has_had_turn(place: Int, index: Int) -> Bool {
-  any Kernel.take_turn(_, _, turn_place, turn_index) returned _ {
-    turn_place == place and turn_index == index
-  }
-}
-
-// The task is stopped, and one that was due a turn could get to a block that stops it.
-spec fn Kernel.was_stopped_by_block(
-  self,
-  before: Kernel<Action, Condition>,
-  story: Story<Action, Condition>,
-  place: Int,
-  index: Int,
-) -> Bool {
-  @state_of(place, index) is some(:stopped) and any stopper, member in before.members {
-    any script in 0..member.tasks.size {
-      before.is_due(stopper, script) and before.can_stop(story, stopper, script, place)
-    }
-  }
-}
-
-// Each task that comes before `next` has had a turn, if it was due one.
-spec fn Kernel.has_skipped_nobody(
-  self,
-  before: Kernel<Action, Condition>,
-  story: Story<Action, Condition>,
-  next: (Int, Int),
-) -> Bool {
-  every place, member in before.members {
-    every index in 0..member.tasks.size {
-      if (place, index) < next and before.is_due(place, index) {
-        has_had_turn(place, index) or @was_stopped_by_block(before, story, place, index)
-      }
-    }
-  }
-}
-
-// Each task that comes before `next` has sat the round out, unless it was due a turn. The rest are
-// as they were.
-spec fn Kernel.has_disturbed_nobody(
-  self,
-  before: Kernel<Action, Condition>,
-  story: Story<Action, Condition>,
-  next: (Int, Int),
-) -> Bool {
-  @keeps_cast(before) and every place in 0..min(before.cast_size, @members.size) {
-    every index, task in @members[place].tasks {
-      earlier = before.members[place].tasks[index]
-      @was_stopped_by_block(before, story, place, index)
-        or if (place, index) >= next {
-          task == earlier
-        } else {
-          before.is_due(place, index) or task.has_sat_out(earlier)
-        }
-    }
-  }
-}
-
-spec fn Task.has_sat_out(self, before: Task) -> Bool {
-  @at == before.at and @restarts == before.restarts and match before.state {
-    :sleeping(rounds) if rounds > 1 => @state is :sleeping(left) and left == rounds - 1
-    :sleeping(_) => @state is :ready
-    else => @state == before.state
-  }
-}
-
-// Whether one turn can get from one position to another, if the conditions go its way.
-spec fn Routine.can_reach(self, from: Int, to: Int) -> Bool {
-  decreases @ops.size - from
-
-  if from == to { return true }
-  match @ops.get(from) {
-    none | some(:wait(_) | :broadcast_and_wait(_) | :stop_this_script | :stop_all) => false
-    some(:end_repeat(_) | :end_forever(_) | :end_repeat_until(_)) => false
-    some(:skip(count)) => from + count < @ops.size and @can_reach(from + count + 1, to)
-    some(:skip_if(_, count) | :skip_unless(_, count)) => {
-      @can_reach(from + 1, to) or (from + count < @ops.size and @can_reach(from + count + 1, to))
-    }
-    else => @can_reach(from + 1, to)
-  }
-}
-
-// Whether a task's next turn can get to a block that stops the scripts of the member at `victim`.
-spec fn Kernel.can_stop(
-  self,
-  story: Story<Action, Condition>,
-  place: Int,
-  index: Int,
-  victim: Int,
-) -> Bool {
-  member = @members.get(place) else return false
-  task = member.tasks.get(index) else return false
-  role = story.roles.get(member.actor.character.index) else return false
-  routine = role.routines.get(index) else return false
-  any at, op in routine.ops {
-    routine.can_reach(task.at, at) and match op {
-      :stop_all => true
-      :stop_other_scripts => victim == place
-      :delete_this_clone => victim == place and member.actor.clone_number > 0
-      else => false
-    }
-  }
-}
-
-spec fn Story.has_stop_block(self) -> Bool {
-  any role in @roles {
-    any routine in role.routines {
-      any op in routine.ops { op is :stop_all | :stop_other_scripts | :delete_this_clone }
-    }
-  }
-}
-
-// Whether a turn that ends at this position may leave its task in this state.
-spec fn Routine.can_end_turn(self, at: Int, state: State) -> Bool {
-  match @ops.get(at) {
-    none => state is :finished
-    some(:wait(frames)) => if frames > 1 {
-      state is :sleeping(left) and left == frames - 1
-    } else {
-      state is :ready
-    }
-    some(:end_repeat(_) | :end_forever(_) | :end_repeat_until(_)) => state is :ready
-    some(:wait_until(_)) => state is :watching
-    some(:broadcast_and_wait(sent)) => state is :awaiting(message, _) and message == sent
-    some(:stop_this_script | :stop_all | :delete_this_clone) => state is :stopped
-    else => false
-  }
-}
-
-// Nobody has moved or left, and no delivery has been made or marked as done.
-spec fn Kernel.keeps_cast(self, before: Kernel<Action, Condition>) -> Bool {
-  @members.size == before.members.size
-    and @cast_size >= before.cast_size
-    and @channels.size == before.channels.size
-    and (every at in 0..@channels.size {
-      @channels[at].done == before.channels[at].done
-        and @channels[at].delivered == before.channels[at].delivered
-    })
-    and every place in 0..min(before.cast_size, @members.size) {
-      @members[place].actor == before.members[place].actor
-        and @members[place].tasks.size == before.members[place].tasks.size
-    }
-}
-
-// All that one task has done to the others on stage is to stop some, by a block that it could
-// reach.
-spec fn Kernel.only_stops(
-  self,
-  before: Kernel<Action, Condition>,
-  story: Story<Action, Condition>,
-  place: Int,
-  index: Int,
-) -> Bool {
-  @keeps_cast(before) and every p in 0..min(before.cast_size, @members.size) {
-    every i, task in @members[p].tasks {
-      (p == place and i == index)
-        or task == before.members[p].tasks[i]
-        or (task.state is :stopped and before.can_stop(story, place, index, p))
-    }
-  }
-}
-
-// Tasks on stage are as they were, except that the members at `from..to` may have had some stopped.
-spec fn Kernel.only_stops_in(self, before: Kernel<Action, Condition>, from: Int, to: Int) -> Bool {
-  @keeps_cast(before) and every place in 0..min(before.cast_size, @members.size) {
-    every index, task in @members[place].tasks {
-      task == before.members[place].tasks[index] or (from <= place < to and task.state is :stopped)
-    }
-  }
-}
-
-spec fn Stage.pool_size(self) -> Int { @kernel.members.size - @story.roles.size }
-
-spec fn Actor.goes_before(self, other: Actor) -> Bool {
-  (@clone_number, @character.index) < (other.clone_number, other.character.index)
-}
-
-spec fn Member.is_idle(self) -> Bool {
-  every task in @tasks { not task.is_running() }
-}
-
-// Each running task is one of its actor's scripts, and nothing else is running that script for
-// that actor, whether on stage or in the pool.
-spec fn Kernel.runs_nothing_twice(self, story: Story<Action, Condition>) -> Bool {
-  every place, member in @members {
-    every index, task in member.tasks {
-      if task.is_running() {
-        story.has_instance(member.actor, index) and every other_place, other in @members {
-          other_place == place or other.actor != member.actor or other.is_idle()
-        }
-      }
-    }
-  }
-}
-
-// Whether one of an actor's scripts is triggered by the message with this index.
-spec fn Story.hears(self, actor: Actor, index: Int, message: Int) -> Bool {
-  @has_instance(actor, index)
-    and @roles[actor.character.index].routines[index].trigger is :heard(heard)
-    and heard.index == message
-}
-
-// Whether a task is a listener of the message, and is running.
-spec fn Member.is_listening<Action: Owned + Copy, Condition: Owned + Copy>(
-  self,
-  story: Story<Action, Condition>,
-  index: Int,
-  message: Int,
-) -> Bool {
-  0 <= index < @tasks.size and @tasks[index].is_running() and story.hears(@actor, index, message)
-}
-
-spec fn Kernel.has_running_listener(self, story: Story<Action, Condition>, message: Int) -> Bool {
-  any member in @members {
-    any index in 0..member.tasks.size { member.is_listening(story, index, message) }
-  }
-}
-
-// A script that's waiting for listeners is due a turn, unless one of them is still running.
-spec fn Kernel.holds_nobody_up_for_nothing(self, story: Story<Action, Condition>) -> Bool {
-  every place, member in @members {
-    every index, task in member.tasks {
-      if task.state is :awaiting(message, _) {
-        @is_due(place, index) or @has_running_listener(story, message.index)
-      }
-    }
-  }
-}
-
-// A delivery that's done stays done. When one becomes done, each listener has ended, though a
-// later delivery may have just started it afresh.
-spec fn Kernel.releases_nobody_early(
-  self,
-  before: Kernel<Action, Condition>,
-  story: Story<Action, Condition>,
-) -> Bool {
-  @channels.size == before.channels.size and every message, channel in @channels {
-    channel.done >= before.channels[message].done and every member in @members {
-      every index, task in member.tasks {
-        if channel.done > before.channels[message].done
-            and member.is_listening(story, index, message) {
-          channel.delivered > channel.done and task.state is :starting and task.restarts == 0
-        }
-      }
-    }
-  }
-}
-
-// The members that are still on stage once the round has ended.
-spec fn Kernel.survivors(self) -> [Member] {
-  @members[..min(@cast_size, @members.size)].filter(member => not member.is_deleted)
-}
-
-// Whether one of an actor's scripts is triggered by a message that's about to be delivered.
-spec fn Kernel.is_calling(self, story: Story<Action, Condition>, actor: Actor, index: Int) -> Bool {
-  story.has_instance(actor, index)
-    and story.roles[actor.character.index].routines[index].trigger is :heard(message)
-    and message.index < @channels.size
-    and @channels[message.index].is_sent
-}
-
-spec fn Task.is_restart_of(self, before: Task) -> Bool {
-  @state is :starting and (before.is_running() or @restarts == 0)
-}
-
-// Each listener of a message that was sent is about to start from the top, and no other task has
-// changed.
-spec fn Member.has_heard<Action: Owned + Copy, Condition: Owned + Copy>(
-  self,
-  before: Member,
-  kernel: Kernel<Action, Condition>,
-  story: Story<Action, Condition>,
-) -> Bool {
-  @actor == before.actor
-    and @is_deleted == before.is_deleted
-    and @tasks.size == before.tasks.size
-    and every index, task in @tasks {
-      if kernel.is_calling(story, @actor, index) {
-        task.is_restart_of(before.tasks[index])
-      } else {
-        task == before.tasks[index]
-      }
-    }
-}
-
-// The listeners that come before `next` have heard their messages, and no other task has changed.
-spec fn Kernel.has_called_up_to(
-  self,
-  before: Kernel<Action, Condition>,
-  story: Story<Action, Condition>,
-  next: (Int, Int),
-) -> Bool {
-  @keeps_deliveries(before)
-    and @members.size == before.members.size
-    and every place, member in @members {
-      earlier = before.members[place]
-      member.actor == earlier.actor
-        and member.is_deleted == earlier.is_deleted
-        and member.tasks.size == earlier.tasks.size
-        and every index, task in member.tasks {
-          if (place, index) < next and before.is_calling(story, member.actor, index) {
-            task.is_restart_of(earlier.tasks[index])
-          } else {
-            task == earlier.tasks[index]
-          }
-        }
-    }
-}
-
-// Nothing about the messages has changed, apart from the counts of those that are being delivered.
-spec fn Kernel.keeps_deliveries(self, before: Kernel<Action, Condition>) -> Bool {
-  @channels.size == before.channels.size and every message, channel in @channels {
-    channel.done == before.channels[message].done
-      and channel.delivered == before.channels[message].delivered
-      and channel.is_sent == before.channels[message].is_sent
-      and (channel.is_sent
-        or channel.running_listeners == before.channels[message].running_listeners)
-  }
-}
-
-// Once a clone's deletion has been reported, no later event has anything to do with it.
-spec fn is_silent_after_deletions<Action: Owned + Copy>(events: [Event<Action>]) -> Bool {
-  every later, event in events {
-    every earlier in 0..later {
-      if events[earlier] is :deleted(clone) {
-        match event {
-          :acted(actor, _) | :clone_refused(actor) | :deleted(actor) => actor != clone
-          :cloned(parent, child) => parent != clone and child != clone
-        }
-      }
-    }
-  }
-}
