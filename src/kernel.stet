@@ -111,8 +111,6 @@ fn Kernel.start(edit self, story: Story<Action, Condition>) {
     invariant @is_sound(story) and @members.size == old @members.size
 
     for index, routine in role.routines {
-      invariant @is_sound(story) and @members.size == old @members.size
-
       if routine.trigger is :started { @members[place].tasks[index] = Task { state: :starting } }
     }
   }
