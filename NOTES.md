@@ -8,11 +8,12 @@
 ## Rules that must always hold
 1. A script is never running twice for the same character or clone. A broadcast starts it over instead.
 2. No script gets a second turn in a round.
-3. An endless loop never keeps another script from its turn. Every turn ends, every round ends, and every script that's ready gets its turn unless it's stopped first.
+3. An endless loop never keeps another script from its turn. Every turn ends, every round ends, and every script that's ready gets its turn unless a stop block or the deletion of its clone stops it first.
 4. A script that broadcasts and waits goes on only when all the listeners have finished or been stopped, and then it does go on.
 5. Scripts always take their turns in the same order.
 6. There are never more clones than the pool holds, and a deleted clone does nothing more.
 7. An explanation is true: it names what the script is really waiting for, or who really restarted it.
+8. A story that only uses its own handles never panics, short of running out of memory or numbers.
 
 ## Other rules that a user would notice
 - The last pass of a loop ends the turn too, so a script that ends with a loop finishes a frame after that pass. Where two loops end together, each takes a turn.

@@ -77,22 +77,46 @@ An explanation has a `status` and a count of `restarts` beside its `text`, so yo
 **Conditions** are your own type too, as in `Story<Action, Condition>`. Positions, keys and variables stay in your program, in a type that meets the `World` trait, and you play with `play_frame_in`. The world is given every event, and has had all the earlier ones whenever it's asked about a condition. So a script can test a variable and set it in one turn, and nobody gets in between.
 
 ## What's proved
-These are about the kernel's round, for any scripts:
-- A round always ends, whatever loops the scripts have, as long as your `World`'s methods return.
-- No script of a character or clone gets two turns in a round, and turns only go forward through the cast.
-- A script that's ready when a round begins gets its turn, unless it's stopped in that round.
-- A script gets no turn while it's marked as asleep, stopped, finished or waiting for listeners.
+These hold for any story, after any calls on its stage. The claims are in turns.stet and src/kernel.stet, and the words that they use are defined in src/terms/.
 
-The proofs are checked for the action and condition types that this project uses. They don't rule out a panic.
+**Turns**
+- A round always ends, whatever loops the scripts have, as long as your `World`'s methods return.
+- No script of a character or clone gets two turns in a round. Turns go in one order: the characters, and then the clones by number.
+- A script that's ready when a round begins gets its turn, unless it's stopped. It can only be stopped if a ready script could get, in that turn, to a `stop_all`, or to a `stop_other_scripts` or `delete_this_clone` of the same original or clone. So in a story without those blocks, nobody ever loses a turn.
+- A script gets no turn while it's asleep, stopped, finished or waiting for listeners. A sleeping script comes one frame closer to waking in each round.
+
+**Broadcasts**
+- When a message arrives, each of its listeners on stage starts from the top, and no other script does.
+- A script that waits for listeners goes on only once its message has arrived, and then there's been a moment between rounds when none of them was running. From that moment it's ready, unless it's stopped or restarted itself.
+
+**Clones**
+- A script has at most one running instance for each character or clone, and nobody is on stage twice.
+- There are never more clones than the pool holds, and a clone is made whenever the pool has room.
+- Once a clone's `:deleted` event is out, no later event of any frame names it, and `actors()` never lists it again.
+
+**Panics**
+- No index, conversion or sum in the package can go out of range. Playing a story and explaining it never panic, apart from the cases under "What panics".
+
+**Where the proofs stop**
+- They're about the flat code that a script's blocks are turned into. Its jumps and counters are proved to stay in range, but that it does what the blocks say is only tested.
+- They don't follow conditions, so a stop block inside an `if_then` counts as one that the script could get to.
+- The claims about turns are about one round of the kernel. That a frame plays exactly one round is only tested.
+- They're checked for the action, condition and world types in this project, and aren't checked again for yours.
 
 ## What's only tested
-- **When a script becomes ready.** That includes the rule that a waiting broadcaster goes on only when all its listeners have finished or been stopped.
-- That a script has at most one running instance for each character or clone. The kernel has just one task for each, and a broadcast resets it.
-- What each block does, the order of the cast from one frame to the next, the pool's limit, the events and the explanations.
+- What each block does, such as how many passes a loop makes, which way a branch goes, whom a stop block does stop, and that a plain `broadcast` is sent.
+- Which scripts `start` and a new clone set going.
+- Which events a frame returns, and that your `World` has had the earlier ones when it's asked.
+- That the explanations are true.
 
-Besides examples, the tests play a thousand random stories on both the kernel and a plain model (tests/model.tests), and compare every frame.
+Besides examples, the tests play a thousand random stories on both the kernel and a plain model (tests/model.tests). They compare every frame, and after each one, the explanation of every script on stage, word for word.
 
-Indexes and counts are checked at run time. A negative wait or count panics, so test a child's number with `Size.of` first. Use a character, message or script only with the story that it came from: one that's out of range panics, and any other is taken for this story's.
+## What panics
+These are checked at run time.
+- **A handle from another story.** Use a character, message or script only with the story that it came from. One that's out of range panics in the call that's given it, or in `add_script` if it's in a block. Any other is taken for this story's. `explain` also panics if the script belongs to another character.
+- **A negative wait, count or pool size.** Test a child's number with `Size.of` first.
+- **Running out** of memory, or of numbers, which takes billions of characters, messages or scripts, or 2^63 clones, broadcasts or restarts.
+- **Your own code,** if your `World` or a condition's `text` panics.
 
 ## Speed
 A round allocates only its list of events, and any copies that your actions need. These times are from bench/main.stet, in which every character has eight scripts.
