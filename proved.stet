@@ -30,3 +30,17 @@ pub fn play_frame_in_a_world(edit stage: turns.Stage<Action, Condition>, edit la
 
   _ = stage.play_frame_in(edit lamp)
 }
+
+// A story can go on growing after a stage is made, so these take any handles. A `claim never
+// panics` on the stage's own methods would say nothing of a handle that a `require` refuses.
+pub fn press_any_key(edit stage: turns.Stage<Action, Condition>, message: turns.Message) {
+  claim never panics except [turns.out_of_numbers]
+
+  stage.broadcast(message)
+}
+
+pub fn ask_about_any_script(stage: turns.Stage<Action, Int>, actor: Actor, script: turns.ScriptId) {
+  claim never panics except [turns.out_of_numbers]
+
+  if script.character == actor.character { _ = stage.explain(actor, script) }
+}

@@ -73,6 +73,18 @@ pub fn Stage.broadcast(edit self, message: Message) {
   require @story.has_message(message), "the message is from another story"
   claim never panics except [out_of_numbers]
 
+  // The message's listeners start from the top, and no other script is disturbed.
+  claim @kernel.cast_size == old @kernel.cast_size and every place, member in @kernel.cast() {
+    before = (old @kernel.members)[place]
+    member.actor == before.actor and every index, task in member.tasks {
+      if @story.hears(member.actor, index, message.index) {
+        task.is_restart_of(before.tasks[index])
+      } else {
+        task == before.tasks[index]
+      }
+    }
+  }
+
   _ = @kernel.send(message, none)
   @kernel.settle(@story)
 }

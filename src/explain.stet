@@ -55,6 +55,8 @@ pub fn Stage.explain<Action, Condition: Shown>(
   require script.character == actor.character, "the script belongs to another character"
   require @story.has_script(script), "the script is from another story"
   claim never panics except [out_of_numbers, NoCondition.text]
+  claim (result is not none)
+    == (@story.has_script(script) and @kernel.cast().any(member => member.actor == actor))
 
   member = try @kernel.cast().first_where(member => member.actor == actor)
   var groups = Map<u32, Text>()
