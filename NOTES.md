@@ -13,7 +13,7 @@
 5. Scripts always take their turns in the same order.
 6. There are never more clones than the pool holds, and a deleted clone does nothing more.
 7. An explanation is true: it names what the script is really waiting for, or who really restarted it.
-8. A story that only uses its own handles never panics, short of running out of memory or numbers.
+8. A story that only uses its own handles never panics, apart from the cases that README.md lists under "What panics". Any key press is safe, even if the story names its message after the stage is made.
 
 ## Other rules that a user would notice
 - The last pass of a loop ends the turn too, so a script that ends with a loop finishes a frame after that pass. Where two loops end together, each takes a turn.

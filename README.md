@@ -47,6 +47,7 @@ demo/main.stet is a longer story, with clones, conditions and a mistake to expla
 - **A script starts on its trigger:** `:started` for originals, `:cloned` for clones, or `:heard(message)` for both.
 - **A broadcast arrives when the round ends.** Every listener then starts, or starts over if it's still running, so they all begin in the next frame.
 - **Clones come from a pool** of 300, or of `max_clones` in `Stage.new(story, max_clones: 50)`. If it's full, you get a `:clone_refused` event and the script goes on.
+- **A stage plays the story as it was when the stage was made.** Make a new stage to play what you've added since. On the old one, nobody hears a new message, and `explain` returns none for a new script.
 
 | Block | What it does | Ends the turn |
 |-|-|-|
@@ -113,7 +114,8 @@ Besides examples, the tests play a thousand random stories on both the kernel an
 
 ## What panics
 These are checked at run time.
-- **A handle from another story.** Use a character, message or script only with the story that it came from. One that's out of range panics in the call that's given it, or in `add_script` if it's in a block. Any other is taken for this story's. `explain` also panics if the script belongs to another character.
+- **A handle from another story.** Use a character, message or script only with the story that it came from. `add_script` panics on one that's out of range, even in a block, and a stage takes it for one that was added later. One that's in range is taken for this story's.
+- **Asking about the wrong character.** `name_of` panics if the character was added after the stage was made, and `explain` panics if the script belongs to another character.
 - **A negative wait, count or pool size.** Test a child's number with `Size.of` first.
 - **Running out** of memory, or of numbers, which takes billions of characters, messages or scripts, or 2^63 clones, broadcasts or restarts.
 - **Your own code,** if your `World` or a condition's `text` panics.

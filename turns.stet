@@ -36,8 +36,8 @@ pub type Stage<Action: Owned + Copy, Condition: Owned + Copy = NoCondition> {
     identical(@kernel.reported, old @kernel.reported)
   }
 
-// Sets aside the tasks for `max_clones` clones. Nothing runs until `start` or `broadcast` is
-// called.
+// The stage plays the story as it is now, and doesn't see what's added to it later. It sets aside
+// the tasks for `max_clones` clones. Nothing runs until `start` or `broadcast` is called.
 pub fn Stage.new(
   take story: Story<Action, Condition>,
   max_clones: Size = default_max_clones,
@@ -70,7 +70,6 @@ pub fn Stage.stop_all(edit self) {
 
 // Broadcasts from outside the story, as for a key press. The listeners start in the next frame.
 pub fn Stage.broadcast(edit self, message: Message) {
-  require @story.has_message(message), "the message is from another story"
   claim never panics except [out_of_numbers]
 
   // The message's listeners start from the top, and no other script is disturbed.
@@ -85,6 +84,8 @@ pub fn Stage.broadcast(edit self, message: Message) {
     }
   }
 
+  // If the story named the message after this stage was made, nobody here listens for it.
+  if not @story.has_message(message) { return }
   _ = @kernel.send(message, none)
   @kernel.settle(@story)
 }

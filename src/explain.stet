@@ -46,18 +46,19 @@ pub fn Stage.explanations<Action, Condition: Shown>(self) -> List<Explanation> {
   found
 }
 
-// Explains any one script, even if it isn't running. Returns none if the actor is a deleted clone.
+// Explains any one script, even if it isn't running. Returns none if the actor is a deleted clone,
+// or if the script was added to the story after this stage was made.
 pub fn Stage.explain<Action, Condition: Shown>(
   self,
   actor: Actor,
   script: ScriptId,
 ) -> Explanation? {
   require script.character == actor.character, "the script belongs to another character"
-  require @story.has_script(script), "the script is from another story"
   claim never panics except [out_of_numbers, NoCondition.text]
   claim (result is not none)
     == (@story.has_script(script) and @kernel.cast().any(member => member.actor == actor))
 
+  if not @story.has_script(script) { return none }
   member = try @kernel.cast().first_where(member => member.actor == actor)
   var groups = Map<u32, Text>()
   @explanation(member, script.index, edit groups)
@@ -65,7 +66,7 @@ pub fn Stage.explain<Action, Condition: Shown>(
 
 // The name that explanations use, such as "Cat" or "Cat clone 3". The clone may have been deleted.
 pub fn Stage.name_of(self, actor: Actor) -> Text {
-  require @story.has_character(actor.character), "the actor is from another story"
+  require @story.has_character(actor.character), "the character isn't on this stage"
   claim never panics
 
   name = @story.roles[actor.character.index].name

@@ -1,4 +1,5 @@
 // A handle that a story doesn't have is refused by the call that's given it, and not frames later.
+// But a stage can't tell such a message or script from one that its own story has added since.
 
 import runtime
 import sim
@@ -43,13 +44,8 @@ fn Mixup.add(self, character: turns.Character, trigger: turns.Trigger, script: S
   _ = story.add_script(character, "new", trigger, script)
 }
 
-fn Mixup.broadcast(self, message: turns.Message) {
-  var stage = Stage(@story)
-  stage.broadcast(message)
-}
-
-fn Mixup.explain(self, character: turns.Character, script: turns.ScriptId) {
-  _ = Stage(@story).explain(character.original(), script)
+fn Mixup.explain(self, character: turns.Character, script: turns.ScriptId) -> turns.Explanation? {
+  Stage(@story).explain(character.original(), script)
 }
 
 // A `require` has no message at run time, but its kind tells it from a bad index further in.
@@ -87,18 +83,22 @@ test "a block can't use another story's handle, even if it would never run" {
   }
 }
 
-test "another story's message can't be broadcast from outside" {
-  mixup = Mixup()
-  expect panic_of(() => mixup.broadcast(mixup.go)) is none
-  expect panic_of(() => mixup.broadcast(mixup.other_message)) == refused
+test "nobody hears another story's message when it's broadcast from outside" {
+  var mixup = Mixup()
+  cast(edit mixup.story, :heard(mixup.go), say("heard"))
+  var stage = Stage(mixup.story)
+  stage.broadcast(mixup.other_message)
+  expect not stage.is_running()
+  stage.broadcast(mixup.go)
+  expect play(edit stage, 2) == "heard|"
 }
 
 test "another story's script or actor can't be explained or named" {
   mixup = Mixup()
   dog = mixup.other_character
-  expect panic_of(() => mixup.explain(mixup.cat, mixup.nap)) is none
-  expect panic_of(() => mixup.explain(mixup.cat, mixup.other_cat_script)) == refused
-  expect panic_of(() => mixup.explain(dog, mixup.other_character_script)) == refused
+  expect mixup.explain(mixup.cat, mixup.nap)?.status == :not_started
+  expect mixup.explain(mixup.cat, mixup.other_cat_script) is none
+  expect mixup.explain(dog, mixup.other_character_script) is none
   expect panic_of(() => { _ = Stage(mixup.story).name_of(dog.original()) }) == refused
 }
 
@@ -106,7 +106,7 @@ test "a script can't be explained for a character that doesn't have it" {
   var mixup = Mixup()
   bird = mixup.story.add_character("Bird")
   _ = mixup.story.add_script(bird, "sing", :started, Script())
-  expect panic_of(() => mixup.explain(bird, mixup.nap)) == refused
+  expect panic_of(() => { _ = mixup.explain(bird, mixup.nap) }) == refused
 }
 
 test "another story's handle that's in range is taken for this story's" {
