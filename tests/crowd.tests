@@ -41,3 +41,19 @@ test "a script can be very long, and its loops can nest very deeply" {
 
   expect frames == 501
 }
+
+// If each explanation searched the whole stage, this would run out of steps.
+test "every clone of a huge crowd can be asked why it's waiting" {
+  var story = Story()
+  dig = story.message("dig")
+  ant = story.add_character("Ant")
+  _ = story.add_script(ant, "hatch", :started, Script().clone_myself())
+  work = Script().repeat(20, Script().clone_myself()).broadcast_and_wait(dig)
+  boss = story.add_script(ant, "boss", :cloned, work)
+  _ = story.add_script(ant, "dig", :heard(dig), Script().wait(100))
+  var stage = started(story, max_clones: 100_000)
+  for _ in 0..40 { _ = stage.play_frame() }
+  for clone in stage.actors()[1..] {
+    expect stage.explain(clone, boss)?.text.ends_with(" and 99,998 more scripts to finish.") == true
+  }
+}
