@@ -57,3 +57,31 @@ test "every clone of a huge crowd can be asked why it's waiting" {
     expect stage.explain(clone, boss)?.text.ends_with(" and 99,998 more scripts to finish.") == true
   }
 }
+
+test "a huge crowd is quickly explained, whatever it's doing and however many messages it has" {
+  var story = Story(), scripts = List<List<turns.ScriptId>>()
+  for index in 0..5000 {
+    sprite = story.add_character("Sprite {index}")
+    call = story.message("call {index}")
+    spawn = Script().repeat(20, Script().clone_myself()).broadcast_and_wait(call)
+    scripts.push([
+      story.add_script(sprite, "spawn", :started, spawn),
+      story.add_script(sprite, "answer", :heard(call), Script().forever(Script())),
+      story.add_script(sprite, "nap", :cloned, Script().wait(100)),
+      story.add_script(sprite, "greet", :cloned, Script()),
+    ])
+  }
+
+  var stage = started(story, max_clones: 100_000), waiting = List<turns.Explanation>()
+  for _ in 0..22 { _ = stage.play_frame() }
+  for actor in stage.actors() {
+    for script in scripts[actor.character.index] {
+      explanation = stage.explain(actor, script) else panic("it's on stage")
+      if explanation.status is :sleeping(_) | :waiting_for_listeners(_) {
+        waiting.push(explanation)
+      }
+    }
+  }
+
+  expect waiting.size == 105_000 and stage.explanations() == waiting
+}
