@@ -128,3 +128,5 @@ A round allocates only its list of events, and any copies that your actions need
 | 12 characters | 36 | 0.4 µs |
 | 12 characters and about 300 clones | 811 | 10 µs |
 | 2,000 characters and about 100,000 clones | 273,313 | 8 ms |
+
+Explaining every script on the largest of those stages takes a fraction of a second. The exception is a broadcaster whose listeners are all far back among the clones, since `explain` searches the stage for the first three. `explanations()` only does that once for each message.

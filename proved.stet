@@ -40,7 +40,7 @@ pub fn press_any_key(edit stage: turns.Stage<Action, Condition>, message: turns.
 }
 
 pub fn ask_about_any_script(stage: turns.Stage<Action, Int>, actor: Actor, script: turns.ScriptId) {
-  claim never panics except [turns.out_of_numbers]
+  claim never panics
 
   if script.character == actor.character { _ = stage.explain(actor, script) }
 }

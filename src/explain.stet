@@ -31,7 +31,7 @@ const named_listeners = 3
 
 // Explains every script that's in the middle of a wait or keeps starting over, in turn order.
 pub fn Stage.explanations<Action, Condition: Shown>(self) -> List<Explanation> {
-  claim never panics except [out_of_numbers, NoCondition.text]
+  claim never panics except [NoCondition.text]
 
   var found = List<Explanation>(), groups = Map<u32, Text>()
   for member in @kernel.cast() {
@@ -54,12 +54,12 @@ pub fn Stage.explain<Action, Condition: Shown>(
   script: ScriptId,
 ) -> Explanation? {
   require script.character == actor.character, "the script belongs to another character"
-  claim never panics except [out_of_numbers, NoCondition.text]
+  claim never panics except [NoCondition.text]
   claim (result is not none)
     == (@story.has_script(script) and @kernel.cast().any(member => member.actor == actor))
 
   if not @story.has_script(script) { return none }
-  member = try @kernel.cast().first_where(member => member.actor == actor)
+  member = try @kernel.member_of(actor)
   var groups = Map<u32, Text>()
   @explanation(member, script.index, edit groups)
 }
@@ -157,31 +157,30 @@ fn Stage.why_restarted(self, message: Message, restarts: Int) -> Text {
 fn Stage.running_listeners(self, message: Message) -> Text {
   proved require @kernel.has_running_listener(@story, message.index)
 
-  var names = List<Text>(), others = 0
-  for place, member in @kernel.cast() {
-    invariant names.size > 0 or every earlier in 0..place {
-      every index in 0..@kernel.members[earlier].tasks.size {
-        not @kernel.members[earlier].is_listening(@story, index, message.index)
-      }
-    }
+  proof count_tells_if_any_runs(@kernel, @story)
+  count = @kernel.channels[message.index].running_listeners
+  var names = @first_listeners(message, min(count, named_listeners))
+  if count > names.size {
+    names.push((count - names.size).with_noun("more script", "more scripts"))
+  }
 
+  last = names.pop() else panic("a delivery is done once none of its listeners is running")
+  if names.is_empty() { last } else { "{names.join(", ")} and {last}" }
+}
+
+// Names a message's running listeners in turn order, and looks no further once it has enough.
+fn Stage.first_listeners(self, message: Message, wanted: Int) -> List<Text> {
+  var names = List<Text>()
+  for member in @kernel.cast() {
     for index, routine in @story.routines(member.actor) {
-      invariant names.size > 0
-        or every earlier in 0..index { not member.is_listening(@story, earlier, message.index) }
-
       task = member.tasks[index]
       if routine.trigger != :heard(message) or not task.is_running() { continue }
-      if names.size < named_listeners {
-        names.push(@name(Instance { actor: member.actor, index }) + routine.warning(task))
-      } else {
-        others = one_more(others)
-      }
+      names.push(@name(Instance { actor: member.actor, index }) + routine.warning(task))
+      if names.size == wanted { return names }
     }
   }
 
-  if others > 0 { names.push(others.with_noun("more script", "more scripts")) }
-  last = names.pop() else panic("a delivery is done once none of its listeners is running")
-  if names.is_empty() { last } else { "{names.join(", ")} and {last}" }
+  names
 }
 
 // Points out a listener that may never finish.

@@ -90,6 +90,18 @@ fn Kernel.cast(self) -> [Member] {
   @members[..@cast_size]
 }
 
+// Between rounds the cast is sorted, so this is a binary search.
+fn Kernel.member_of(self, actor: Actor) -> read Member? {
+  proved require @cast_size <= @members.size
+
+  wanted = (actor.clone_number, actor.character.index)
+  place = @cast()
+    .partition_point(other => (other.actor.clone_number, other.actor.character.index) < wanted)
+
+  member = try @cast().get(place)
+  if member.actor == actor { member } else { none }
+}
+
 fn Kernel.is_running(self) -> Bool {
   proved require @cast_size <= @members.size
 
