@@ -2,6 +2,9 @@
 
 ## Open questions
 - **Does a restart count as being stopped?** We say no. If a listener is restarted while a broadcaster waits for it, the broadcaster goes on waiting, since the listener's work isn't done. A listener that keeps starting over can therefore hold a broadcaster up for good, and the explanations say so.
+- **Must the listeners all be done at once?** We say yes. So if a message keeps coming, and two listeners take turns at being slow, a broadcaster waits for good although each has finished many times. Its explanation names the slow one, but no restarts. The alternative is to wait for each listener to end just once.
+- **Does a script that's stopped and then started again "keep starting over"?** We say no. With `forever(stop_other_scripts, broadcast "go")`, the same character's listener begins from the top in every frame, and `explanations()` doesn't mention it. The alternative is to count those starts too.
+- **Should the green flag clear the explanations?** We say no. After a second `start`, a listener that hasn't heard its message yet still "has finished" or "was stopped", from the play before. The alternative is "is waiting to hear", as in the first play.
 - **How many rounds are in a frame?** We say one. A program that wants a faster story plays several frames between drawings.
 - **When does a broadcast arrive?** We say at the end of the round. All of its listeners then start in the same frame, wherever they stand in the order, and a loop that keeps broadcasting can't take a listener's turn away.
 
@@ -19,7 +22,8 @@
 - The last pass of a loop ends the turn too, so a script that ends with a loop finishes a frame after that pass. Where two loops end together, each takes a turn.
 - Several broadcasts of a message in one round count as one. An explanation names the last sender.
 - A broadcast reaches whoever is on stage when the round ends. That includes a clone made later in that round, and a listener that `stop_other_scripts` stopped in it. Only `stop_all` cancels a broadcast.
-- If a message is broadcast again while a script waits for its listeners, the script waits until none of them is running, including those that had already finished once.
+- If a message is broadcast again while a script waits for its listeners, the script waits until none of them is running, including those that had already finished once. But if the last of them ends in the round of that broadcast, the script goes on as they start afresh.
+- Messages' names have to match exactly, so "Go" and "go" are two messages.
 - A script that broadcasts its own message and waits starts over, and never gets past that block.
 - A deleted clone's place in the pool is free from the next frame.
 - Clones are numbered from 1 across the whole stage, and a number is never used again, even after `start`.

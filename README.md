@@ -78,7 +78,7 @@ An explanation has a `status` and a count of `restarts` beside its `text`, so yo
 **Conditions** are your own type too, as in `Story<Action, Condition>`. Positions, keys and variables stay in your program, in a type that meets the `World` trait, and you play with `play_frame_in`. The world is given every event, and has had all the earlier ones whenever it's asked about a condition. So a script can test a variable and set it in one turn, and nobody gets in between.
 
 ## What's proved
-These hold for any story, after any calls on its stage. The claims are in turns.stet and src/kernel.stet, and the words that they use are defined in src/terms/.
+These hold for any story, after any calls on its stage. The claims are in turns.stet, proved.stet and src/, and the words that they use are defined in src/terms/.
 
 **Turns**
 - A round always ends, whatever loops the scripts have, as long as your `World`'s methods return.
@@ -87,12 +87,12 @@ These hold for any story, after any calls on its stage. The claims are in turns.
 - A script gets no turn while it's asleep, stopped, finished or waiting for listeners. A sleeping script comes one frame closer to waking in each round.
 
 **Broadcasts**
-- When a message arrives, each of its listeners on stage starts from the top, and no other script does.
-- A script that waits for listeners goes on only once its message has arrived, and then there's been a moment between rounds when none of them was running. From that moment it's ready, unless it's stopped or restarted itself.
+- When a message arrives, each of its listeners on stage starts from the top, and no other script does. A broadcast from outside arrives at once.
+- A script that waits for listeners goes on only after its message has arrived and all of them have ended, so that none is running. It's then ready, unless it's stopped or restarted itself. A later broadcast may have started them afresh by the time it takes its turn.
 
 **Clones**
 - A script has at most one running instance for each character or clone, and nobody is on stage twice.
-- There are never more clones than the pool holds, and a clone is made whenever the pool has room.
+- There are never more clones than the pool holds, and a clone is only refused if the pool is full. A deleted clone keeps its place in the pool until the round ends.
 - Once a clone's `:deleted` event is out, no later event of any frame names it, and `actors()` never lists it again.
 
 **Panics**
@@ -105,7 +105,7 @@ These hold for any story, after any calls on its stage. The claims are in turns.
 - They're checked for the action, condition and world types in this project, and aren't checked again for yours.
 
 ## What's only tested
-- What each block does, such as how many passes a loop makes, which way a branch goes, whom a stop block does stop, and that a plain `broadcast` is sent.
+- What each block does, such as how many passes a loop makes, which way a branch goes, whom a stop block does stop, that a clone block asks for a clone, and that a `broadcast` block sends its message.
 - Which scripts `start` and a new clone set going.
 - Which events a frame returns, and that your `World` has had the earlier ones when it's asked.
 - That the explanations are true.
