@@ -1,11 +1,5 @@
 import turns
-import ./helpers { Script, Stage, Story, play, say, started }
-
-fn texts(stage: Stage) -> List<Text> { stage.explanations().map(explanation => explanation.text) }
-
-fn text(stage: Stage, actor: turns.Actor, script: turns.ScriptId) -> Text {
-  stage.explain(actor, script)?.text else "gone"
-}
+import ./helpers { Script, Stage, Story, play, say, started, text, texts }
 
 test "a script is explained at each point of its life" {
   var story = Story()

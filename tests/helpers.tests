@@ -37,3 +37,11 @@ pub fn word_for(event: turns.Event<Text>) -> Text {
     :deleted(clone) => "-{clone.clone_number}"
   }
 }
+
+pub fn texts(stage: Stage) -> List<Text> {
+  stage.explanations().map(explanation => explanation.text)
+}
+
+pub fn text(stage: Stage, actor: turns.Actor, script: turns.ScriptId) -> Text {
+  stage.explain(actor, script)?.text else "gone"
+}
