@@ -44,6 +44,7 @@ pub data Model {
   max_clones: Int,
   actors: List<Who>,
   runs: List<Run> = [],
+  interrupted: List<Run> = [],  // `stop_other_scripts` stopped these in the latest frame.
   // Each script that has ever been started is here, with whether its latest run got to the end.
   has_finished: Map<(Who, Int), Bool> = Map(),
   sent: List<Int> = [],
@@ -73,6 +74,7 @@ pub fn Model.start(edit self) {
 pub fn Model.stop_all(edit self) {
   for who in @actors.filter(actor => actor.clone > 0) { @delete(who) }
   @runs.clear()
+  @interrupted.clear()
   @sent.clear()
 }
 
@@ -84,6 +86,7 @@ pub fn Model.broadcast(edit self, message: Int) {
 
 pub fn Model.play_frame(edit self) -> List<Happening> {
   @frame += 1
+  @interrupted.clear()
   @places_taken = @actors.count(who => who.clone > 0)
   for planned in in_turn_order(
     @runs.filter(run => run.waits_for is none and run.wakes_at <= @frame)
@@ -140,6 +143,9 @@ fn Model.begin(edit self, who: Who, hat: Hat) {
     if @find(who, script) is some(at) {
       earlier = @runs.remove(at)
       run.restarts = earlier.restarts + Int(earlier.has_begun)
+    } else if @interrupted.first_where(other => (other.who, other.script) == (who, script))
+        is some(stopped) {
+      run.restarts = stopped.restarts + 1
     }
 
     @runs.push(run)
@@ -204,7 +210,10 @@ fn Model.take_turn(edit self, take run: Run) -> Run? {
         return none
       }
       :stop_this_script => return none
-      :stop_other_scripts => @runs.retain(other => other.who != run.who)
+      :stop_other_scripts => {
+        @interrupted.append(@runs.filter(other => other.who == run.who))
+        @runs.retain(other => other.who != run.who)
+      }
       :stop_all => {
         @stop_all()
         return none
