@@ -3,7 +3,6 @@
 ## Open questions
 - **Does a restart count as being stopped?** We say no. If a listener is restarted while a broadcaster waits for it, the broadcaster goes on waiting, since the listener's work isn't done. A listener that keeps starting over can therefore hold a broadcaster up for good, and the explanations say so.
 - **Must the listeners all be done at once?** We say yes. So if a message keeps coming, and two listeners take turns at being slow, a broadcaster waits for good although each has finished many times. Its explanation names the slow one, but no restarts. The alternative is to wait for each listener to end just once.
-- **Does a script that's stopped and then started again "keep starting over"?** We say no. With `forever(stop_other_scripts, broadcast "go")`, the same character's listener begins from the top in every frame, and `explanations()` doesn't mention it. The alternative is to count those starts too.
 - **Should the green flag clear the explanations?** We say no. After a second `start`, a listener that hasn't heard its message yet still "has finished" or "was stopped", from the play before. The alternative is "is waiting to hear", as in the first play.
 - **How many rounds are in a frame?** We say one. A program that wants a faster story plays several frames between drawings.
 - **When does a broadcast arrive?** We say at the end of the round. All of its listeners then start in the same frame, wherever they stand in the order, and a loop that keeps broadcasting can't take a listener's turn away.
@@ -28,5 +27,6 @@
 - A deleted clone's place in the pool is free from the next frame.
 - Clones are numbered from 1 across the whole stage, and a number is never used again, even after `start`.
 - `start` stops everything first. Clones that `start` or `stop_all` deletes between frames are reported at the top of the next frame.
-- A restart isn't counted if the script hadn't yet had a turn since it last started.
+- A running script's restart isn't counted if it hadn't yet had a turn since it last started.
+- If `stop_other_scripts` stops a running listener, and its message arrives before the next frame, the listener has started over, even if it hadn't had a turn. Its count of restarts goes on from what it was. After another frame, `stop_all` or `start`, it counts from 0. For a waiting broadcaster, the stop is still the listener's ending.
 - An explanation says that a listener "is in a forever loop" only once a turn has taken it into the loop. Otherwise it says how often the listener has started over, if that's twice or more.

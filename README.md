@@ -117,7 +117,7 @@ These are checked at run time.
 - **A handle from another story.** Use a character, message or script only with the story that it came from. `add_script` panics on one that's out of range, even in a block, and a stage takes it for one that was added later. One that's in range is taken for this story's.
 - **Asking about the wrong character.** `name_of` panics if the character was added after the stage was made, and `explain` panics if the script belongs to another character.
 - **A negative wait, count or pool size.** Test a child's number with `Size.of` first.
-- **Running out** of memory, or of numbers, which takes billions of characters, messages or scripts, or 2^63 clones, broadcasts or restarts.
+- **Running out** of memory, or of numbers, which takes billions of characters, messages or scripts, or 2^63 frames, stops, clones, broadcasts or restarts.
 - **Your own code,** if your `World` or a condition's `text` panics.
 
 ## Speed

@@ -77,7 +77,7 @@ pub fn Stage.broadcast(edit self, message: Message) {
     before = (old @kernel.members)[place]
     member.actor == before.actor and every index, task in member.tasks {
       if @story.hears(member.actor, index, message.index) {
-        task.is_restart_of(before.tasks[index])
+        task.is_restart_of(before.tasks[index], @kernel.epoch)
       } else {
         task == before.tasks[index]
       }

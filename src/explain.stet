@@ -16,7 +16,7 @@ pub data Explanation {
   actor: Actor,
   script: ScriptId,
   status: Status,
-  // How many times in a row it has started over without ending. It's 0 unless the script is
+  // How many times in a row it has started over without finishing. It's 0 unless the script is
   // running.
   restarts: Int,
   text: Text,
@@ -79,7 +79,7 @@ fn Stage.status(self, task: Task) -> Status {
   match task.state {
     :not_started => :not_started
     :finished => :finished
-    :stopped => :stopped
+    :stopped | :interrupted(_) => :stopped
     :starting | :ready => :ready
     :sleeping(frames) => :sleeping(frames)
     :watching => :waiting_for_condition

@@ -8,6 +8,7 @@ type Kernel<Action: Owned + Copy, Condition: Owned + Copy> {
   members: List<Member>,
   cast_size: Size,
   clones_made: Int = 0,
+  epoch: Int = 0,               // This goes up when a round begins, and at each `stop_all`.
   has_deletions: Bool = false,  // Some member on stage is marked as deleted.
   channels: List<Channel>,      // There's one for each message.
   events: List<Event<Action>> = [],
@@ -23,7 +24,9 @@ type Member { actor: Actor, is_deleted: Bool = false, tasks: List<Task>, counter
 type Task {
   state: State = :not_started,
   at: Size = 0,       // This is the position of the next op.
-  restarts: Int = 0,  // These are counted from when it last wasn't running.
+  restarts: Int = 0,  // These are the times in a row that its message has sent it back to the top.
+  // It wasn't running when its message started it.
+  had_ended: ProofOnly<Bool> = proof_only(false),
 }
 
 // One actor's instance of one script.
@@ -33,6 +36,8 @@ type State =
   | not_started
   | finished
   | stopped
+  // `stop_other_scripts` stopped it in this epoch. Until the next one, its message restarts it.
+  | interrupted(Int)
   | starting  // It's ready, and hasn't had a turn yet.
   | ready
   | watching                // It's at a `wait_until`, and the last answer was no.
@@ -49,7 +54,9 @@ type Channel {
   last_sender: Instance? = none,  // This is none if it came from outside the story.
 }
 
-fn Task.is_running(self) -> Bool { @state is not (:not_started | :finished | :stopped) }
+fn Task.is_running(self) -> Bool {
+  @state is not (:not_started | :finished | :stopped | :interrupted(_))
+}
 
 // The task's next turn is this many rounds after the current one, and at least 1.
 fn wake_in(rounds: Size) -> State {
@@ -130,7 +137,7 @@ fn Kernel.start(edit self, story: Story<Action, Condition>) {
 
 fn Kernel.stop_all(edit self, story: Story<Action, Condition>) {
   proved require @is_sound(story)
-  claim @is_sound(story) and @only_stops_in(old self, 0, @cast_size)
+  claim @is_sound(story) and @only_stops_in(old self, 0, @cast_size, :stopped)
   claim every member in @members { member.is_idle() }
   claim every channel in @channels { not channel.is_sent }
 
@@ -147,21 +154,22 @@ fn Kernel.stop_all(edit self, story: Story<Action, Condition>) {
   }
 
   for edit channel in @channels { channel.is_sent = false }
+  @epoch = one_more(@epoch)
 }
 
 fn Kernel.stop_others(edit self, story: Story<Action, Condition>, place: Size, spared: Size) {
   proved require @is_sound(story), place < @cast_size, spared < @members[place].tasks.size
-  claim @is_sound(story) and @only_stops_in(old self, place, place + 1)
+  claim @is_sound(story) and @only_stops_in(old self, place, place + 1, :interrupted(@epoch))
   claim @members[place].tasks[spared] == old @members[place].tasks[spared]
 
   for index in 0..@members[place].tasks.size {
-    if index != spared { @end_task(story, place, index, :stopped) }
+    if index != spared { @end_task(story, place, index, :interrupted(@epoch)) }
   }
 }
 
 fn Kernel.stop_member(edit self, story: Story<Action, Condition>, place: Size) {
   proved require @is_sound(story), place < @cast_size
-  claim @is_sound(story) and @only_stops_in(old self, place, place + 1)
+  claim @is_sound(story) and @only_stops_in(old self, place, place + 1, :stopped)
   claim @members[place].is_idle()
 
   for index in 0..@members[place].tasks.size { @end_task(story, place, index, :stopped) }
@@ -169,7 +177,7 @@ fn Kernel.stop_member(edit self, story: Story<Action, Condition>, place: Size) {
 
 fn Kernel.make_clone(edit self, story: Story<Action, Condition>, parent: Actor) {
   proved require @is_sound(story), story.has_character(parent.character), not @is_gone(parent)
-  claim @is_sound(story) and @only_stops_in(old self, 0, 0)
+  claim @is_sound(story) and @only_stops_in(old self, 0, 0, :stopped)
 
   // A clone is only refused if the pool is used up.
   claim @cast_size == min(old @cast_size + 1, @members.size)
@@ -212,7 +220,7 @@ fn Member.become<Action: Owned + Copy, Condition: Owned + Copy>(
 // The clone keeps its place until the round ends, so that nobody moves while the round goes by.
 fn Kernel.delete_clone(edit self, story: Story<Action, Condition>, place: Size) {
   proved require @is_sound(story), story.roles.size <= place < @cast_size
-  claim @is_sound(story) and @only_stops_in(old self, place, place + 1)
+  claim @is_sound(story) and @only_stops_in(old self, place, place + 1, :stopped)
 
   if @members[place].is_deleted { return }
   @stop_member(story, place)
@@ -258,7 +266,7 @@ fn Kernel.end_task(
   ending: State,
 ) {
   proved require @is_sound(story), place < @cast_size, index < @members[place].tasks.size
-  proved require ending is :finished | :stopped
+  proved require ending is :finished | :stopped | :interrupted(_)
   claim @is_sound(story) and @members.size == old @members.size
 
   edit member = @members[place]
@@ -397,7 +405,8 @@ fn Kernel.restart_listener(
 
   edit task = @members[place].tasks[index]
   if not task.is_running() {
-    task = Task { state: :starting }
+    restarts = if task.state == :interrupted(@epoch) { one_more(task.restarts) } else { 0 }
+    task = Task { state: :starting, restarts, had_ended: proof_only(true) }
     edit channel = @channels[message.index]
     channel.running_listeners = one_more(channel.running_listeners)
   } else if task.state is not :starting {
@@ -419,6 +428,7 @@ fn Kernel.play_round(
   claim Kernel.give_turns.calls.size == 1
   claim never uses Kernel.take_turn except [Kernel.give_turns]
 
+  @epoch = one_more(@epoch)
   @give_turns(story, holds)
   @settle(story)
 }
@@ -471,7 +481,7 @@ fn Kernel.give_turns(
 
       edit task = @members[place].tasks[index]
       match task.state {
-        :not_started | :finished | :stopped => continue
+        :not_started | :finished | :stopped | :interrupted(_) => continue
         :sleeping(rounds) => {
           task.state = wake_in(rounds)
           continue

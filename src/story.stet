@@ -107,7 +107,8 @@ pub fn Actor.is_clone(self) -> Bool { @clone_number > 0 }
 
 fn handle_index(position: Size) -> u32 { u32.of(position) else out_of_numbers() }
 
-// This takes 2^32 characters, messages or scripts, or 2^63 clones, deliveries or restarts.
+// This takes 2^32 characters, messages or scripts, or 2^63 frames, stops, clones, deliveries or
+// restarts.
 fn out_of_numbers() -> never { panic("the story has too many of something to count") }
 
 fn Story.routines(self, actor: Actor) -> [Routine<Action, Condition>] {

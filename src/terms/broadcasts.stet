@@ -25,7 +25,7 @@ spec fn Kernel.releases_nobody_early(
       every index, task in member.tasks {
         if channel.done > before.channels[message].done
             and member.is_listening(story, index, message) {
-          channel.delivered > channel.done and task.state is :starting and task.restarts == 0
+          channel.delivered > channel.done and task.state is :starting and task.had_ended
         }
       }
     }
@@ -68,7 +68,7 @@ spec fn Member.has_heard<Action: Owned + Copy, Condition: Owned + Copy>(
     and @tasks.size == before.tasks.size
     and every index, task in @tasks {
       if kernel.is_calling(story, @actor, index) {
-        task.is_restart_of(before.tasks[index])
+        task.is_restart_of(before.tasks[index], kernel.epoch)
       } else {
         task == before.tasks[index]
       }
@@ -83,8 +83,15 @@ spec fn Kernel.is_calling(self, story: Story<Action, Condition>, actor: Actor, i
     and @channels[message.index].is_sent
 }
 
-spec fn Task.is_restart_of(self, before: Task) -> Bool {
-  @state is :starting and (before.is_running() or @restarts == 0)
+// A task that had ended counts its restarts from 0, unless it has only just been interrupted.
+spec fn Task.is_restart_of(self, before: Task, epoch: Int) -> Bool {
+  @state is :starting
+    and if before.is_running() {
+      self == before or not @had_ended
+    } else {
+      @had_ended
+        and @restarts == if before.state == :interrupted(epoch) { before.restarts + 1 } else { 0 }
+    }
 }
 
 // The listeners that come before `next` have heard their messages, and no other task has changed.
@@ -103,7 +110,7 @@ spec fn Kernel.has_called_up_to(
         and member.tasks.size == earlier.tasks.size
         and every index, task in member.tasks {
           if (place, index) < next and before.is_calling(story, member.actor, index) {
-            task.is_restart_of(earlier.tasks[index])
+            task.is_restart_of(earlier.tasks[index], before.epoch)
           } else {
             task == earlier.tasks[index]
           }

@@ -80,11 +80,12 @@ spec fn Kernel.was_stopped_by_block(
   place: Int,
   index: Int,
 ) -> Bool {
-  @state_of(place, index) is some(:stopped) and any stopper, member in before.members {
-    any script in 0..member.tasks.size {
-      before.is_due(stopper, script) and before.can_stop(story, stopper, script, place)
+  @state_of(place, index) is some(:stopped | :interrupted(_))
+    and any stopper, member in before.members {
+      any script in 0..member.tasks.size {
+        before.is_due(stopper, script) and before.can_stop(story, stopper, script, place)
+      }
     }
-  }
 }
 
 // Whether a task's next turn can get to a block that stops the scripts of the member at `victim`.
@@ -178,16 +179,23 @@ spec fn Kernel.only_stops(
     every i, task in @members[p].tasks {
       (p == place and i == index)
         or task == before.members[p].tasks[i]
-        or (task.state is :stopped and before.can_stop(story, place, index, p))
+        or (task.state is :stopped | :interrupted(_) and before.can_stop(story, place, index, p))
     }
   }
 }
 
-// Tasks on stage are as they were, except that the members at `from..to` may have had some stopped.
-spec fn Kernel.only_stops_in(self, before: Kernel<Action, Condition>, from: Int, to: Int) -> Bool {
+// Tasks on stage are as they were, except that the members at `from..to` may have had some given
+// this ending.
+spec fn Kernel.only_stops_in(
+  self,
+  before: Kernel<Action, Condition>,
+  from: Int,
+  to: Int,
+  ending: State,
+) -> Bool {
   @keeps_cast(before) and every place in 0..min(before.cast_size, @members.size) {
     every index, task in @members[place].tasks {
-      task == before.members[place].tasks[index] or (from <= place < to and task.state is :stopped)
+      task == before.members[place].tasks[index] or (from <= place < to and task.state == ending)
     }
   }
 }
