@@ -53,6 +53,15 @@ pub fn Stage.new(
 pub fn Stage.start(edit self) {
   claim never panics except [out_of_numbers]
 
+  // Whatever was played before, only the originals are on stage, and no script shows a trace of it.
+  claim @kernel.cast_size == @story.roles.size and every place, role in @story.roles {
+    every index, routine in role.routines {
+      task = @kernel.members[place].tasks[index]
+      task.restarts == 0
+        and task.state == if routine.trigger is :started { :starting } else { :not_started }
+    }
+  }
+
   @stop_all()
   proof count_tells_if_any_runs(@kernel, @story)
   @kernel.start(@story)

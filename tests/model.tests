@@ -45,7 +45,8 @@ pub data Model {
   actors: List<Who>,
   runs: List<Run> = [],
   interrupted: List<Run> = [],  // `stop_other_scripts` stopped these in the latest frame.
-  // Each script that has ever been started is here, with whether its latest run got to the end.
+  // Each script that has been started in this play is here, with whether its latest run got to the
+  // end.
   has_finished: Map<(Who, Int), Bool> = Map(),
   sent: List<Int> = [],
   last_senders: Map<Int, (Who, Int)> = Map(),  // A message from outside has none.
@@ -66,8 +67,18 @@ pub fn Model.new(sources: [Source], characters: Size, max_clones: Int) -> Model 
   Model { sources, max_clones, actors }
 }
 
+// Only the clones' numbers and the events carry over to a new play.
 pub fn Model.start(edit self) {
   @stop_all()
+  self = Model {
+    sources: @sources,
+    max_clones: @max_clones,
+    actors: @actors,
+    clones_made: @clones_made,
+    history: @history,
+    reported: @reported,
+  }
+
   for who in copy @actors { @begin(who, :started) }
 }
 
