@@ -3,7 +3,6 @@
 ## Open questions
 - **Does a restart count as being stopped?** We say no. If a listener is restarted while a broadcaster waits for it, the broadcaster goes on waiting, since the listener's work isn't done. A listener that keeps starting over can therefore hold a broadcaster up for good, and the explanations say so.
 - **Must the listeners all be done at once?** We say yes. So if a message keeps coming, and two listeners take turns at being slow, a broadcaster waits for good although each has finished many times. Its explanation names the slow one, but no restarts. The alternative is to wait for each listener to end just once.
-- **Should the green flag clear the explanations?** We say no. After a second `start`, a listener that hasn't heard its message yet still "has finished" or "was stopped", from the play before. The alternative is "is waiting to hear", as in the first play.
 - **How many rounds are in a frame?** We say one. A program that wants a faster story plays several frames between drawings.
 - **When does a broadcast arrive?** We say at the end of the round. All of its listeners then start in the same frame, wherever they stand in the order, and a loop that keeps broadcasting can't take a listener's turn away.
 
@@ -16,6 +15,7 @@
 6. There are never more clones than the pool holds, and a deleted clone does nothing more.
 7. An explanation is true: it names what the script is really waiting for, or who really restarted it.
 8. A story that only uses its own handles never panics, apart from the cases that README.md lists under "What panics". Any key press is safe, even if the story names its message after the stage is made.
+9. After the green flag, no explanation depends on an earlier play, apart from the number in a new clone's name. That's the number in its events, which is never used twice.
 
 ## Other rules that a user would notice
 - The last pass of a loop ends the turn too, so a script that ends with a loop finishes a frame after that pass. Where two loops end together, each takes a turn.
@@ -26,7 +26,8 @@
 - A script that broadcasts its own message and waits starts over, and never gets past that block.
 - A deleted clone's place in the pool is free from the next frame.
 - Clones are numbered from 1 across the whole stage, and a number is never used again, even after `start`.
-- `start` stops everything first. Clones that `start` or `stop_all` deletes between frames are reported at the top of the next frame.
+- `start` stops everything first, and every script is then explained as after a new stage's first `start`. The stop sign leaves "has finished" and "was stopped".
+- Clones that `start` or `stop_all` deletes between frames are reported at the top of the next frame.
 - A running script's restart isn't counted if it hadn't yet had a turn since it last started.
 - If `stop_other_scripts` stops a running listener, and its message arrives before the next frame, the listener has started over, even if it hadn't had a turn. Its count of restarts goes on from what it was. After another frame, `stop_all` or `start`, it counts from 0. For a waiting broadcaster, the stop is still the listener's ending.
 - An explanation says that a listener "is in a forever loop" only once a turn has taken it into the loop. Otherwise it says how often the listener has started over, if that's twice or more.

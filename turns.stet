@@ -49,7 +49,8 @@ pub fn Stage.new(
   Stage { story, kernel }
 }
 
-// The green flag. Stops everything, and then starts the scripts whose trigger is `:started`.
+// The green flag. Stops everything, forgets how each script ended, and then starts the scripts
+// whose trigger is `:started`.
 pub fn Stage.start(edit self) {
   claim never panics except [out_of_numbers]
 

@@ -123,14 +123,15 @@ fn Kernel.take_events(edit self) -> List<Event<Action>> {
 }
 
 fn Kernel.start(edit self, story: Story<Action, Condition>) {
-  proved require @is_sound(story)
+  proved require @is_sound(story), every member in @members { member.is_idle() }
   claim @is_sound(story) and @members.size == old @members.size
 
   for place, role in story.roles {
     invariant @is_sound(story) and @members.size == old @members.size
 
     for index, routine in role.routines {
-      if routine.trigger is :started { @members[place].tasks[index] = Task { state: :starting } }
+      state: State = if routine.trigger is :started { :starting } else { :not_started }
+      @members[place].tasks[index] = Task { state }
     }
   }
 }
