@@ -33,6 +33,7 @@ pub data Run {
   wakes_at: Int = 0,
   waits_for: Int? = none,  // This is a message.
   sent_at: Int = 0,
+  arrivals: Int = 0,  // That message has arrived this often, counting the script's own broadcast.
   is_watching: Bool = false,
   has_begun: Bool = false,
   is_in_forever: Bool = false,  // Nothing but a stop or a restart gets a script out of one.
@@ -140,6 +141,10 @@ fn Model.send(edit self, message: Int, sender: Run) {
 }
 
 fn Model.deliver(edit self) {
+  for edit run in @runs {
+    if run.waits_for is some(message) and @sent.has(message) { run.arrivals += 1 }
+  }
+
   for message in replace(edit @sent, []) {
     for who in copy @actors { @begin(who, :heard(message)) }
   }
@@ -212,7 +217,7 @@ fn Model.take_turn(edit self, take run: Run) -> Run? {
       :broadcast(message) => @send(message, run)
       :broadcast_and_wait(message) => {
         @send(message, run)
-        return Run { ..run, waits_for: message, sent_at: @frame }
+        return Run { ..run, waits_for: message, sent_at: @frame, arrivals: 0 }
       }
       :clone_myself => @clone(run.who)
       :clone_of(character) => @clone(Who { clone: 0, character })

@@ -10,7 +10,7 @@ pub fn explain(plain: Model, who: Who, script: Int) -> Text {
   name = name_of(who, script)
   at = plain.find(who, script) else return "{name} {why_idle(plain, who, script)}."
   run = plain.runs[at]
-  "{name} {doing(plain, run)}.{why_restarted(plain, run)}"
+  "{name} {doing(plain, run)}.{why_restarted(plain, run)}{why_held_up(plain, run)}"
 }
 
 fn name_of(who: Who, script: Int) -> Text {
@@ -69,7 +69,18 @@ fn why_restarted(plain: Model, run: Run) -> Text {
   if run.restarts == 0 { return "" }
   :heard(message) = plain.sources[run.script].hat else panic("only a listener starts over")
   times: Text = if run.restarts == 1 { "1 time" } else { "{run.restarts} times" }
-  sender = plain.last_senders.get(message).map(((who, script)) => name_of(who, script))
   " It has started over {times} without finishing, because each \"M{message}\" sends it back to "
-    + "the top. The last one came from {sender else "outside the story"}."
+    + "the top. The last one came from {last_sender(plain, message)}."
+}
+
+fn why_held_up(plain: Model, run: Run) -> Text {
+  message = run.waits_for else return ""
+  if run.arrivals < 3 { return "" }
+  " While it has been waiting, \"M{message}\" has arrived {run.arrivals - 1} more times and started "
+    + "the listeners again. The last one came from {last_sender(plain, message)}."
+}
+
+fn last_sender(plain: Model, message: Int) -> Text {
+  (who, script) = plain.last_senders.get(message) else return "outside the story"
+  name_of(who, script)
 }
