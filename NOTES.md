@@ -2,7 +2,7 @@
 
 ## Open questions
 - **Does a restart count as being stopped?** We say no. If a listener is restarted while a broadcaster waits for it, the broadcaster goes on waiting, since the listener's work isn't done. A listener that keeps starting over can therefore hold a broadcaster up for good, and the explanations say so.
-- **Must the listeners all be done at once?** We say yes. So if a message keeps coming, and two listeners take turns at being slow, a broadcaster waits for good although each has finished many times. Its explanation names the slow one, but no restarts. The alternative is to wait for each listener to end just once.
+- **Must the listeners all be done at once?** We say yes. So if a message keeps coming, and two listeners take turns at being slow, a broadcaster waits for good although each has finished many times.
 - **How many rounds are in a frame?** We say one. A program that wants a faster story plays several frames between drawings.
 - **When does a broadcast arrive?** We say at the end of the round. All of its listeners then start in the same frame, wherever they stand in the order, and a loop that keeps broadcasting can't take a listener's turn away.
 
@@ -13,7 +13,7 @@
 4. A script that broadcasts and waits goes on only when all the listeners have finished or been stopped, and then it does go on.
 5. Scripts always take their turns in the same order.
 6. There are never more clones than the pool holds, and a deleted clone does nothing more.
-7. An explanation is true: it names what the script is really waiting for, or who really restarted it.
+7. An explanation is true: it names what the script is really waiting for, its counts are right, and it names who really sent the last message.
 8. A story that only uses its own handles never panics, apart from the cases that README.md lists under "What panics". Any key press is safe, even if the story names its message after the stage is made.
 9. After the green flag, no explanation depends on an earlier play, apart from the number in a new clone's name. That's the number in its events, which is never used twice.
 
@@ -22,6 +22,7 @@
 - Several broadcasts of a message in one round count as one. An explanation names the last sender.
 - A broadcast reaches whoever is on stage when the round ends. That includes a clone made later in that round, and a listener that `stop_other_scripts` stopped in it. Only `stop_all` cancels a broadcast.
 - If a message is broadcast again while a script waits for its listeners, the script waits until none of them is running, including those that had already finished once. But if the last of them ends in the round of that broadcast, the script goes on as they start afresh.
+- While a script waits for listeners, once its message has arrived twice or more after its own broadcast did, its explanation ends by saying how many more times, and who sent the last. All of a round's broadcasts of a message are one arrival, and each broadcast from outside is one.
 - Messages' names have to match exactly, so "Go" and "go" are two messages.
 - A script that broadcasts its own message and waits starts over, and never gets past that block.
 - A deleted clone's place in the pool is free from the next frame.

@@ -26,6 +26,9 @@ pub data Explanation {
 // over.
 const notable_restarts = 2
 
+// A waiting broadcaster is told once its message has arrived this many more times.
+const notable_arrivals = 2
+
 // A sentence names this many listeners, and counts the rest.
 const named_listeners = 3
 
@@ -129,6 +132,11 @@ fn Stage.explanation<Action, Condition: Shown>(
     text.add(" {@why_restarted(message, restarts)}")
   }
 
+  if status is :waiting_for_listeners(_) and task.state is :awaiting(message, delivery) {
+    arrivals = @kernel.channels[message.index].delivered - delivery
+    if arrivals >= notable_arrivals { text.add(" {@why_held_up(message, arrivals)}") }
+  }
+
   script = ScriptId { character: actor.character, index: u32(index) }
   Explanation { actor, script, status, restarts, text }
 }
@@ -148,10 +156,22 @@ fn Stage.why_not_started(self, actor: Actor, trigger: Trigger) -> Text {
 fn Stage.why_restarted(self, message: Message, restarts: Int) -> Text {
   proved require @story.has_message(message)
 
-  sender = @kernel.channels[message.index].last_sender.map(instance => @name(instance))
-    else "outside the story"
   "It has started over {restarts.with_noun("time", "times")} without finishing, because each "
-    + "{@quoted(message)} sends it back to the top. The last one came from {sender}."
+    + "{@quoted(message)} sends it back to the top. The last one came from {@last_sender(message)}."
+}
+
+fn Stage.why_held_up(self, message: Message, arrivals: Int) -> Text {
+  proved require @story.has_message(message)
+
+  "While it has been waiting, {@quoted(message)} has arrived {arrivals} more times and started the "
+    + "listeners again. The last one came from {@last_sender(message)}."
+}
+
+fn Stage.last_sender(self, message: Message) -> Text {
+  proved require @story.has_message(message)
+
+  sender = @kernel.channels[message.index].last_sender else return "outside the story"
+  @name(sender)
 }
 
 fn Stage.running_listeners(self, message: Message) -> Text {

@@ -52,9 +52,24 @@ test "every clone of a huge crowd can be asked why it's waiting" {
   boss = story.add_script(ant, "boss", :cloned, work)
   _ = story.add_script(ant, "dig", :heard(dig), Script().wait(100))
   var stage = started(story, max_clones: 100_000)
-  for _ in 0..40 { _ = stage.play_frame() }
-  for clone in stage.actors()[1..] {
-    expect stage.explain(clone, boss)?.text.ends_with(" and 99,998 more scripts to finish.") == true
+  var births = List<(turns.Actor, Int)>()
+  for frame in 1..=40 {
+    for event in stage.play_frame() {
+      if event is :cloned(_, clone) { births.push((clone, frame)) }
+    }
+  }
+
+  // The crowd doubles until frame 18, and each generation broadcasts a frame after the one before.
+  expect births.size == 100_000
+  for (clone, frame) in births {
+    var ending = " and 99,998 more scripts to finish."
+    if frame <= 16 {
+      ending.add(` While it has been waiting, "dig" has arrived `)
+      ending.add("{18 - frame} more times and started the listeners again.")
+      ending.add(` The last one came from Ant clone 100000's "boss".`)
+    }
+
+    expect stage.explain(clone, boss)?.text.ends_with(ending) == true
   }
 }
 

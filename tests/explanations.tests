@@ -124,7 +124,8 @@ test "a script that keeps starting over says who's restarting it, until it gets 
   _ = play(edit stage, 1)
   expect texts(stage) == [
     `Cat's "lead" broadcast "go" and is waiting for Dog's "walk" (which has started over 2 times) `
-      + `to finish.`,
+      + `to finish. While it has been waiting, "go" has arrived 2 more times and started the `
+      + `listeners again. The last one came from Cat's "nag".`,
     `Dog's "walk" takes a turn in the next frame. It has started over 2 times without finishing, `
       + `because each "go" sends it back to the top. The last one came from Cat's "nag".`,
   ]
