@@ -44,3 +44,25 @@ pub fn ask_about_any_script(stage: turns.Stage<Action, Int>, actor: Actor, scrip
 
   if script.character == actor.character { _ = stage.explain(actor, script) }
 }
+
+// A strict importer has to prove each `require`, and can't see inside a story or a stage. So these
+// make each of the other calls that take a handle, and know nothing about it.
+pub fn add_any_script(
+  edit story: turns.Story<Action, Condition>,
+  character: turns.Character,
+  trigger: turns.Trigger,
+  message: turns.Message,
+  other: turns.Character,
+) {
+  script = turns.Script<Action, Condition>.new().broadcast(message).broadcast_and_wait(message)
+  _ = story.add_script(character, "any", trigger, script.clone_of(other))
+}
+
+pub fn name_anyone(
+  stage: turns.Stage<Action, Condition>,
+  character: turns.Character,
+  actor: Actor,
+) {
+  _ = stage.name_of(character.original())
+  _ = stage.name_of(actor)
+}
