@@ -113,7 +113,7 @@ These hold for any story, after any calls on its stage. The claims are in turns.
 Besides examples, the tests play a thousand random stories on both the kernel and a plain model (tests/model.tests). They compare every frame, and after each one, the explanation of every script on stage, word for word.
 
 ## What panics
-These are checked at run time.
+These are checked at run time. A program that says `must only panic explicitly` has nothing to prove about a handle, except that the script it passes to `explain` is the actor's. It can test that with `script.character == actor.character`.
 - **A handle from another story.** Use a character, message or script only with the story that it came from. `add_script` panics on one that's out of range, even in a block, and a stage takes it for one that was added later. One that's in range is taken for this story's.
 - **Asking about the wrong character.** `name_of` panics if the character was added after the stage was made, and `explain` panics if the script belongs to another character.
 - **A negative wait, count or pool size.** Test a child's number with `Size.of` first.

@@ -66,3 +66,10 @@ pub fn name_anyone(
   _ = stage.name_of(character.original())
   _ = stage.name_of(actor)
 }
+
+// `name_of` only refuses a character that isn't on the stage. The actor may be a deleted clone.
+pub fn name_anyone_of_the_cast(stage: turns.Stage<Action, Condition>, actor: Actor) {
+  claim never panics
+
+  if stage.actors().any(other => other.character == actor.character) { _ = stage.name_of(actor) }
+}

@@ -69,11 +69,8 @@ pub fn Stage.explain<Action, Condition: Shown>(
 
 // The name that explanations use, such as "Cat" or "Cat clone 3". The clone may have been deleted.
 pub fn Stage.name_of(self, actor: Actor) -> Text {
-  require @story.has_character(actor.character), "the character isn't on this stage"
-  claim never panics
-
-  name = @story.roles[actor.character.index].name
-  if actor.is_clone() { "{name} clone {actor.clone_number}" } else { name }
+  role = @story.roles.get(actor.character.index) else panic("the character isn't on this stage")
+  if actor.is_clone() { "{role.name} clone {actor.clone_number}" } else { role.name }
 }
 
 fn Stage.status(self, task: Task) -> Status {

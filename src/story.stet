@@ -86,11 +86,12 @@ pub fn Story.add_script(
   trigger: Trigger,
   take script: Script<Action, Condition>,
 ) -> ScriptId {
-  require @has_character(character), "the character is from another story"
-  require trigger is not :heard(message) or @has_message(message),
-    "the message is from another story"
+  // A strict importer would have to prove a `require`, and can't see what a story has.
+  if not @has_character(character) { panic("the character is from another story") }
+  if trigger is :heard(message) and not @has_message(message) {
+    panic("the message is from another story")
+  }
 
-  // As a `require`, this loop would give every caller a warning about a slow guard.
   if not script.ops.all(op => @has_handle_in(op)) {
     panic("the script uses a handle from another story")
   }

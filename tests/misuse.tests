@@ -65,8 +65,10 @@ fn panic_of(call: concurrent fn()) -> Text? {
 test "a script can't be given to another story's character, or listen for its message" {
   mixup = Mixup()
   expect panic_of(() => mixup.add(mixup.cat, :heard(mixup.go), Script())) is none
-  expect panic_of(() => mixup.add(mixup.other_character, :started, Script())) == refused
-  expect panic_of(() => mixup.add(mixup.cat, :heard(mixup.other_message), Script())) == refused
+  expect panic_of(() => mixup.add(mixup.other_character, :started, Script()))
+    == "the character is from another story"
+  expect panic_of(() => mixup.add(mixup.cat, :heard(mixup.other_message), Script()))
+    == "the message is from another story"
 }
 
 test "a block can't use another story's handle, even if it would never run" {
@@ -99,7 +101,8 @@ test "another story's script or actor can't be explained or named" {
   expect mixup.explain(mixup.cat, mixup.nap)?.status == :not_started
   expect mixup.explain(mixup.cat, mixup.other_cat_script) is none
   expect mixup.explain(dog, mixup.other_character_script) is none
-  expect panic_of(() => { _ = Stage(mixup.story).name_of(dog.original()) }) == refused
+  expect panic_of(() => { _ = Stage(mixup.story).name_of(dog.original()) })
+    == "the character isn't on this stage"
 }
 
 test "a script can't be explained for a character that doesn't have it" {
