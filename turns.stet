@@ -73,6 +73,7 @@ pub fn Stage.start(edit self) {
 pub fn Stage.stop_all(edit self) {
   claim never panics except [out_of_numbers]
   claim every member in @kernel.members { member.is_idle() }
+  claim @kernel.cast_size == @story.roles.size
 
   @kernel.stop_all(@story)
   @kernel.settle(@story)

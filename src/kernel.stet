@@ -125,14 +125,15 @@ fn Kernel.take_events(edit self) -> List<Event<Action>> {
 fn Kernel.start(edit self, story: Story<Action, Condition>) {
   proved require @is_sound(story), every member in @members { member.is_idle() }
   claim @is_sound(story) and @members.size == old @members.size
+  claim every place in 0..story.roles.size { @members[place].is_new(story, :started) }
 
-  for place, role in story.roles {
+  for place in 0..story.roles.size {
     invariant @is_sound(story) and @members.size == old @members.size
+    invariant every earlier in 0..place { @members[earlier].is_new(story, :started) }
+    invariant every later in place..@members.size { @members[later].is_idle() }
 
-    for index, routine in role.routines {
-      state: State = if routine.trigger is :started { :starting } else { :not_started }
-      @members[place].tasks[index] = Task { state }
-    }
+    original = @members[place].actor
+    @members[place].become(story, original, :started)
   }
 }
 
@@ -140,6 +141,7 @@ fn Kernel.stop_all(edit self, story: Story<Action, Condition>) {
   proved require @is_sound(story)
   claim @is_sound(story) and @only_stops_in(old self, 0, @cast_size, :stopped)
   claim every member in @members { member.is_idle() }
+  claim every place in story.roles.size..@cast_size { @members[place].is_deleted }
   claim every channel in @channels { not channel.is_sent }
 
   for place in 0..story.roles.size {
@@ -150,6 +152,7 @@ fn Kernel.stop_all(edit self, story: Story<Action, Condition>) {
 
   for place in story.roles.size..@cast_size {
     invariant every earlier in 0..place { @members[earlier].is_idle() }
+    invariant every earlier in story.roles.size..place { @members[earlier].is_deleted }
 
     @delete_clone(story, place)
   }
@@ -187,23 +190,25 @@ fn Kernel.make_clone(edit self, story: Story<Action, Condition>, parent: Actor) 
 
   @clones_made = one_more(@clones_made)
   clone = Actor { character: parent.character, clone_number: @clones_made }
-  @members[@cast_size].become(story, clone)
+  @members[@cast_size].become(story, clone, :cloned)
   @events.push(:cloned(parent, clone))
   @cast_size += 1
 }
 
+// Starts the actor's scripts that have this trigger, and forgets whatever the member did before.
 fn Member.become<Action: Owned + Copy, Condition: Owned + Copy>(
   edit self,
   story: Story<Action, Condition>,
-  clone: Actor,
+  actor: Actor,
+  trigger: Trigger,
 ) {
-  proved require @is_idle(), story.has_character(clone.character)
-  proved require story.roles[clone.character.index].routines.size <= @tasks.size
-  claim @actor == clone and not @is_deleted
+  proved require @is_idle(), story.has_character(actor.character), trigger is :started | :cloned
+  proved require story.roles[actor.character.index].routines.size <= @tasks.size
+  claim @actor == actor and not @is_deleted and @is_new(story, trigger)
   claim @tasks.size == old @tasks.size and @counters.size == old @counters.size
   claim every index, task in @tasks {
     if task.is_running() {
-      story.has_instance(clone, index) and task.state is :starting and task.at == 0
+      story.has_instance(actor, index) and task.state is :starting and task.at == 0
     }
   }
 
@@ -211,10 +216,10 @@ fn Member.become<Action: Owned + Copy, Condition: Owned + Copy>(
     @listener_count(story, message) == 0 and (old self).listener_count(story, message) == 0
   }
 
-  @actor = clone
+  @actor = actor
   @is_deleted = false
-  for index, routine in story.routines(clone) {
-    @tasks[index] = if routine.trigger is :cloned { Task { state: :starting } } else { Task {} }
+  for index, routine in story.routines(actor) {
+    @tasks[index] = if routine.trigger == trigger { Task { state: :starting } } else { Task {} }
   }
 }
 

@@ -40,6 +40,20 @@ spec fn Member.is_idle(self) -> Bool {
   every task in @tasks { not task.is_running() }
 }
 
+// The scripts that have this trigger are about to start, and the others have never run.
+spec fn Member.is_new<Action: Owned + Copy, Condition: Owned + Copy>(
+  self,
+  story: Story<Action, Condition>,
+  trigger: Trigger,
+) -> Bool {
+  every index, task in @tasks {
+    if story.has_instance(@actor, index) {
+      is_started = story.roles[@actor.character.index].routines[index].trigger == trigger
+      task.restarts == 0 and task.state == if is_started { :starting } else { :not_started }
+    }
+  }
+}
+
 // The members that are still on stage once the round has ended.
 spec fn Kernel.survivors(self) -> [Member] {
   @members[..min(@cast_size, @members.size)].filter(member => not member.is_deleted)
