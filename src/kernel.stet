@@ -496,7 +496,30 @@ fn Kernel.give_turns(
         :starting | :ready | :watching => {}
       }
 
+      spec so_far = self
+      prove (old self).is_due(place, index)
+      prove every victim in 0..cast_size {
+        if @can_stop(story, place, index, victim) {
+          (old self).can_stop(story, place, index, victim)
+        }
+      }
+
       @take_turn(story, place, index, holds)
+      prove every p in 0..cast_size {
+        every i, other in @members[p].tasks {
+          (p == place and i == index)
+            or other == so_far.members[p].tasks[i]
+            or @was_stopped_by_block(old self, story, p, i)
+        }
+      }
+
+      prove every p in 0..cast_size {
+        every i in 0..@members[p].tasks.size {
+          if so_far.was_stopped_by_block(old self, story, p, i) {
+            @was_stopped_by_block(old self, story, p, i)
+          }
+        }
+      }
     }
   }
 }
