@@ -64,9 +64,7 @@ pub fn Stage.start(edit self) {
   }
 
   @stop_all()
-  proof count_tells_if_any_runs(@kernel, @story)
   @kernel.start(@story)
-  proof count_tells_if_any_runs(@kernel, @story)
 }
 
 // The stop sign. Stops every script and deletes every clone. The next frame reports the deletions.

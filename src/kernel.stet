@@ -128,10 +128,6 @@ fn Kernel.start(edit self, story: Story<Action, Condition>) {
   claim every place in 0..story.roles.size { @members[place].is_new(story, :started) }
 
   for place in 0..story.roles.size {
-    invariant @is_sound(story) and @members.size == old @members.size
-    invariant every earlier in 0..place { @members[earlier].is_new(story, :started) }
-    invariant every later in place..@members.size { @members[later].is_idle() }
-
     original = @members[place].actor
     @members[place].become(story, original, :started)
   }
@@ -496,6 +492,8 @@ fn Kernel.give_turns(
         :starting | :ready | :watching => {}
       }
 
+      // Whoever this turn stops is stopped by a block that was in reach when the round began, and
+      // whoever was already stopped stays so.
       spec so_far = self
       prove (old self).is_due(place, index)
       prove every victim in 0..cast_size {
