@@ -1,10 +1,7 @@
 # Notes
 
 ## Open questions
-- **Does a restart count as being stopped?** We say no. If a listener is restarted while a broadcaster waits for it, the broadcaster goes on waiting, since the listener's work isn't done. A listener that keeps starting over can therefore hold a broadcaster up for good, and the explanations say so.
-- **Must the listeners all be done at once?** We say yes. So if a message keeps coming, and two listeners take turns at being slow, a broadcaster waits for good although each has finished many times.
-- **How many rounds are in a frame?** We say one. A program that wants a faster story plays several frames between drawings.
-- **When does a broadcast arrive?** We say at the end of the round. All of its listeners then start in the same frame, wherever they stand in the order, and a loop that keeps broadcasting can't take a listener's turn away.
+None.
 
 ## Rules that must always hold
 1. A script is never running twice for the same character or clone. A broadcast starts it over instead.
@@ -18,11 +15,14 @@
 9. After the green flag, no explanation depends on an earlier play, apart from the number in a new clone's name. That's the number in its events, which is never used twice.
 
 ## Other rules that a user would notice
+- A frame is one round. A program that wants a faster story plays several frames between drawings.
 - The last pass of a loop ends the turn too, so a script that ends with a loop finishes a frame after that pass. Where two loops end together, each takes a turn.
-- Several broadcasts of a message in one round count as one. An explanation names the last sender.
+- A broadcast arrives when the round ends, so all of its listeners start in the same frame, wherever they stand in the order.
+- All of a round's broadcasts of a message are one arrival, and each broadcast from outside is one. An explanation names the last sender.
 - A broadcast reaches whoever is on stage when the round ends. That includes a clone made later in that round, and a listener that `stop_other_scripts` stopped in it. Only `stop_all` cancels a broadcast.
-- If a message is broadcast again while a script waits for its listeners, the script waits until none of them is running, including those that had already finished once. But if the last of them ends in the round of that broadcast, the script goes on as they start afresh.
-- While a script waits for listeners, once its message has arrived twice or more after its own broadcast did, its explanation ends by saying how many more times, and who sent the last. All of a round's broadcasts of a message are one arrival, and each broadcast from outside is one.
+- A restart isn't a stop. If a listener is restarted while a broadcaster waits for it, the broadcaster goes on waiting, for good if the restarts keep coming.
+- The listeners must all be done at once. If a message is broadcast again while a script waits for its listeners, the script waits until none of them is running, including those that had already finished once. So two that take turns at being slow can hold it up for good. But if the last of them ends in the round of that broadcast, the script goes on as they start afresh.
+- While a script waits for listeners, once its message has arrived twice or more after its own broadcast did, its explanation ends by saying how many more times, and who sent the last.
 - Messages' names have to match exactly, so "Go" and "go" are two messages.
 - A script that broadcasts its own message and waits starts over, and never gets past that block.
 - A deleted clone's place in the pool is free from the next frame.
