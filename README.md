@@ -66,14 +66,14 @@ demo/main.stet is a longer story, with clones, conditions and a mistake to expla
 
 | Call on a Stage | What it does |
 |-|-|
-| `start()`, `stop_all()` | The green flag and the stop sign |
+| `start()`, `stop_all()` | The green flag, which forgets how the last play's scripts ended, and the stop sign, which doesn't |
 | `broadcast(message)` | Broadcasts from outside, as for a key press |
 | `play_frame()`, `play_frame_in(edit world)` | Play a round, and return its `:acted`, `:cloned`, `:clone_refused` and `:deleted` events in order |
 | `explanations()` | Explains each script that's in a wait, or has started over twice or more without finishing |
 | `explain(actor, script)` | Explains any one script, even if it hasn't started |
 | `actors()`, `name_of(actor)`, `is_running()` | Say who's on stage, what they're called, and whether any script is running |
 
-An explanation has a `status` and a count of `restarts` beside its `text`, so you can word it yourself.
+An explanation has a `status` and a count of `restarts` beside its `text`, so you can word it yourself. A listener has also started over if `stop_other_scripts` stops it and its message arrives before the next frame. A script that's waiting for listeners is told if its message has since arrived twice or more, and who sent the last.
 
 **Conditions** are your own type too, as in `Story<Action, Condition>`. Positions, keys and variables stay in your program, in a type that meets the `World` trait, and you play with `play_frame_in`. The world is given every event, and has had all the earlier ones whenever it's asked about a condition. So a script can test a variable and set it in one turn, and nobody gets in between.
 
@@ -89,6 +89,9 @@ These hold for any story, after any calls on its stage. The claims are in turns.
 **Broadcasts**
 - When a message arrives, each of its listeners on stage starts from the top, and no other script does. A broadcast from outside arrives at once.
 - A script that waits for listeners goes on only after its message has arrived and all of them have ended, so that none is running. It's then ready, unless it's stopped or restarted itself. A later broadcast may have started them afresh by the time it takes its turn.
+
+**The green flag**
+- Whatever was played before, `start` leaves only the originals on stage. Their `:started` scripts are about to start from the top, their other scripts haven't started, and none has any restarts.
 
 **Clones**
 - A script has at most one running instance for each character or clone, and nobody is on stage twice.
@@ -106,9 +109,10 @@ These hold for any story, after any calls on its stage. The claims are in turns.
 
 ## What's only tested
 - What each block does, such as how many passes a loop makes, which way a branch goes, whom a stop block does stop, that a clone block asks for a clone, and that a `broadcast` block sends its message.
-- Which scripts `start` and a new clone set going.
+- Which scripts a new clone sets going.
 - Which events a frame returns, and that your `World` has had the earlier ones when it's asked.
-- That the explanations are true.
+- That the explanations are true, with their counts and senders, and that nothing from an earlier play shows up in them later.
+- That the example above releases in a separate project, with or without `must only panic explicitly`, and prints what's shown (test/importer.sh).
 
 Besides examples, the tests play a thousand random stories on both the kernel and a plain model (tests/model.tests). They compare every frame, and after each one, the explanation of every script on stage, word for word.
 
