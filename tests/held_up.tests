@@ -59,9 +59,9 @@ test "a round's broadcasts are one arrival, and the broadcaster is told who sent
   var stage = started(story)
   expect play(edit stage, 4) == "|||"
   expect text(stage, cat.original(), lead)
-    == `Cat's "lead" broadcast "go" and is waiting for Dog's "obey" (which has started over 3 times) `
-      + `to finish. While it has been waiting, "go" has arrived 3 more times and started the `
-      + `listeners again. The last one came from Bird's "nag".`
+    == `Cat's "lead" broadcast "go" and is waiting for Dog's "obey" (which has started over `
+      + `3 times) to finish. While it has been waiting, "go" has arrived 3 more times and started `
+      + `the listeners again. The last one came from Bird's "nag".`
 }
 
 test "each broadcast from outside is an arrival, and is told after the broadcaster's own restarts" {

@@ -76,8 +76,8 @@ fn why_restarted(plain: Model, run: Run) -> Text {
 fn why_held_up(plain: Model, run: Run) -> Text {
   message = run.waits_for else return ""
   if run.arrivals < 3 { return "" }
-  " While it has been waiting, \"M{message}\" has arrived {run.arrivals - 1} more times and started "
-    + "the listeners again. The last one came from {last_sender(plain, message)}."
+  " While it has been waiting, \"M{message}\" has arrived {run.arrivals - 1} more times and "
+    + "started the listeners again. The last one came from {last_sender(plain, message)}."
 }
 
 fn last_sender(plain: Model, message: Int) -> Text {
