@@ -1,7 +1,8 @@
 # Notes
 
 ## Open questions
-None.
+- If several calls between two frames cut activities short, is "turn order" meant across all of them? For now it is, since they're all reported at one moment. The other reading is call by call.
+- If the first in a free line is stopped before its turn comes, should the second begin in that frame? For now it begins in the next one, since it wasn't first when the frame started.
 
 ## Rules that must always hold
 1. A script is never running twice for the same character or clone. A broadcast starts it over instead.
@@ -13,6 +14,8 @@ None.
 7. An explanation is true: it names what the script is really waiting for, its counts are right, and it names who really sent the last message.
 8. A story that only uses its own handles never panics, apart from the cases that README.md lists under "What panics". Any key press is safe, even if the story names its message after the stage is made.
 9. After the green flag, no explanation depends on an earlier play, apart from the number in a new clone's name. That's the number in its events, which is never used twice.
+10. An activity is reported as finished or cut short exactly once, when its script leaves it. No script gets past the block unless its own activity has finished.
+11. A line never has two activities under way, and nobody in it is overtaken.
 
 ## Other rules that a user would notice
 - A frame is one round. A program that wants a faster story plays several frames between drawings.
@@ -23,7 +26,7 @@ None.
 - A restart isn't a stop. If a listener is restarted while a broadcaster waits for it, the broadcaster goes on waiting, for good if the restarts keep coming.
 - The listeners must all be done at once. If a message is broadcast again while a script waits for its listeners, the script waits until none of them is running, including those that had already finished once. So two that take turns at being slow can hold it up for good. But if the last of them ends in the round of that broadcast, the script goes on as they start afresh.
 - While a script waits for listeners, once its message has arrived twice or more after its own broadcast did, its explanation ends by saying how many more times, and who sent the last.
-- Messages' names have to match exactly, so "Go" and "go" are two messages.
+- Messages' names have to match exactly, so "Go" and "go" are two messages. So do lines' names, and a line has nothing to do with a message of the same name.
 - A script that broadcasts its own message and waits starts over, and never gets past that block.
 - A deleted clone's place in the pool is free from the next frame.
 - Clones are numbered from 1 across the whole stage, and a number is never used again, even after `start`.
@@ -32,3 +35,10 @@ None.
 - A running script's restart isn't counted if it hadn't yet had a turn since it last started.
 - If `stop_other_scripts` stops a running listener, and its message arrives before the next frame, the listener has started over, even if it hadn't had a turn. Its count of restarts goes on from what it was. After another frame, `stop_all` or `start`, it counts from 0. For a waiting broadcaster, the stop is still the listener's ending.
 - An explanation says that a listener "is in a forever loop" only once a turn has taken it into the loop. Otherwise it says how often the listener has started over, if that's twice or more.
+- Activities are numbered from 1 as they begin, across the stage, and a number is never used again, even after `start`. A status holds no activity's number, because of rule 9.
+- An activity is under way until it's reported as finished. So it still holds its line, and can still be cut short, after its frames are up or the program has said that it's done.
+- An activity that's cut short between frames frees its line at once, though it's reported at the top of the next frame.
+- A line that comes free during a frame goes to the first in it in the next frame. If nobody is waiting, the next script to get there begins at once.
+- The first in a free line is explained as ready, and still counts as number 1 for those behind it.
+- A timed activity's length of 0 counts as 1. If the script has to wait in line, the world is only asked for the length when the activity begins.
+- An answer from the world that's below 0 counts as 0. One that's above 2^56, the most that a wait or a count can be, counts as 2^56.
