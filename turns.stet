@@ -6,7 +6,7 @@
 
 pub module
 
-part src/script, src/story, src/kernel, src/world, src/explain
+part src/script, src/story, src/kernel, src/activities, src/world, src/explain
 
 // These define the words that the claims use. None of them is compiled.
 part src/terms/soundness, src/terms/rounds, src/terms/broadcasts, src/terms/cast
@@ -16,6 +16,10 @@ pub type Event<Action: Owned + Copy> =
   | cloned(Actor, Actor)  // The second is the new clone, which should start as a copy of the first.
   | clone_refused(Actor)  // The pool was full, so this actor wasn't cloned.
   | deleted(Actor)
+  // These three hold an activity's number. A timed one's beginning also holds its length in frames.
+  | begun(Actor, Action, Int, Size?)
+  | finished(Actor, Action, Int)
+  | cut_short(Actor, Action, Int)  // Its script was stopped or restarted.
 
 pub const default_max_clones = 300
 

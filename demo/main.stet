@@ -67,6 +67,9 @@ fn describe(stage: turns.Stage<Action, Condition>, event: Event<Action>) -> Text
     :cloned(_, clone) => "{stage.name_of(clone)} appears."
     :clone_refused(parent) => "There's no room for another {stage.name_of(parent)}."
     :deleted(clone) => "{stage.name_of(clone)} vanishes."
+    :begun(actor, _, _, _) => "{stage.name_of(actor)} begins."
+    :finished(actor, _, _) => "{stage.name_of(actor)} finishes."
+    :cut_short(actor, _, _) => "{stage.name_of(actor)} is cut short."
   }
 }
 

@@ -11,6 +11,7 @@ pub type Status =
   | sleeping(Size)  // It sits out this many more frames.
   | waiting_for_condition
   | waiting_for_listeners(Message)
+  | in_timed_activity(Size)  // It sits out this many more frames.
 
 pub data Explanation {
   actor: Actor,
@@ -81,6 +82,7 @@ fn Stage.status(self, task: Task) -> Status {
     :finished => :finished
     :stopped | :interrupted(_) => :stopped
     :starting | :ready => :ready
+    :sleeping(frames) if task.is_in_activity() => :in_timed_activity(frames)
     :sleeping(frames) => :sleeping(frames)
     :watching => :waiting_for_condition
     :awaiting(message, delivery) => {
@@ -111,7 +113,7 @@ fn Stage.explanation<Action, Condition: Shown>(
     :finished => "has finished"
     :stopped => "was stopped"
     :ready => "takes a turn in the next frame"
-    :sleeping(frames) => "is waiting for {frames.with_noun("more frame", "more frames")}"
+    :sleeping(frames) => "is waiting for {more_frames(frames)}"
     :waiting_for_condition => {
       :wait_until(condition) =
         routine.ops[task.at] else panic("a task only watches at a wait_until")
@@ -120,6 +122,10 @@ fn Stage.explanation<Action, Condition: Shown>(
     :waiting_for_listeners(message) => {
       group = groups.get_or_insert_by(message.index, () => @running_listeners(message))
       "broadcast {@quoted(message)} and is waiting for {group} to finish"
+    }
+    :in_timed_activity(frames) => {
+      label = routine.activity_at(task.at - 1).label[..]
+      "is waiting {more_frames(frames)} for \"{label}\" to finish"
     }
   }
 
@@ -137,6 +143,8 @@ fn Stage.explanation<Action, Condition: Shown>(
   script = ScriptId { character: actor.character, index: u32(index) }
   Explanation { actor, script, status, restarts, text }
 }
+
+fn more_frames(frames: Size) -> Text { frames.with_noun("more frame", "more frames") }
 
 fn Stage.why_not_started(self, actor: Actor, trigger: Trigger) -> Text {
   proved require trigger is not :heard(message) or @story.has_message(message)

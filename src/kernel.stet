@@ -8,6 +8,7 @@ type Kernel<Action: Owned + Copy, Condition: Owned + Copy> {
   members: List<Member>,
   cast_size: Size,
   clones_made: Int = 0,
+  activities_begun: Int = 0,
   epoch: Int = 0,               // This goes up when a round begins, and at each `stop_all`.
   has_deletions: Bool = false,  // Some member on stage is marked as deleted.
   channels: List<Channel>,      // There's one for each message.
@@ -25,6 +26,7 @@ type Task {
   state: State = :not_started,
   at: Size = 0,       // This is the position of the next op.
   restarts: Int = 0,  // These are the times in a row that its message has sent it back to the top.
+  activity: Int = 0,  // This is the number of the activity that it has under way, or 0.
   // It wasn't running when its message started it.
   had_ended: ProofOnly<Bool> = proof_only(false),
 }
@@ -271,8 +273,9 @@ fn Kernel.end_task(
   proved require ending is :finished | :stopped | :interrupted(_)
   claim @is_sound(story) and @members.size == old @members.size
 
+  if not @members[place].tasks[index].is_running() { return }
+  @cut_short(story, place, index)
   edit member = @members[place]
-  if not member.tasks[index].is_running() { return }
   member.tasks[index].state = ending
   if story.routines(member.actor)[index].trigger is :heard(message) {
     @channels[message.index].running_listeners -= 1
@@ -405,6 +408,7 @@ fn Kernel.restart_listener(
   proved require story.hears(@members[place].actor, index, message.index)
   claim @is_sound(story) and @members.size == old @members.size
 
+  @cut_short(story, place, index)
   edit task = @members[place].tasks[index]
   if not task.is_running() {
     restarts = if task.state == :interrupted(@epoch) { one_more(task.restarts) } else { 0 }
@@ -550,6 +554,8 @@ fn Kernel.take_turn(
     delivery == @channels[message.index].delivered + 1
   }
 
+  if @members[place].tasks[index].is_in_activity() { @end_activity(story, place, index, :finished) }
+
   actor = @members[place].actor
   routine = story.routines(actor)[index]
   var at = @members[place].tasks[index].at
@@ -566,6 +572,7 @@ fn Kernel.take_turn(
     match routine.ops[at] {
       :act(action) => @act(story, actor, action)
       :wait(frames) => return @pause(place, index, wake_in(frames), at + 1)
+      :activity(activity) => return @begin_activity(place, index, activity, at)
       :begin_repeat(repeat) => {
         @members[place].counters[routine.first_counter + repeat.counter] = repeat.times
       }

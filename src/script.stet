@@ -17,6 +17,7 @@ pub type Script<Action: Owned + Copy, Condition: Owned + Copy = NoCondition> {
 type Op<Action: Owned + Copy, Condition: Owned + Copy> =
   | act(Action)
   | wait(Size)
+  | activity(Activity<Action>)
   | begin_repeat(Repeat)
   | end_repeat(Repeat)
   // This does nothing, but without it a task that's paused just before the loop would be at the
@@ -37,6 +38,8 @@ type Op<Action: Owned + Copy, Condition: Owned + Copy> =
   | stop_this_script
   | stop_other_scripts
   | stop_all
+
+type Activity<Action: Owned + Copy> { action: Action, label: Text, frames: Size }
 
 type Repeat { times: Size, counter: Size, body_size: Size }
 
@@ -65,6 +68,17 @@ pub fn Script.act(take self, take action: Action) -> Script<Action, Condition> {
 
 // Ends the turn, and goes on that many frames later. Waiting for 0 frames is like waiting for 1.
 pub fn Script.wait(take self, frames: Size) -> Script<Action, Condition> { @add(:wait(frames)) }
+
+// Begins an activity that lasts that many frames, and at least 1, and ends the turn. The script
+// goes on when it would after a `wait`. Explanations call the activity by its label.
+pub fn Script.timed_activity(
+  take self,
+  take action: Action,
+  label: Str,
+  frames: Size,
+) -> Script<Action, Condition> {
+  @add(:activity(Activity { action, label, frames }))
+}
 
 // Runs the body that many times. The end of each pass ends the turn.
 pub fn Script.repeat(

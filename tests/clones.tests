@@ -111,6 +111,7 @@ test "a program can keep each actor's state in a Map, and copy it for a clone" {
       :acted(actor, _) => sizes.increment(actor)
       :cloned(parent, clone) => sizes[clone] = try sizes.get(parent)
       :clone_refused(_) | :deleted(_) => panic("the clone should be made, and stay")
+      :begun(_, _, _, _) | :finished(_, _, _) | :cut_short(_, _, _) => panic("nothing takes time")
     }
   }
 

@@ -24,7 +24,15 @@ pub type Block =
 pub type Hat = started | heard(Int) | cloned
 pub data Source { character: Int, hat: Hat, blocks: List<Block> }
 pub data Who { clone: Int, character: Int }
-pub type Happening = acted(Who, Int) | cloned(Who, Who) | clone_refused(Who) | deleted(Who)
+
+pub type Happening =
+  | acted(Who, Int)
+  | cloned(Who, Who)
+  | clone_refused(Who)
+  | deleted(Who)
+  | begun(Who, Int, Int, Size?)
+  | finished(Who, Int, Int)
+  | cut_short(Who, Int, Int)
 
 pub data Run {
   who: Who,

@@ -104,6 +104,9 @@ fn happening(event: Event<Int>) -> Happening {
     :cloned(parent, clone) => :cloned(who_is(parent), who_is(clone))
     :clone_refused(parent) => :clone_refused(who_is(parent))
     :deleted(clone) => :deleted(who_is(clone))
+    :begun(actor, action, number, frames) => :begun(who_is(actor), action, number, frames)
+    :finished(actor, action, number) => :finished(who_is(actor), action, number)
+    :cut_short(actor, action, number) => :cut_short(who_is(actor), action, number)
   }
 }
 
@@ -137,6 +140,9 @@ fn expect_no_ghosts(history: [Happening], max_clones: Int) {
   for event in history {
     match event {
       :acted(who, _) | :clone_refused(who) => expect who.clone == 0 or alive.has(who.clone)
+      :begun(who, _, _, _) | :finished(who, _, _) | :cut_short(who, _, _) => {
+        expect who.clone == 0 or alive.has(who.clone)
+      }
       :cloned(parent, child) => {
         expect parent.clone == 0 or alive.has(parent.clone)
         expect child.clone > newest and alive.size < max_clones

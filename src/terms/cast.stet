@@ -23,6 +23,8 @@ spec fn is_silent_after_deletions<Action: Owned + Copy>(events: [Event<Action>])
       if events[earlier] is :deleted(clone) {
         match event {
           :acted(actor, _) | :clone_refused(actor) | :deleted(actor) => actor != clone
+          :begun(actor, _, _, _) | :finished(actor, _, _) | :cut_short(actor, _, _) =>
+            actor != clone
           :cloned(parent, child) => parent != clone and child != clone
         }
       }

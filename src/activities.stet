@@ -1,0 +1,51 @@
+// Activities, which take time. A script that's in one is paused just past its block.
+
+part of turns
+
+type Outcome = finished | cut_short
+
+fn Task.is_in_activity(self) -> Bool { @activity != 0 }
+
+fn Routine.activity_at(self, at: Int) -> read Activity<Action> {
+  some(:activity(activity)) = @ops.get(at) else panic("the task isn't at an activity's block")
+  activity
+}
+
+fn Kernel.begin_activity(
+  edit self,
+  place: Size,
+  index: Size,
+  activity: Activity<Action>,
+  at: Size,
+) {
+  actor = @members[place].actor
+  @activities_begun = one_more(@activities_begun)
+  @members[place].tasks[index].activity = @activities_begun
+  frames = max(activity.frames, 1)
+  @events.push(:begun(actor, activity.action, @activities_begun, frames))
+  @pause(place, index, wake_in(frames), at + 1)
+}
+
+// This comes before a task is stopped or restarted, whatever it's doing.
+fn Kernel.cut_short(edit self, story: Story<Action, Condition>, place: Size, index: Size) {
+  if @members[place].tasks[index].is_in_activity() {
+    @end_activity(story, place, index, :cut_short)
+  }
+}
+
+fn Kernel.end_activity(
+  edit self,
+  story: Story<Action, Condition>,
+  place: Size,
+  index: Size,
+  outcome: Outcome,
+) {
+  actor = @members[place].actor
+  edit task = @members[place].tasks[index]
+  activity = story.routines(actor)[index].activity_at(task.at - 1)
+  number = replace(edit task.activity, 0)
+  @events.push(match outcome {
+    :finished => :finished(actor, activity.action, number)
+    :cut_short => :cut_short(actor, activity.action, number)
+  })
+}
