@@ -103,6 +103,14 @@ pub fn Stage.broadcast(edit self, message: Message) {
   @kernel.settle(@story)
 }
 
+// Says that an open activity is done, so that its script goes on in the next frame. Returns false,
+// and changes nothing, if the activity is timed, ended or unknown, or this has been said already.
+pub fn Stage.mark_done(edit self, activity: Int) -> Bool {
+  claim never panics
+
+  @kernel.mark_done(activity)
+}
+
 // Plays one round of a story that has no conditions, and returns what happened, in order.
 pub fn Stage.play_frame<Action, Condition: Unaskable>(edit self) -> List<Event<Action>> {
   claim never panics except [out_of_numbers, NoCondition.ask]

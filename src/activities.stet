@@ -21,9 +21,24 @@ fn Kernel.begin_activity(
   actor = @members[place].actor
   @activities_begun = one_more(@activities_begun)
   @members[place].tasks[index].activity = @activities_begun
-  frames = max(activity.frames, 1)
+  frames: Size? = match activity.length {
+    :open => none
+    :frames(count) => max(count, 1)
+  }
+
   @events.push(:begun(actor, activity.action, @activities_begun, frames))
-  @pause(place, index, wake_in(frames), at + 1)
+  if frames is none {
+    @open_activities[@activities_begun] = Instance { actor, index }
+  }
+
+  @pause(place, index, frames.map(wake_in) else :held_open, at + 1)
+}
+
+fn Kernel.mark_done(edit self, number: Int) -> Bool {
+  owner = @open_activities.swap_remove(number) else return false
+  place = @place_of(owner.actor) else panic("a clone's activities end before it's deleted")
+  @members[place].tasks[owner.index].state = :ready
+  true
 }
 
 // This comes before a task is stopped or restarted, whatever it's doing.
@@ -44,6 +59,7 @@ fn Kernel.end_activity(
   edit task = @members[place].tasks[index]
   activity = story.routines(actor)[index].activity_at(task.at - 1)
   number = replace(edit task.activity, 0)
+  if task.state is :held_open { _ = @open_activities.swap_remove(number) }
   @events.push(match outcome {
     :finished => :finished(actor, activity.action, number)
     :cut_short => :cut_short(actor, activity.action, number)

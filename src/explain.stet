@@ -12,6 +12,7 @@ pub type Status =
   | waiting_for_condition
   | waiting_for_listeners(Message)
   | in_timed_activity(Size)  // It sits out this many more frames.
+  | in_open_activity
 
 pub data Explanation {
   actor: Actor,
@@ -63,9 +64,9 @@ pub fn Stage.explain<Action, Condition: Shown>(
     == (@story.has_script(script) and @kernel.cast().any(member => member.actor == actor))
 
   if not @story.has_script(script) { return none }
-  member = try @kernel.member_of(actor)
+  place = try @kernel.place_of(actor)
   var groups = Map<u32, Text>()
-  @explanation(member, script.index, edit groups)
+  @explanation(@kernel.members[place], script.index, edit groups)
 }
 
 // The name that explanations use, such as "Cat" or "Cat clone 3". The clone may have been deleted.
@@ -84,6 +85,7 @@ fn Stage.status(self, task: Task) -> Status {
     :starting | :ready => :ready
     :sleeping(frames) if task.is_in_activity() => :in_timed_activity(frames)
     :sleeping(frames) => :sleeping(frames)
+    :held_open => :in_open_activity
     :watching => :waiting_for_condition
     :awaiting(message, delivery) => {
       if @kernel.channels[message.index].done < delivery {
@@ -127,6 +129,7 @@ fn Stage.explanation<Action, Condition: Shown>(
       label = routine.activity_at(task.at - 1).label[..]
       "is waiting {more_frames(frames)} for \"{label}\" to finish"
     }
+    :in_open_activity => "is waiting for \"{routine.activity_at(task.at - 1).label}\" to finish"
   }
 
   var text = "{@name(Instance { actor, index })} {doing}."

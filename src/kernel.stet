@@ -9,9 +9,10 @@ type Kernel<Action: Owned + Copy, Condition: Owned + Copy> {
   cast_size: Size,
   clones_made: Int = 0,
   activities_begun: Int = 0,
-  epoch: Int = 0,               // This goes up when a round begins, and at each `stop_all`.
+  open_activities: Map<Int, Instance> = Map(),  // These are waiting for `mark_done`, by number.
+  epoch: Int = 0,  // This goes up when a round begins, and at each `stop_all`.
   has_deletions: Bool = false,  // Some member on stage is marked as deleted.
-  channels: List<Channel>,      // There's one for each message.
+  channels: List<Channel>,  // There's one for each message.
   events: List<Event<Action>> = [],
   // These are the earlier frames' events.
   reported: ProofOnly<List<Event<Action>>> = proof_only([]),
@@ -45,6 +46,7 @@ type State =
   | watching                // It's at a `wait_until`, and the last answer was no.
   | sleeping(Size)          // It sits out this many more rounds, which is at least 1.
   | awaiting(Message, Int)  // It goes on when this delivery of the message is done.
+  | held_open               // It's in an open activity, which the program hasn't marked as done.
 
 // All the broadcasts of a message in one round make a single delivery, and deliveries are numbered
 // from 1. Each one restarts all the listeners, so once none is running, all of them are done.
@@ -100,7 +102,7 @@ fn Kernel.cast(self) -> [Member] {
 }
 
 // Between rounds the cast is sorted, so this is a binary search.
-fn Kernel.member_of(self, actor: Actor) -> read Member? {
+fn Kernel.place_of(self, actor: Actor) -> Size? {
   proved require @cast_size <= @members.size
 
   wanted = (actor.clone_number, actor.character.index)
@@ -108,7 +110,7 @@ fn Kernel.member_of(self, actor: Actor) -> read Member? {
     .partition_point(other => (other.actor.clone_number, other.actor.character.index) < wanted)
 
   member = try @cast().get(place)
-  if member.actor == actor { member } else { none }
+  if member.actor == actor { place } else { none }
 }
 
 fn Kernel.is_running(self) -> Bool {
@@ -487,7 +489,7 @@ fn Kernel.give_turns(
 
       edit task = @members[place].tasks[index]
       match task.state {
-        :not_started | :finished | :stopped | :interrupted(_) => continue
+        :not_started | :finished | :stopped | :interrupted(_) | :held_open => continue
         :sleeping(rounds) => {
           task.state = wake_in(rounds)
           continue

@@ -39,7 +39,8 @@ type Op<Action: Owned + Copy, Condition: Owned + Copy> =
   | stop_other_scripts
   | stop_all
 
-type Activity<Action: Owned + Copy> { action: Action, label: Text, frames: Size }
+type Activity<Action: Owned + Copy> { action: Action, label: Text, length: Length }
+type Length = open | frames(Size)
 
 type Repeat { times: Size, counter: Size, body_size: Size }
 
@@ -77,7 +78,16 @@ pub fn Script.timed_activity(
   label: Str,
   frames: Size,
 ) -> Script<Action, Condition> {
-  @add(:activity(Activity { action, label, frames }))
+  @add(:activity(Activity { action, label, length: :frames(frames) }))
+}
+
+// Begins an activity that lasts until the program calls `Stage.mark_done`, and ends the turn.
+pub fn Script.open_activity(
+  take self,
+  take action: Action,
+  label: Str,
+) -> Script<Action, Condition> {
+  @add(:activity(Activity { action, label, length: :open }))
 }
 
 // Runs the body that many times. The end of each pass ends the turn.
