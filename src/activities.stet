@@ -60,8 +60,28 @@ fn Kernel.end_activity(
   activity = story.routines(actor)[index].activity_at(task.at - 1)
   number = replace(edit task.activity, 0)
   if task.state is :held_open { _ = @open_activities.swap_remove(number) }
+  if outcome is :cut_short { @cut_scripts[number] = index }
   @events.push(match outcome {
     :finished => :finished(actor, activity.action, number)
     :cut_short => :cut_short(actor, activity.action, number)
   })
+}
+
+// Each call between two frames cuts activities short in turn order. But the next frame reports them
+// all at one moment, so they have to be in turn order across the calls too.
+fn Kernel.sort_cuts(edit self) { @events.sort_by(event => turn_order(event, @cut_scripts)) }
+
+// A clone's deletion comes after all of its scripts.
+fn turn_order<Action: Owned + Copy>(
+  event: Event<Action>,
+  cut_scripts: Map<Int, Size>,
+) -> (Int, u32, Int) {
+  match event {
+    :cut_short(actor, _, number) => {
+      index = cut_scripts.get(number) else panic("each cut notes its script")
+      (actor.clone_number, actor.character.index, index)
+    }
+    :deleted(clone) => (clone.clone_number, clone.character.index, Int.max_value())
+    else => panic("nothing else happens between frames")
+  }
 }

@@ -14,6 +14,8 @@ type Kernel<Action: Owned + Copy, Condition: Owned + Copy> {
   has_deletions: Bool = false,  // Some member on stage is marked as deleted.
   channels: List<Channel>,  // There's one for each message.
   events: List<Event<Action>> = [],
+  // Each activity that `events` says was cut short is here, with the index of its script.
+  cut_scripts: Map<Int, Size> = Map(),
   // These are the earlier frames' events.
   reported: ProofOnly<List<Event<Action>>> = proof_only([]),
 }
@@ -122,6 +124,7 @@ fn Kernel.is_running(self) -> Bool {
 fn Kernel.take_events(edit self) -> List<Event<Action>> {
   @reported = proof_only(@reported + @events)
   events = replace(edit @events, [])
+  if not @cut_scripts.is_empty() { @cut_scripts.clear() }
   @events.reserve(events.size)  // The next frame is likely to be as busy as this one.
   events
 }
@@ -436,6 +439,7 @@ fn Kernel.play_round(
   claim Kernel.give_turns.calls.size == 1
   claim never uses Kernel.take_turn except [Kernel.give_turns]
 
+  if not @cut_scripts.is_empty() { @sort_cuts() }
   @epoch = one_more(@epoch)
   @give_turns(story, holds)
   @settle(story)

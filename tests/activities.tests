@@ -116,3 +116,21 @@ test "an open activity can be marked as done after its clone has moved up the ca
   expect stage.mark_done(1)
   expect play(edit stage, 1) == "buzz2#1)"
 }
+
+test "cuts from several calls between two frames come in turn order" {
+  var story = Story()
+  a = story.message("a")
+  b = story.message("b")
+  cat = story.add_character("Cat")
+  _ = story.add_script(cat, "spawn", :started, Script().clone_myself().clone_myself())
+  _ = story.add_script(cat, "first", :heard(a), open("a"))
+  _ = story.add_script(cat, "second", :heard(b), open("b"))
+  var stage = started(story)
+  expect play(edit stage, 1) == "+1 +2"
+  for message in [a, b] { stage.broadcast(message) }
+  expect play(edit stage, 1) == "(a#1 (b#2 (a1#3 (b1#4 (a2#5 (b2#6"
+  stage.broadcast(b)
+  if each(true, false) { stage.broadcast(a) }
+  stage.stop_all()
+  expect play(edit stage, 1) == "a#1! b#2! a1#3! b1#4! -1 a2#5! b2#6! -2"
+}
