@@ -6,6 +6,7 @@
 pub type Block =
   | act(Int)
   | wait(Size)
+  | activity(Activity)
   | repeat(Size, List<Block>)
   | forever(List<Block>)
   | repeat_until(Int, List<Block>)
@@ -20,6 +21,10 @@ pub type Block =
   | stop_this_script
   | stop_other_scripts
   | stop_all
+
+pub type Length = open | frames(Size)
+pub data Activity { action: Int, length: Length }
+pub data UnderWay { activity: Activity, number: Int, is_open: Bool }
 
 pub type Hat = started | heard(Int) | cloned
 pub data Source { character: Int, hat: Hat, blocks: List<Block> }
@@ -43,6 +48,7 @@ pub data Run {
   sent_at: Int = 0,
   arrivals: Int = 0,  // That message has arrived this often, counting the script's own broadcast.
   is_watching: Bool = false,
+  under_way: UnderWay? = none,
   has_begun: Bool = false,
   is_in_forever: Bool = false,  // Nothing but a stop or a restart gets a script out of one.
   restarts: Int = 0,
@@ -61,7 +67,10 @@ pub data Model {
   last_senders: Map<Int, (Who, Int)> = Map(),  // A message from outside has none.
   frame: Int = 0,
   clones_made: Int = 0,
+  activities_begun: Int = 0,
   places_taken: Int = 0,
+  // Cuts and deletions wait here for their moment, each with its place in the turn order.
+  endings: List<((Int, Int, Int), Happening)> = [],
   history: List<Happening> = [],
   reported: Size = 0,
 }
@@ -76,7 +85,7 @@ pub fn Model.new(sources: [Source], characters: Size, max_clones: Int) -> Model 
   Model { sources, max_clones, actors }
 }
 
-// Only the clones' numbers and the events carry over to a new play.
+// Only the clones' and activities' numbers and the events carry over to a new play.
 pub fn Model.start(edit self) {
   @stop_all()
   self = Model {
@@ -84,6 +93,8 @@ pub fn Model.start(edit self) {
     max_clones: @max_clones,
     actors: @actors,
     clones_made: @clones_made,
+    activities_begun: @activities_begun,
+    endings: @endings,
     history: @history,
     reported: @reported,
   }
@@ -93,7 +104,7 @@ pub fn Model.start(edit self) {
 
 pub fn Model.stop_all(edit self) {
   for who in @actors.filter(actor => actor.clone > 0) { @delete(who) }
-  @runs.clear()
+  for run in replace(edit @runs, []) { @cut_short(run) }
   @interrupted.clear()
   @sent.clear()
 }
@@ -104,22 +115,38 @@ pub fn Model.broadcast(edit self, message: Int) {
   @deliver()
 }
 
+pub fn Model.mark_done(edit self, number: Int) -> Bool {
+  for edit run in @runs {
+    if edit run.under_way is some(doing) and doing.number == number and doing.is_open {
+      doing.is_open = false
+      return true
+    }
+  }
+
+  false
+}
+
 pub fn Model.play_frame(edit self) -> List<Happening> {
+  @report_endings()
   @frame += 1
   @interrupted.clear()
   @places_taken = @actors.count(who => who.clone > 0)
-  for planned in in_turn_order(
-    @runs.filter(run => run.waits_for is none and run.wakes_at <= @frame)
-  ) {
+  for planned in in_turn_order(@runs.filter(run => @is_due(run))) {
     at = @find(planned.who, planned.script) else continue
     if @take_turn(@runs.remove(at)) is some(paused) { @runs.push(paused) }
+    @report_endings()
   }
 
   @release(sent_before: @frame)
   @deliver()
+  @report_endings()
   news = copy @history[@reported..]
   @reported = @history.size
   news
+}
+
+fn Model.is_due(self, run: Run) -> Bool {
+  run.waits_for is none and run.wakes_at <= @frame and run.under_way?.is_open != true
 }
 
 pub fn in_turn_order(runs: [Run]) -> List<Run> {
@@ -161,11 +188,13 @@ fn Model.deliver(edit self) {
 }
 
 fn Model.begin(edit self, who: Who, hat: Hat) {
-  for script, source in @sources {
+  for script in 0..@sources.size {
+    source = @sources[script]
     if source.character != who.character or source.hat != hat { continue }
     var run = Run { who, script, to_do: source.blocks }
     if @find(who, script) is some(at) {
       earlier = @runs.remove(at)
+      @cut_short(earlier)
       run.restarts = earlier.restarts + Int(earlier.has_begun)
     } else if @interrupted.first_where(other => (other.who, other.script) == (who, script))
         is some(stopped) {
@@ -189,14 +218,46 @@ fn Model.clone(edit self, parent: Who) {
 
 fn Model.delete(edit self, who: Who) {
   @actors.retain(actor => actor != who)
+  @stop_scripts(who)
+  @endings.push(((who.clone, who.character, @sources.size), :deleted(who)))
+}
+
+fn Model.stop_scripts(edit self, who: Who) {
+  for run in @runs.filter(run => run.who == who) { @cut_short(run) }
   @runs.retain(run => run.who != who)
-  @history.push(:deleted(who))
+}
+
+fn Model.cut_short(edit self, run: Run) {
+  doing = run.under_way else return
+  place = (run.who.clone, run.who.character, run.script)
+  @endings.push((place, :cut_short(run.who, doing.activity.action, doing.number)))
+}
+
+fn Model.report_endings(edit self) {
+  for (_, ending) in @endings.sorted_by(((place, _)) => place) { @history.push(ending) }
+  @endings.clear()
+}
+
+fn Model.begin_activity(edit self, take run: Run, activity: Activity) -> Run {
+  frames: Size? = match activity.length {
+    :open => none
+    :frames(count) => max(count, 1)
+  }
+
+  @activities_begun += 1
+  @history.push(:begun(run.who, activity.action, @activities_begun, frames))
+  doing = UnderWay { activity, number: @activities_begun, is_open: frames is none }
+  Run { ..run, under_way: doing, wakes_at: @frame + (frames else 0) }
 }
 
 // The run has been taken off the list. It's returned unless it has ended.
 fn Model.take_turn(edit self, take run: Run) -> Run? {
   run.has_begun = true
   run.is_watching = false
+  if run.under_way.take() is some(doing) {
+    @history.push(:finished(run.who, doing.activity.action, doing.number))
+  }
+
   loop_end: List<Block> = [:wait(1)]
   while not run.to_do.is_empty() {
     block = run.to_do.remove(0)
@@ -205,6 +266,7 @@ fn Model.take_turn(edit self, take run: Run) -> Run? {
     match block {
       :act(action) => @history.push(:acted(run.who, action))
       :wait(frames) => return Run { ..run, wakes_at: @frame + frames }
+      :activity(activity) => return @begin_activity(run, activity)
       :repeat(times, body) => if times > 0 { next = body + loop_end + [:repeat(times - 1, body)] }
       :forever(body) => {
         run.is_in_forever = true
@@ -236,7 +298,8 @@ fn Model.take_turn(edit self, take run: Run) -> Run? {
       :stop_this_script => return none
       :stop_other_scripts => {
         @interrupted.append(@runs.filter(other => other.who == run.who))
-        @runs.retain(other => other.who != run.who)
+        @stop_scripts(run.who)
+        @report_endings()
       }
       :stop_all => {
         @stop_all()

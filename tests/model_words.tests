@@ -1,5 +1,6 @@
 // What each explanation should say, word for word, worked out from the model alone. Characters,
-// scripts and messages are named by a letter and their number.
+// scripts and messages are named by a letter and their number, and so are activities, by their
+// action's.
 
 import ./model { Model, Run, Who }
 
@@ -39,6 +40,16 @@ fn doing(plain: Model, run: Run) -> Text {
 
   if run.is_watching and run.to_do[0] is :wait_until(condition) {
     return "is waiting until {condition}"
+  }
+
+  if run.under_way is some(current) {
+    label = "\"A{current.activity.action}\""
+    if current.is_open { return "is waiting for {label} to finish" }
+    match frames_asleep(plain, run) {
+      0 => {}
+      1 => return "is waiting 1 more frame for {label} to finish"
+      frames => return "is waiting {frames} more frames for {label} to finish"
+    }
   }
 
   match frames_asleep(plain, run) {

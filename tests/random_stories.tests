@@ -2,7 +2,7 @@
 
 import random
 import turns { Actor, Event, World }
-import ./model { Block, Happening, Hat, Model, Source, Who }
+import ./model { Activity, Block, Happening, Hat, Model, Source, Who }
 import ./model_words
 
 type Script = turns.Script<Int, Int>
@@ -13,7 +13,7 @@ const character_count = 3
 const message_count = 3
 
 // Actions are numbered in the order that they're written, across the whole story.
-type Writer { rng: random.Rng, actions_written: Int = 0 }
+type Writer { rng: random.Rng, has_activities: Bool, actions_written: Int = 0 }
 
 fn Writer.blocks(edit self, depth: Int) -> List<Block> {
   var blocks = List<Block>()
@@ -22,6 +22,7 @@ fn Writer.blocks(edit self, depth: Int) -> List<Block> {
 }
 
 fn Writer.block(edit self, depth: Int) -> Block {
+  if @has_activities and @rng.below(3) == 0 { return :activity(@activity()) }
   match @rng.below(if depth < 3 { 100 } else { 75 }) {
     0..=29 => {
       @actions_written += 1
@@ -43,6 +44,12 @@ fn Writer.block(edit self, depth: Int) -> Block {
     93..=95 => :if_then(@rng.below(3), @blocks(depth + 1))
     else => :if_else(@rng.below(3), @blocks(depth + 1), @blocks(depth + 1))
   }
+}
+
+fn Writer.activity(edit self) -> Activity {
+  @actions_written += 1
+  length: model.Length = if @rng.below(3) == 0 { :open } else { :frames(@rng.below(4)) }
+  Activity { action: @actions_written, length }
 }
 
 fn Writer.story(edit self) -> List<Source> {
@@ -74,6 +81,10 @@ fn Handles.build(self, blocks: [Block]) -> Script {
     script = match block {
       :act(action) => script.act(action)
       :wait(frames) => script.wait(frames)
+      :activity(Activity { action, length }) => match length {
+        :open => script.open_activity(action, "A{action}")
+        :frames(frames) => script.timed_activity(action, "A{action}", frames)
+      }
       :repeat(times, body) => script.repeat(times, @build(body))
       :forever(body) => script.forever(@build(body))
       :repeat_until(condition, body) => script.repeat_until(condition, @build(body))
@@ -154,6 +165,23 @@ fn expect_no_ghosts(history: [Happening], max_clones: Int) {
   }
 }
 
+// Nor does this. Activities are numbered as they begin, and each one ends once, under the same
+// actor and action. The history has to end with everything stopped.
+fn expect_one_ending_each(history: [Happening]) {
+  var under_way = Map<Int, (Who, Int)>(), newest = 0
+  for event in history {
+    if event is :begun(who, action, number, _) {
+      expect number == newest + 1
+      newest = number
+      under_way[number] = (who, action)
+    } else if event is :finished(who, action, number) | :cut_short(who, action, number) {
+      expect under_way.swap_remove(number) == (who, action)
+    }
+  }
+
+  expect under_way.is_empty()
+}
+
 fn status_of(plain: Model, who: Who, script: Int, handles: Handles) -> turns.Status {
   at = plain.find(who, script) else return match plain.has_finished.get((who, script)) {
     none => :not_started
@@ -165,7 +193,12 @@ fn status_of(plain: Model, who: Who, script: Int, handles: Handles) -> turns.Sta
   if run.waits_for is some(message) { return :waiting_for_listeners(handles.messages[message]) }
   if run.is_watching { return :waiting_for_condition }
   frames = model_words.frames_asleep(plain, run)
-  if frames > 0 { :sleeping(frames) } else { :ready }
+  match run.under_way {
+    some(doing) if doing.is_open => :in_open_activity
+    _ if frames == 0 => :ready
+    some(_) => :in_timed_activity(frames)
+    none => :sleeping(frames)
+  }
 }
 
 // Asks about every script of everyone who's on stage, whether or not it's running.
@@ -184,8 +217,7 @@ fn expect_true_explanations(stage: Stage, plain: Model, handles: Handles) {
       }
 
       expect stage.explain(actor, script) == expected
-      is_waiting =
-        expected.status is :sleeping(_) | :waiting_for_condition | :waiting_for_listeners(_)
+      is_waiting = expected.status is not (:not_started | :finished | :stopped | :ready)
       if is_waiting or expected.restarts >= 2 { notable.push(expected) }
     }
   }
@@ -202,8 +234,8 @@ fn expect_no_explanations(stage: Stage, deleted: [Actor], handles: Handles) {
   }
 }
 
-fn compare(seed: u64) {
-  var writer = Writer { rng: random.new(seed) }, story = turns.Story<Int, Int>.new()
+fn compare(seed: u64, has_activities: Bool = false) {
+  var writer = Writer { rng: random.new(seed), has_activities }, story = turns.Story<Int, Int>.new()
   sources = writer.story()
   var handles = Handles {
     characters: List.filled_by(character_count, index => story.add_character("C{index}")),
@@ -228,7 +260,11 @@ fn compare(seed: u64) {
   var world = Tally {}, history = List<Happening>()
   expect_true_explanations(stage, plain, handles)
   for step in 0..50 {
-    match if step == 0 { 0 } else { writer.rng.below(60) } {
+    match if step == 0 {
+      0
+    } else {
+      writer.rng.below(if has_activities { 85 } else { 60 })
+    } {
       0..=1 => {
         stage.start()
         plain.start()
@@ -237,10 +273,14 @@ fn compare(seed: u64) {
         stage.stop_all()
         plain.stop_all()
       }
-      3..=8 => {
+      3..=8 | 60..=65 => {
         message = writer.rng.below(message_count)
         stage.broadcast(handles.messages[message])
         plain.broadcast(message)
+      }
+      66..85 => {
+        number = plain.activities_begun + 1 - writer.rng.below(5)
+        expect stage.mark_done(number) == plain.mark_done(number)
       }
       else => {
         events = stage.play_frame_in(edit world).map(event => happening(event))
@@ -256,8 +296,19 @@ fn compare(seed: u64) {
     expect_no_explanations(stage, world.deleted, handles)
   }
 
+  stage.stop_all()
+  history.append(stage.play_frame_in(edit world).map(event => happening(event)))
   expect_no_ghosts(history, max_clones)
+  expect_one_ending_each(history)
 }
 
 test "a thousand stories play as they do on the model" { compare(u64(each(0..1000))) }
 test "any story plays as it does on the model" (seed: u64) { compare(seed) }
+
+test "a thousand stories with activities play as they do on the model" {
+  compare(u64(each(0..1000)), has_activities: true)
+}
+
+test "any story with activities plays as it does on the model" (seed: u64) {
+  compare(seed, has_activities: true)
+}
