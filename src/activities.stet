@@ -1,14 +1,64 @@
-// Activities, which take time. A script that's in one is paused just past its block.
+// Activities, which take time, and the lines in which scripts take turns at them. A script that's
+// in an activity is paused just past its block, and one that's in line is paused at it.
 
 part of turns
 
 type Outcome = finished | cut_short
+
+// A line. Each script that joins it takes a ticket, and those are numbered from 1.
+type Queue {
+  user: Instance? = none,  // Its activity is under way.
+  waiting: Set<Int> = Set(),
+  // These are the waiting tickets, in order. One that leaves is only dropped when the kernel
+  // settles, so that a whole crowd can leave in one pass.
+  order: List<Int> = [],
+  last_ticket: Int = 0,
+  called: Int = 0,  // This ticket's holder begins at its turn in the round. It's 0 if nobody does.
+}
+
+fn Queue.join(edit self) -> Int {
+  @last_ticket = one_more(@last_ticket)
+  @waiting.add(@last_ticket)
+  @order.push(@last_ticket)
+  @last_ticket
+}
+
+fn Queue.call_first(edit self) {
+  if @order.size != @waiting.size { @order.retain(ticket => @waiting.has(ticket)) }
+  @called = if @user is none and @order.first() is some(first) { first } else { 0 }
+}
+
+// Counts from 1. It's only right between rounds.
+fn Queue.position(self, ticket: Int) -> Size { @order.partition_point(other => other < ticket) + 1 }
 
 fn Task.is_in_activity(self) -> Bool { @activity != 0 }
 
 fn Routine.activity_at(self, at: Int) -> read Activity<Action> {
   some(:activity(activity)) = @ops.get(at) else panic("the task isn't at an activity's block")
   activity
+}
+
+// Begins the activity, unless the task has to join its line.
+fn Kernel.reach_activity(
+  edit self,
+  place: Size,
+  index: Size,
+  activity: Activity<Action>,
+  at: Size,
+) {
+  if activity.line is some(line) {
+    edit queue = @queues[line.index]
+    if @members[place].tasks[index].state is :queued(_, ticket) {
+      _ = queue.waiting.swap_remove(ticket)  // It only has a turn because it was called.
+    } else if queue.user is not none or not queue.waiting.is_empty() {
+      ticket = queue.join()
+      return @pause(place, index, :queued(line, ticket), at)
+    }
+
+    queue.user = Instance { actor: @members[place].actor, index }
+  }
+
+  @begin_activity(place, index, activity, at)
 }
 
 fn Kernel.begin_activity(
@@ -43,7 +93,10 @@ fn Kernel.mark_done(edit self, number: Int) -> Bool {
 
 // This comes before a task is stopped or restarted, whatever it's doing.
 fn Kernel.cut_short(edit self, story: Story<Action, Condition>, place: Size, index: Size) {
-  if @members[place].tasks[index].is_in_activity() {
+  task = @members[place].tasks[index]
+  if task.state is :queued(line, ticket) {
+    _ = @queues[line.index].waiting.swap_remove(ticket)
+  } else if task.is_in_activity() {
     @end_activity(story, place, index, :cut_short)
   }
 }
@@ -60,6 +113,7 @@ fn Kernel.end_activity(
   activity = story.routines(actor)[index].activity_at(task.at - 1)
   number = replace(edit task.activity, 0)
   if task.state is :held_open { _ = @open_activities.swap_remove(number) }
+  if activity.line is some(line) { @queues[line.index].user = none }
   if outcome is :cut_short { @cut_scripts[number] = index }
   @events.push(match outcome {
     :finished => :finished(actor, activity.action, number)

@@ -13,6 +13,7 @@ pub type Status =
   | waiting_for_listeners(Message)
   | in_timed_activity(Size)  // It sits out this many more frames.
   | in_open_activity
+  | in_line(Line, Size)  // This is its number in the line, counting from 1.
 
 pub data Explanation {
   actor: Actor,
@@ -86,6 +87,10 @@ fn Stage.status(self, task: Task) -> Status {
     :sleeping(frames) if task.is_in_activity() => :in_timed_activity(frames)
     :sleeping(frames) => :sleeping(frames)
     :held_open => :in_open_activity
+    :queued(line, ticket) => {
+      queue = @kernel.queues[line.index]
+      if queue.called == ticket { :ready } else { :in_line(line, queue.position(ticket)) }
+    }
     :watching => :waiting_for_condition
     :awaiting(message, delivery) => {
       if @kernel.channels[message.index].done < delivery {
@@ -130,6 +135,7 @@ fn Stage.explanation<Action, Condition: Shown>(
       "is waiting {more_frames(frames)} for \"{label}\" to finish"
     }
     :in_open_activity => "is waiting for \"{routine.activity_at(task.at - 1).label}\" to finish"
+    :in_line(line, position) => @place_in_line(line, position)
   }
 
   var text = "{@name(Instance { actor, index })} {doing}."
@@ -148,6 +154,12 @@ fn Stage.explanation<Action, Condition: Shown>(
 }
 
 fn more_frames(frames: Size) -> Text { frames.with_noun("more frame", "more frames") }
+
+fn Stage.place_in_line(self, line: Line, position: Size) -> Text {
+  place = "is number {position.with_commas()} in line for \"{@story.line_names[line.index]}\""
+  user = @kernel.queues[line.index].user else return place
+  "{place}, which {@name(user)} is using"
+}
 
 fn Stage.why_not_started(self, actor: Actor, trigger: Trigger) -> Text {
   proved require trigger is not :heard(message) or @story.has_message(message)

@@ -13,6 +13,7 @@ type Kernel<Action: Owned + Copy, Condition: Owned + Copy> {
   epoch: Int = 0,  // This goes up when a round begins, and at each `stop_all`.
   has_deletions: Bool = false,  // Some member on stage is marked as deleted.
   channels: List<Channel>,  // There's one for each message.
+  queues: List<Queue>,  // There's one for each line.
   events: List<Event<Action>> = [],
   // Each activity that `events` says was cut short is here, with the index of its script.
   cut_scripts: Map<Int, Size> = Map(),
@@ -49,6 +50,7 @@ type State =
   | sleeping(Size)          // It sits out this many more rounds, which is at least 1.
   | awaiting(Message, Int)  // It goes on when this delivery of the message is done.
   | held_open               // It's in an open activity, which the program hasn't marked as done.
+  | queued(Line, Int)       // It's at an activity's block, and waits in the line with this ticket.
 
 // All the broadcasts of a message in one round make a single delivery, and deliveries are numbered
 // from 1. Each one restarts all the listeners, so once none is running, all of them are done.
@@ -94,7 +96,8 @@ fn Kernel.new(story: Story<Action, Condition>, max_clones: Size) -> Kernel<Actio
   for _ in 0..max_clones { members.push(Member(0, most_tasks, most_counters)) }
 
   channels = List.filled(story.message_names.size, Channel {})
-  Kernel { members, cast_size: story.roles.size, channels }
+  queues = List.filled(story.line_names.size, Queue {})
+  Kernel { members, cast_size: story.roles.size, channels, queues }
 }
 
 fn Kernel.cast(self) -> [Member] {
@@ -335,11 +338,14 @@ fn Kernel.settle(edit self, story: Story<Action, Condition>) {
   // waiting script that its listeners had finished.
   @note_done_deliveries(story)
   proof count_tells_if_any_runs(self, story)
-  if not @channels.any(channel => channel.is_sent) { return }
+  if @channels.any(channel => channel.is_sent) {
+    @restart_listeners(story)
+    @number_deliveries(story)
+    proof count_tells_if_any_runs(self, story)
+  }
 
-  @restart_listeners(story)
-  @number_deliveries(story)
-  proof count_tells_if_any_runs(self, story)
+  // This comes after the deliveries, since a restart can free a line or take a script out of one.
+  for edit queue in @queues { queue.call_first() }
 }
 
 fn Kernel.note_done_deliveries(edit self, story: Story<Action, Condition>) {
@@ -499,6 +505,7 @@ fn Kernel.give_turns(
           continue
         }
         :awaiting(message, delivery) => if @channels[message.index].done < delivery { continue }
+        :queued(line, ticket) => if @queues[line.index].called != ticket { continue }
         :starting | :ready | :watching => {}
       }
 
@@ -578,7 +585,7 @@ fn Kernel.take_turn(
     match routine.ops[at] {
       :act(action) => @act(story, actor, action)
       :wait(frames) => return @pause(place, index, wake_in(frames), at + 1)
-      :activity(activity) => return @begin_activity(place, index, activity, at)
+      :activity(activity) => return @reach_activity(place, index, activity, at)
       :begin_repeat(repeat) => {
         @members[place].counters[routine.first_counter + repeat.counter] = repeat.times
       }

@@ -39,7 +39,7 @@ type Op<Action: Owned + Copy, Condition: Owned + Copy> =
   | stop_other_scripts
   | stop_all
 
-type Activity<Action: Owned + Copy> { action: Action, label: Text, length: Length }
+type Activity<Action: Owned + Copy> { action: Action, label: Text, length: Length, line: Line? }
 type Length = open | frames(Size)
 
 type Repeat { times: Size, counter: Size, body_size: Size }
@@ -71,23 +71,27 @@ pub fn Script.act(take self, take action: Action) -> Script<Action, Condition> {
 pub fn Script.wait(take self, frames: Size) -> Script<Action, Condition> { @add(:wait(frames)) }
 
 // Begins an activity that lasts that many frames, and at least 1, and ends the turn. The script
-// goes on when it would after a `wait`. Explanations call the activity by its label.
+// goes on when it would after a `wait`. Explanations call the activity by its label. If it
+// names a line that's in use or has anyone waiting, the script first joins the back and waits.
 pub fn Script.timed_activity(
   take self,
   take action: Action,
   label: Str,
   frames: Size,
+  line: Line? = none,
 ) -> Script<Action, Condition> {
-  @add(:activity(Activity { action, label, length: :frames(frames) }))
+  @add(:activity(Activity { action, label, length: :frames(frames), line }))
 }
 
-// Begins an activity that lasts until the program calls `Stage.mark_done`, and ends the turn.
+// Begins an activity that lasts until the program calls `Stage.mark_done`, and ends the turn. The
+// label and the line are as for `timed_activity`.
 pub fn Script.open_activity(
   take self,
   take action: Action,
   label: Str,
+  line: Line? = none,
 ) -> Script<Action, Condition> {
-  @add(:activity(Activity { action, label, length: :open }))
+  @add(:activity(Activity { action, label, length: :open, line }))
 }
 
 // Runs the body that many times. The end of each pass ends the turn.

@@ -6,6 +6,7 @@ part of turns
 // things were added.
 pub type Character { pub readonly index: u32 }
 pub type Message { pub readonly index: u32 }
+pub type Line { pub readonly index: u32 }
 pub type ScriptId { pub readonly character: Character, pub readonly index: u32 }
 
 // Whoever runs a script. An original's `clone_number` is 0. A stage numbers all of its clones from
@@ -14,6 +15,7 @@ pub type Actor { pub readonly character: Character, pub readonly clone_number: I
 
 Character is Equal
 Message is Equal
+Line is Equal
 ScriptId is Equal
 Actor is Equal
 
@@ -24,11 +26,14 @@ pub type Trigger = started | heard(Message) | cloned
 pub type Story<Action: Owned + Copy, Condition: Owned + Copy = NoCondition> {
   roles: List<Role<Action, Condition>>,
   message_names: List<Text>,
+  line_names: List<Text>,
 }
   claim @roles.size <= 1 << 32
-  // Its scripts only name its own characters and messages.
+  // Its scripts only name its own characters, messages and lines.
   claim every role in @roles {
-    every routine in role.routines { routine.stays_within(@roles.size, @message_names.size) }
+    every routine in role.routines {
+      routine.stays_within(@roles.size, @message_names.size, @line_names.size)
+    }
   }
 
 // What a character does. Its scripts' loops need `counter_count` counters between them.
@@ -50,17 +55,25 @@ type Routine<Action: Owned + Copy, Condition: Owned + Copy> {
   first_counter: Size,
 }
 
-spec fn Routine.stays_within(self, character_count: Int, message_count: Int) -> Bool {
+spec fn Routine.stays_within(
+  self,
+  character_count: Int,
+  message_count: Int,
+  line_count: Int,
+) -> Bool {
   (@trigger is not :heard(message) or message.index < message_count) and every op in @ops {
     match op {
       :broadcast(sent) | :broadcast_and_wait(sent) => sent.index < message_count
       :clone_of(character) => character.index < character_count
+      :activity(activity) => activity.line is not some(line) or line.index < line_count
       else => true
     }
   }
 }
 
-pub fn Story.new() -> Story<Action, Condition> { Story { roles: [], message_names: [] } }
+pub fn Story.new() -> Story<Action, Condition> {
+  Story { roles: [], message_names: [], line_names: [] }
+}
 
 // Characters take their turns in the order that they're added.
 pub fn Story.add_character(edit self, name: Str) -> Character {
@@ -70,12 +83,22 @@ pub fn Story.add_character(edit self, name: Str) -> Character {
 
 // Returns the message with this name, and adds it if it's new.
 pub fn Story.message(edit self, name: Str) -> Message {
-  index = @message_names.find_where(known => known == name) else {
-    @message_names.push(name)
-    @message_names.size - 1
+  Message { index: index_of_name(edit @message_names, name) }
+}
+
+// Returns the line with this name, and adds it if it's new. Scripts take turns at the activities
+// that name a line, whichever character or clone they belong to.
+pub fn Story.line(edit self, name: Str) -> Line {
+  Line { index: index_of_name(edit @line_names, name) }
+}
+
+fn index_of_name(edit names: List<Text>, name: Str) -> u32 {
+  index = names.find_where(known => known == name) else {
+    names.push(name)
+    names.size - 1
   }
 
-  Message { index: handle_index(index) }
+  handle_index(index)
 }
 
 // A character's scripts take their turns in the order that they're added.
@@ -108,8 +131,8 @@ pub fn Actor.is_clone(self) -> Bool { @clone_number > 0 }
 
 fn handle_index(position: Size) -> u32 { u32.of(position) else out_of_numbers() }
 
-// This takes 2^32 characters, messages or scripts, or 2^63 frames, stops, clones, deliveries or
-// restarts.
+// This takes 2^32 characters, messages, lines or scripts, or 2^63 frames, stops, clones,
+// deliveries, restarts, activities or waits in a line.
 fn out_of_numbers() -> never { panic("the story has too many of something to count") }
 
 fn Story.routines(self, actor: Actor) -> [Routine<Action, Condition>] {
@@ -129,6 +152,7 @@ fn Story.has_handle_in(self, op: Op<Action, Condition>) -> Bool {
   match op {
     :broadcast(message) | :broadcast_and_wait(message) => @has_message(message)
     :clone_of(character) => @has_character(character)
+    :activity(activity) => activity.line is not some(line) or line.index < @line_names.size
     else => true
   }
 }

@@ -7,8 +7,13 @@ pub type Stage = turns.Stage<Text>
 
 pub fn say(word: Str) -> Script { Script().act(word) }
 
-pub fn timed(word: Str, frames: Size) -> Script { Script().timed_activity(word, word, frames) }
-pub fn open(word: Str) -> Script { Script().open_activity(word, word) }
+pub fn timed(word: Str, frames: Size, line: turns.Line? = none) -> Script {
+  Script().timed_activity(word, word, frames, line)
+}
+
+pub fn open(word: Str, line: turns.Line? = none) -> Script {
+  Script().open_activity(word, word, line)
+}
 
 pub fn started(take story: Story, max_clones: Size = 10) -> Stage {
   var stage = Stage(story, max_clones)

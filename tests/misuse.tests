@@ -5,16 +5,18 @@ import runtime
 import sim
 import tasks
 import turns
-import ./helpers { Script, Stage, Story, cast, play, say, started }
+import ./helpers { Script, Stage, Story, cast, open, play, say, started }
 
 // A story, some handles that it has, and some from a longer story, each just past the end.
 type Mixup {
   story: Story,
   cat: turns.Character,
   go: turns.Message,
+  box: turns.Line,
   nap: turns.ScriptId,
   other_character: turns.Character,
   other_message: turns.Message,
+  other_line: turns.Line,
   other_cat_script: turns.ScriptId,
   other_character_script: turns.ScriptId,
 }
@@ -23,6 +25,7 @@ fn Mixup.new() -> Mixup {
   var story = Story()
   cat = story.add_character("Cat")
   go = story.message("go")
+  box = story.line("box")
   nap = story.add_script(cat, "nap", :started, Script())
 
   var other = copy story
@@ -31,9 +34,11 @@ fn Mixup.new() -> Mixup {
     story,
     cat,
     go,
+    box,
     nap,
     other_character: dog,
     other_message: other.message("sit"),
+    other_line: other.line("swing"),
     other_cat_script: other.add_script(cat, "purr", :started, Script()),
     other_character_script: other.add_script(dog, "bark", :started, Script()),
   }
@@ -77,6 +82,7 @@ test "a block can't use another story's handle, even if it would never run" {
     (Script().broadcast(mixup.go), Script().broadcast(mixup.other_message)),
     (Script().broadcast_and_wait(mixup.go), Script().broadcast_and_wait(mixup.other_message)),
     (Script().clone_of(mixup.cat), Script().clone_of(mixup.other_character)),
+    (open("ask", mixup.box), open("ask", mixup.other_line)),
   ] {
     before = each(Script(), say("first").stop_this_script())
     expect panic_of(() => mixup.add(mixup.cat, :started, before.forever(own))) is none
