@@ -2,7 +2,7 @@
 // runs trees of blocks, keeps only a list of the scripts that are running, and searches for the
 // rest.
 
-// Characters, messages and conditions are numbers, and so are actions.
+// Characters, messages, lines and conditions are numbers, and so are actions.
 pub type Block =
   | act(Int)
   | wait(Size)
@@ -23,7 +23,7 @@ pub type Block =
   | stop_all
 
 pub type Length = open | frames(Size)
-pub data Activity { action: Int, length: Length }
+pub data Activity { action: Int, length: Length, line: Int? }
 pub data UnderWay { activity: Activity, number: Int, is_open: Bool }
 
 pub type Hat = started | heard(Int) | cloned
@@ -49,6 +49,8 @@ pub data Run {
   arrivals: Int = 0,  // That message has arrived this often, counting the script's own broadcast.
   is_watching: Bool = false,
   under_way: UnderWay? = none,
+  in_line: Int? = none,
+  joined_at: Int = 0,  // This counts the joins of all the lines together.
   has_begun: Bool = false,
   is_in_forever: Bool = false,  // Nothing but a stop or a restart gets a script out of one.
   restarts: Int = 0,
@@ -68,6 +70,7 @@ pub data Model {
   frame: Int = 0,
   clones_made: Int = 0,
   activities_begun: Int = 0,
+  joins: Int = 0,
   places_taken: Int = 0,
   // Cuts and deletions wait here for their moment, each with its place in the turn order.
   endings: List<((Int, Int, Int), Happening)> = [],
@@ -145,8 +148,22 @@ pub fn Model.play_frame(edit self) -> List<Happening> {
   news
 }
 
+// Whether the script takes a turn in the frame that's about to start.
 fn Model.is_due(self, run: Run) -> Bool {
+  if run.in_line is not none { return @is_called(run) }
   run.waits_for is none and run.wakes_at <= @frame and run.under_way?.is_open != true
+}
+
+pub fn Model.user_of(self, line: Int) -> read Run? {
+  @runs.first_where(run => run.under_way is some(doing) and doing.activity.line == line)
+}
+
+pub fn Model.number_in_line(self, run: Run) -> Size {
+  @runs.count(other => other.in_line == run.in_line and other.joined_at <= run.joined_at)
+}
+
+pub fn Model.is_called(self, run: Run) -> Bool {
+  run.in_line is some(line) and @user_of(line) is none and @number_in_line(run) == 1
 }
 
 pub fn in_turn_order(runs: [Run]) -> List<Run> {
@@ -266,7 +283,16 @@ fn Model.take_turn(edit self, take run: Run) -> Run? {
     match block {
       :act(action) => @history.push(:acted(run.who, action))
       :wait(frames) => return Run { ..run, wakes_at: @frame + frames }
-      :activity(activity) => return @begin_activity(run, activity)
+      :activity(activity) => {
+        if run.in_line.take() is none and activity.line is some(line) {
+          if @user_of(line) is not none or @runs.any(other => other.in_line == line) {
+            @joins += 1
+            return Run { ..run, to_do: [block] + run.to_do, in_line: line, joined_at: @joins }
+          }
+        }
+
+        return @begin_activity(run, activity)
+      }
       :repeat(times, body) => if times > 0 { next = body + loop_end + [:repeat(times - 1, body)] }
       :forever(body) => {
         run.is_in_forever = true

@@ -1,6 +1,6 @@
 // What each explanation should say, word for word, worked out from the model alone. Characters,
-// scripts and messages are named by a letter and their number, and so are activities, by their
-// action's.
+// scripts, messages and lines are named by a letter and their number, and so are activities, by
+// their action's.
 
 import ./model { Model, Run, Who }
 
@@ -40,6 +40,12 @@ fn doing(plain: Model, run: Run) -> Text {
 
   if run.is_watching and run.to_do[0] is :wait_until(condition) {
     return "is waiting until {condition}"
+  }
+
+  if run.in_line is some(line) and not plain.is_called(run) {
+    place = "is number {plain.number_in_line(run)} in line for \"L{line}\""
+    user = plain.user_of(line) else return place
+    return "{place}, which {name_of(user.who, user.script)} is using"
   }
 
   if run.under_way is some(current) {

@@ -11,6 +11,7 @@ type Stage = turns.Stage<Int, Int>
 // With so few, scripts often get in each other's way.
 const character_count = 3
 const message_count = 3
+const line_count = 2
 
 // Actions are numbered in the order that they're written, across the whole story.
 type Writer { rng: random.Rng, has_activities: Bool, actions_written: Int = 0 }
@@ -49,7 +50,8 @@ fn Writer.block(edit self, depth: Int) -> Block {
 fn Writer.activity(edit self) -> Activity {
   @actions_written += 1
   length: model.Length = if @rng.below(3) == 0 { :open } else { :frames(@rng.below(4)) }
-  Activity { action: @actions_written, length }
+  line: Int? = if @rng.below(3) == 0 { none } else { @rng.below(line_count) }
+  Activity { action: @actions_written, length, line }
 }
 
 fn Writer.story(edit self) -> List<Source> {
@@ -72,6 +74,7 @@ fn Writer.story(edit self) -> List<Source> {
 type Handles {
   characters: List<turns.Character>,
   messages: List<turns.Message>,
+  lines: List<turns.Line>,
   scripts: List<turns.ScriptId> = [],
 }
 
@@ -81,10 +84,7 @@ fn Handles.build(self, blocks: [Block]) -> Script {
     script = match block {
       :act(action) => script.act(action)
       :wait(frames) => script.wait(frames)
-      :activity(Activity { action, length }) => match length {
-        :open => script.open_activity(action, "A{action}")
-        :frames(frames) => script.timed_activity(action, "A{action}", frames)
-      }
+      :activity(activity) => script.then(@build_activity(activity))
       :repeat(times, body) => script.repeat(times, @build(body))
       :forever(body) => script.forever(@build(body))
       :repeat_until(condition, body) => script.repeat_until(condition, @build(body))
@@ -103,6 +103,15 @@ fn Handles.build(self, blocks: [Block]) -> Script {
   }
 
   script
+}
+
+fn Handles.build_activity(self, activity: Activity) -> Script {
+  action = activity.action
+  line = activity.line.map(index => @lines[index])
+  match activity.length {
+    :open => Script().open_activity(action, "A{action}", line)
+    :frames(frames) => Script().timed_activity(action, "A{action}", frames, line)
+  }
 }
 
 fn who_is(actor: Actor) -> Who {
@@ -192,6 +201,10 @@ fn status_of(plain: Model, who: Who, script: Int, handles: Handles) -> turns.Sta
   run = plain.runs[at]
   if run.waits_for is some(message) { return :waiting_for_listeners(handles.messages[message]) }
   if run.is_watching { return :waiting_for_condition }
+  if run.in_line is some(line) and not plain.is_called(run) {
+    return :in_line(handles.lines[line], plain.number_in_line(run))
+  }
+
   frames = model_words.frames_asleep(plain, run)
   match run.under_way {
     some(doing) if doing.is_open => :in_open_activity
@@ -240,6 +253,7 @@ fn compare(seed: u64, has_activities: Bool = false) {
   var handles = Handles {
     characters: List.filled_by(character_count, index => story.add_character("C{index}")),
     messages: List.filled_by(message_count, index => story.message("M{index}")),
+    lines: List.filled_by(line_count, index => story.line("L{index}")),
   }
 
   for index, source in sources {
