@@ -24,9 +24,9 @@ pub type Event<Action: Owned + Copy> =
 pub const default_max_clones = 300
 
 // A story that's being played.
-pub type Stage<Action: Owned + Copy, Condition: Owned + Copy = NoCondition> {
-  story: Story<Action, Condition>,
-  kernel: Kernel<Action, Condition>,
+pub type Stage<Action: Owned + Copy, Condition: Owned + Copy = NoCondition, Question: Owned + Copy = NoQuestion> {
+  story: Story<Action, Condition, Question>,
+  kernel: Kernel<Action, Condition, Question>,
 }
   claim @kernel.is_sound(@story) and @kernel.is_settled()
   claim @kernel.runs_nothing_twice(@story)
@@ -43,13 +43,13 @@ pub type Stage<Action: Owned + Copy, Condition: Owned + Copy = NoCondition> {
 // The stage plays the story as it is now, and doesn't see what's added to it later. It sets aside
 // the tasks for `max_clones` clones. Nothing runs until `start` or `broadcast` is called.
 pub fn Stage.new(
-  take story: Story<Action, Condition>,
+  take story: Story<Action, Condition, Question>,
   max_clones: Size = default_max_clones,
-) -> Stage<Action, Condition> {
+) -> Stage<Action, Condition, Question> {
   claim never panics
   claim result.pool_size() == max_clones
 
-  kernel = Kernel<Action, Condition>.new(story, max_clones)
+  kernel = Kernel<Action, Condition, Question>.new(story, max_clones)
   Stage { story, kernel }
 }
 
@@ -112,7 +112,7 @@ pub fn Stage.mark_done(edit self, activity: Int) -> Bool {
 }
 
 // Plays one round of a story that has no conditions, and returns what happened, in order.
-pub fn Stage.play_frame<Action, Condition: Unaskable>(edit self) -> List<Event<Action>> {
+pub fn Stage.play_frame<Action, Condition: Unaskable, Question>(edit self) -> List<Event<Action>> {
   claim never panics except [out_of_numbers, NoCondition.ask]
   claim identical(@kernel.reported, old @kernel.reported + result)
   claim never uses Kernel.end_task except [Kernel.give_turns]
@@ -123,7 +123,7 @@ pub fn Stage.play_frame<Action, Condition: Unaskable>(edit self) -> List<Event<A
 
 // Plays one round, and returns what happened, in order. The world is given each of those events
 // too, and has had all the earlier ones whenever it's asked about a condition.
-pub fn Stage.play_frame_in<Action, Condition, W: World<Action, Condition>>(
+pub fn Stage.play_frame_in<Action, Condition, Question, W: World<Action, Condition>>(
   edit self,
   edit world: W,
 ) -> List<Event<Action>> {

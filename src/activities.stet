@@ -92,7 +92,12 @@ fn Kernel.mark_done(edit self, number: Int) -> Bool {
 }
 
 // This comes before a task is stopped or restarted, whatever it's doing.
-fn Kernel.cut_short(edit self, story: Story<Action, Condition>, place: Size, index: Size) {
+fn Kernel.cut_short(
+  edit self,
+  story: Story<Action, Condition, Question>,
+  place: Size,
+  index: Size,
+) {
   task = @members[place].tasks[index]
   if task.state is :queued(line, ticket) {
     _ = @queues[line.index].waiting.swap_remove(ticket)
@@ -103,7 +108,7 @@ fn Kernel.cut_short(edit self, story: Story<Action, Condition>, place: Size, ind
 
 fn Kernel.end_activity(
   edit self,
-  story: Story<Action, Condition>,
+  story: Story<Action, Condition, Question>,
   place: Size,
   index: Size,
   outcome: Outcome,

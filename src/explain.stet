@@ -36,7 +36,7 @@ const notable_arrivals = 2
 const named_listeners = 3
 
 // Explains every script that's in the middle of a wait or keeps starting over, in turn order.
-pub fn Stage.explanations<Action, Condition: Shown>(self) -> List<Explanation> {
+pub fn Stage.explanations<Action, Condition: Shown, Question>(self) -> List<Explanation> {
   claim never panics except [NoCondition.text]
 
   var found = List<Explanation>(), groups = Map<u32, Text>()
@@ -54,7 +54,7 @@ pub fn Stage.explanations<Action, Condition: Shown>(self) -> List<Explanation> {
 
 // Explains any one script, even if it isn't running. Returns none if the actor is a deleted clone,
 // or if the script was added to the story after this stage was made.
-pub fn Stage.explain<Action, Condition: Shown>(
+pub fn Stage.explain<Action, Condition: Shown, Question>(
   self,
   actor: Actor,
   script: ScriptId,
@@ -103,7 +103,7 @@ fn Stage.status(self, task: Task) -> Status {
 }
 
 // Hundreds of clones may wait for the same listeners, so `groups` keeps the words for each message.
-fn Stage.explanation<Action, Condition: Shown>(
+fn Stage.explanation<Action, Condition: Shown, Question>(
   self,
   member: Member,
   index: Size,

@@ -3,7 +3,7 @@
 
 part of turns
 
-type Kernel<Action: Owned + Copy, Condition: Owned + Copy> {
+type Kernel<Action: Owned + Copy, Condition: Owned + Copy, Question: Owned + Copy> {
   // The first `cast_size` members are on stage, in the order of their turns. The rest are the pool.
   members: List<Member>,
   cast_size: Size,
@@ -81,7 +81,10 @@ fn Member.new(index: u32, task_count: Size, counter_count: Size) -> Member {
   }
 }
 
-fn Kernel.new(story: Story<Action, Condition>, max_clones: Size) -> Kernel<Action, Condition> {
+fn Kernel.new(
+  story: Story<Action, Condition, Question>,
+  max_clones: Size,
+) -> Kernel<Action, Condition, Question> {
   claim result.is_sound(story) and result.is_settled()
   claim result.members.size == story.roles.size + max_clones
 
@@ -132,7 +135,7 @@ fn Kernel.take_events(edit self) -> List<Event<Action>> {
   events
 }
 
-fn Kernel.start(edit self, story: Story<Action, Condition>) {
+fn Kernel.start(edit self, story: Story<Action, Condition, Question>) {
   proved require @is_sound(story), every member in @members { member.is_idle() }
   claim @is_sound(story) and @members.size == old @members.size
   claim every place in 0..story.roles.size { @members[place].is_new(story, :started) }
@@ -143,7 +146,7 @@ fn Kernel.start(edit self, story: Story<Action, Condition>) {
   }
 }
 
-fn Kernel.stop_all(edit self, story: Story<Action, Condition>) {
+fn Kernel.stop_all(edit self, story: Story<Action, Condition, Question>) {
   proved require @is_sound(story)
   claim @is_sound(story) and @only_stops_in(old self, 0, @cast_size, :stopped)
   claim every member in @members { member.is_idle() }
@@ -167,7 +170,12 @@ fn Kernel.stop_all(edit self, story: Story<Action, Condition>) {
   @epoch = one_more(@epoch)
 }
 
-fn Kernel.stop_others(edit self, story: Story<Action, Condition>, place: Size, spared: Size) {
+fn Kernel.stop_others(
+  edit self,
+  story: Story<Action, Condition, Question>,
+  place: Size,
+  spared: Size,
+) {
   proved require @is_sound(story), place < @cast_size, spared < @members[place].tasks.size
   claim @is_sound(story) and @only_stops_in(old self, place, place + 1, :interrupted(@epoch))
   claim @members[place].tasks[spared] == old @members[place].tasks[spared]
@@ -177,7 +185,7 @@ fn Kernel.stop_others(edit self, story: Story<Action, Condition>, place: Size, s
   }
 }
 
-fn Kernel.stop_member(edit self, story: Story<Action, Condition>, place: Size) {
+fn Kernel.stop_member(edit self, story: Story<Action, Condition, Question>, place: Size) {
   proved require @is_sound(story), place < @cast_size
   claim @is_sound(story) and @only_stops_in(old self, place, place + 1, :stopped)
   claim @members[place].is_idle()
@@ -185,7 +193,7 @@ fn Kernel.stop_member(edit self, story: Story<Action, Condition>, place: Size) {
   for index in 0..@members[place].tasks.size { @end_task(story, place, index, :stopped) }
 }
 
-fn Kernel.make_clone(edit self, story: Story<Action, Condition>, parent: Actor) {
+fn Kernel.make_clone(edit self, story: Story<Action, Condition, Question>, parent: Actor) {
   proved require @is_sound(story), story.has_character(parent.character), not @is_gone(parent)
   claim @is_sound(story) and @only_stops_in(old self, 0, 0, :stopped)
 
@@ -202,9 +210,9 @@ fn Kernel.make_clone(edit self, story: Story<Action, Condition>, parent: Actor) 
 }
 
 // Starts the actor's scripts that have this trigger, and forgets whatever the member did before.
-fn Member.become<Action: Owned + Copy, Condition: Owned + Copy>(
+fn Member.become<Action: Owned + Copy, Condition: Owned + Copy, Question: Owned + Copy>(
   edit self,
-  story: Story<Action, Condition>,
+  story: Story<Action, Condition, Question>,
   actor: Actor,
   trigger: Trigger,
 ) {
@@ -230,7 +238,7 @@ fn Member.become<Action: Owned + Copy, Condition: Owned + Copy>(
 }
 
 // The clone keeps its place until the round ends, so that nobody moves while the round goes by.
-fn Kernel.delete_clone(edit self, story: Story<Action, Condition>, place: Size) {
+fn Kernel.delete_clone(edit self, story: Story<Action, Condition, Question>, place: Size) {
   proved require @is_sound(story), story.roles.size <= place < @cast_size
   claim @is_sound(story) and @only_stops_in(old self, place, place + 1, :stopped)
 
@@ -242,7 +250,7 @@ fn Kernel.delete_clone(edit self, story: Story<Action, Condition>, place: Size) 
 }
 
 // Moves the deleted clones back to the pool, and keeps the others in order.
-fn Kernel.recycle_clones(edit self, story: Story<Action, Condition>) {
+fn Kernel.recycle_clones(edit self, story: Story<Action, Condition, Question>) {
   proved require @is_sound(story)
   claim @is_sound(story) and @members.size == old @members.size
   claim identical(@members[..@cast_size], (old self).survivors())
@@ -272,7 +280,7 @@ fn Kernel.recycle_clones(edit self, story: Story<Action, Condition>) {
 // Does nothing to a task that isn't running.
 fn Kernel.end_task(
   edit self,
-  story: Story<Action, Condition>,
+  story: Story<Action, Condition, Question>,
   place: Size,
   index: Size,
   ending: State,
@@ -301,7 +309,7 @@ fn Kernel.send(edit self, message: Message, sender: Instance?) -> Int {
 }
 
 // Does what has to wait until no round is under way.
-fn Kernel.settle(edit self, story: Story<Action, Condition>) {
+fn Kernel.settle(edit self, story: Story<Action, Condition, Question>) {
   proved require @is_sound(story)
   claim @is_sound(story) and @members.size == old @members.size
   claim @is_settled()
@@ -348,7 +356,7 @@ fn Kernel.settle(edit self, story: Story<Action, Condition>) {
   for edit queue in @queues { queue.call_first() }
 }
 
-fn Kernel.note_done_deliveries(edit self, story: Story<Action, Condition>) {
+fn Kernel.note_done_deliveries(edit self, story: Story<Action, Condition, Question>) {
   proved require @is_sound(story)
   claim @is_sound(story) and @channels.size == old @channels.size
   claim every message, before in old @channels {
@@ -359,7 +367,7 @@ fn Kernel.note_done_deliveries(edit self, story: Story<Action, Condition>) {
   for edit channel in @channels { channel.note_if_done() }
 }
 
-fn Kernel.number_deliveries(edit self, story: Story<Action, Condition>) {
+fn Kernel.number_deliveries(edit self, story: Story<Action, Condition, Question>) {
   proved require @is_sound(story)
   claim @is_sound(story) and @channels.size == old @channels.size
   claim every message, before in old @channels {
@@ -387,7 +395,7 @@ fn Channel.note_if_done(edit self) {
   if @running_listeners == 0 { @done = @delivered }
 }
 
-fn Kernel.restart_listeners(edit self, story: Story<Action, Condition>) {
+fn Kernel.restart_listeners(edit self, story: Story<Action, Condition, Question>) {
   proved require @is_sound(story), not @has_deletions
   claim @is_sound(story) and @members.size == old @members.size
   claim @keeps_deliveries(old self)
@@ -410,7 +418,7 @@ fn Kernel.restart_listeners(edit self, story: Story<Action, Condition>) {
 
 fn Kernel.restart_listener(
   edit self,
-  story: Story<Action, Condition>,
+  story: Story<Action, Condition, Question>,
   place: Size,
   index: Size,
   message: Message,
@@ -434,7 +442,7 @@ fn Kernel.restart_listener(
 // `holds` is given the frame's events so far.
 fn Kernel.play_round(
   edit self,
-  story: Story<Action, Condition>,
+  story: Story<Action, Condition, Question>,
   holds: fn([Event<Action>], Actor, Condition) -> Bool,
 ) {
   proved require @is_sound(story)
@@ -453,7 +461,7 @@ fn Kernel.play_round(
 
 fn Kernel.give_turns(
   edit self,
-  story: Story<Action, Condition>,
+  story: Story<Action, Condition, Question>,
   holds: fn([Event<Action>], Actor, Condition) -> Bool,
 ) {
   proved require @is_sound(story)
@@ -542,7 +550,7 @@ fn Kernel.give_turns(
 // Runs a task until it waits, reaches the end of a loop or ends.
 fn Kernel.take_turn(
   edit self,
-  story: Story<Action, Condition>,
+  story: Story<Action, Condition, Question>,
   place: Size,
   index: Size,
   holds: fn([Event<Action>], Actor, Condition) -> Bool,
@@ -624,7 +632,7 @@ fn Kernel.take_turn(
 
 inline fn Kernel.act(
   edit self,
-  story: Story<Action, Condition>,
+  story: Story<Action, Condition, Question>,
   actor: Actor,
   take action: Action,
 ) {

@@ -4,8 +4,8 @@ part of turns
 
 // A list of blocks. Each call adds one to the end and returns the longer script, so calls chain. A
 // script can also be the body of a loop, or a piece of another script.
-pub type Script<Action: Owned + Copy, Condition: Owned + Copy = NoCondition> {
-  ops: List<Op<Action, Condition>>,
+pub type Script<Action: Owned + Copy, Condition: Owned + Copy = NoCondition, Question: Owned + Copy = NoQuestion> {
+  ops: List<Op<Action, Condition, Question>>,
   // How deeply its `repeat` loops nest, which is how many counters a running copy needs.
   depth: Size,
 }
@@ -14,7 +14,7 @@ pub type Script<Action: Owned + Copy, Condition: Owned + Copy = NoCondition> {
 // Jumps are relative, and loops number their counters from the inside out, so code can be moved
 // into another script unchanged. An op that jumps back has to end the turn. That's what keeps an
 // endless loop from holding up the others.
-type Op<Action: Owned + Copy, Condition: Owned + Copy> =
+type Op<Action: Owned + Copy, Condition: Owned + Copy, Question: Owned + Copy> =
   | act(Action)
   | wait(Size)
   | activity(Activity<Action>)
@@ -45,8 +45,8 @@ type Length = open | frames(Size)
 type Repeat { times: Size, counter: Size, body_size: Size }
 
 // No jump leaves the code, and no loop uses a counter beyond the first `counter_count`.
-spec fn is_valid_code<Action: Owned + Copy, Condition: Owned + Copy>(
-  ops: [Op<Action, Condition>],
+spec fn is_valid_code<Action: Owned + Copy, Condition: Owned + Copy, Question: Owned + Copy>(
+  ops: [Op<Action, Condition, Question>],
   counter_count: Int,
 ) -> Bool {
   every at, op in ops {
@@ -60,15 +60,17 @@ spec fn is_valid_code<Action: Owned + Copy, Condition: Owned + Copy>(
   }
 }
 
-pub fn Script.new() -> Script<Action, Condition> { Script { ops: [], depth: 0 } }
+pub fn Script.new() -> Script<Action, Condition, Question> { Script { ops: [], depth: 0 } }
 
 // Reports an action to the program that plays the story. The turn goes on.
-pub fn Script.act(take self, take action: Action) -> Script<Action, Condition> {
+pub fn Script.act(take self, take action: Action) -> Script<Action, Condition, Question> {
   @add(:act(action))
 }
 
 // Ends the turn, and goes on that many frames later. Waiting for 0 frames is like waiting for 1.
-pub fn Script.wait(take self, frames: Size) -> Script<Action, Condition> { @add(:wait(frames)) }
+pub fn Script.wait(take self, frames: Size) -> Script<Action, Condition, Question> {
+  @add(:wait(frames))
+}
 
 // Begins an activity that lasts that many frames, and at least 1, and ends the turn. The script
 // goes on when it would after a `wait`. Explanations call the activity by its label. If it
@@ -79,7 +81,7 @@ pub fn Script.timed_activity(
   label: Str,
   frames: Size,
   line: Line? = none,
-) -> Script<Action, Condition> {
+) -> Script<Action, Condition, Question> {
   @add(:activity(Activity { action, label, length: :frames(frames), line }))
 }
 
@@ -90,7 +92,7 @@ pub fn Script.open_activity(
   take action: Action,
   label: Str,
   line: Line? = none,
-) -> Script<Action, Condition> {
+) -> Script<Action, Condition, Question> {
   @add(:activity(Activity { action, label, length: :open, line }))
 }
 
@@ -98,8 +100,8 @@ pub fn Script.open_activity(
 pub fn Script.repeat(
   take self,
   times: Size,
-  take body: Script<Action, Condition>,
-) -> Script<Action, Condition> {
+  take body: Script<Action, Condition, Question>,
+) -> Script<Action, Condition, Question> {
   if times == 0 { return self }
   repeat = Repeat { times, counter: body.depth, body_size: body.ops.size }
   @depth = max(@depth, body.depth + 1)
@@ -112,8 +114,8 @@ pub fn Script.repeat(
 // Runs the body until the script is stopped. The end of each pass ends the turn.
 pub fn Script.forever(
   take self,
-  take body: Script<Action, Condition>,
-) -> Script<Action, Condition> {
+  take body: Script<Action, Condition, Question>,
+) -> Script<Action, Condition, Question> {
   body_size = body.ops.size
   @add(:begin_forever).then(body).add(:end_forever(body_size))
 }
@@ -123,8 +125,8 @@ pub fn Script.forever(
 pub fn Script.repeat_until(
   take self,
   take condition: Condition,
-  take body: Script<Action, Condition>,
-) -> Script<Action, Condition> {
+  take body: Script<Action, Condition, Question>,
+) -> Script<Action, Condition, Question> {
   distance = body.ops.size + 1
   @depth = max(@depth, body.depth)
   @ops.push(:skip_if(condition, distance))
@@ -134,15 +136,18 @@ pub fn Script.repeat_until(
 }
 
 // Asks once a round until the condition holds. If it already does, the turn goes on.
-pub fn Script.wait_until(take self, take condition: Condition) -> Script<Action, Condition> {
+pub fn Script.wait_until(
+  take self,
+  take condition: Condition,
+) -> Script<Action, Condition, Question> {
   @add(:wait_until(condition))
 }
 
 pub fn Script.if_then(
   take self,
   take condition: Condition,
-  take body: Script<Action, Condition>,
-) -> Script<Action, Condition> {
+  take body: Script<Action, Condition, Question>,
+) -> Script<Action, Condition, Question> {
   @depth = max(@depth, body.depth)
   @ops.push(:skip_unless(condition, body.ops.size))
   @ops.append(take body.ops)
@@ -152,9 +157,9 @@ pub fn Script.if_then(
 pub fn Script.if_else(
   take self,
   take condition: Condition,
-  take body: Script<Action, Condition>,
-  take otherwise: Script<Action, Condition>,
-) -> Script<Action, Condition> {
+  take body: Script<Action, Condition, Question>,
+  take otherwise: Script<Action, Condition, Question>,
+) -> Script<Action, Condition, Question> {
   @depth = max(@depth, max(body.depth, otherwise.depth))
   @ops.push(:skip_unless(condition, body.ops.size + 1))
   @ops.append(take body.ops)
@@ -165,47 +170,60 @@ pub fn Script.if_else(
 
 // When the round ends, every script that listens for the message starts, or starts over if it's
 // still running. The turn goes on.
-pub fn Script.broadcast(take self, message: Message) -> Script<Action, Condition> {
+pub fn Script.broadcast(take self, message: Message) -> Script<Action, Condition, Question> {
   @add(:broadcast(message))
 }
 
 // Broadcasts and ends the turn. The script goes on in the frame after all the listeners have
 // finished or been stopped. If one starts over, it still has to finish.
-pub fn Script.broadcast_and_wait(take self, message: Message) -> Script<Action, Condition> {
+pub fn Script.broadcast_and_wait(
+  take self,
+  message: Message,
+) -> Script<Action, Condition, Question> {
   @add(:broadcast_and_wait(message))
 }
 
 // Makes a clone of whoever runs this, unless the pool is full. The turn goes on, and the clone's
 // `:cloned` scripts start in the next frame.
-pub fn Script.clone_myself(take self) -> Script<Action, Condition> { @add(:clone_myself) }
+pub fn Script.clone_myself(take self) -> Script<Action, Condition, Question> { @add(:clone_myself) }
 
 // Like `clone_myself`, but clones a character's original.
-pub fn Script.clone_of(take self, character: Character) -> Script<Action, Condition> {
+pub fn Script.clone_of(take self, character: Character) -> Script<Action, Condition, Question> {
   @add(:clone_of(character))
 }
 
 // Stops all of this clone's scripts. Its place in the pool is free from the next frame. An original
 // passes over this block.
-pub fn Script.delete_this_clone(take self) -> Script<Action, Condition> { @add(:delete_this_clone) }
+pub fn Script.delete_this_clone(take self) -> Script<Action, Condition, Question> {
+  @add(:delete_this_clone)
+}
 
-pub fn Script.stop_this_script(take self) -> Script<Action, Condition> { @add(:stop_this_script) }
+pub fn Script.stop_this_script(take self) -> Script<Action, Condition, Question> {
+  @add(:stop_this_script)
+}
 
 // Stops the other running scripts of this original or clone, at once. The turn goes on.
-pub fn Script.stop_other_scripts(take self) -> Script<Action, Condition> {
+pub fn Script.stop_other_scripts(take self) -> Script<Action, Condition, Question> {
   @add(:stop_other_scripts)
 }
 
 // Stops every script at once, deletes every clone, and cancels this round's broadcasts.
-pub fn Script.stop_all(take self) -> Script<Action, Condition> { @add(:stop_all) }
+pub fn Script.stop_all(take self) -> Script<Action, Condition, Question> { @add(:stop_all) }
 
 // Adds all of another script's blocks, so that a piece can be written once and used in many places.
-pub fn Script.then(take self, take next: Script<Action, Condition>) -> Script<Action, Condition> {
+pub fn Script.then(
+  take self,
+  take next: Script<Action, Condition, Question>,
+) -> Script<Action, Condition, Question> {
   @depth = max(@depth, next.depth)
   @ops.append(take next.ops)
   self
 }
 
-fn Script.add(take self, take op: Op<Action, Condition>) -> Script<Action, Condition> {
+fn Script.add(
+  take self,
+  take op: Op<Action, Condition, Question>,
+) -> Script<Action, Condition, Question> {
   proved require is_valid_code(@ops + [op], @depth)
 
   @ops.push(op)

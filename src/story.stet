@@ -23,8 +23,8 @@ Actor is Equal
 // messages.
 pub type Trigger = started | heard(Message) | cloned
 
-pub type Story<Action: Owned + Copy, Condition: Owned + Copy = NoCondition> {
-  roles: List<Role<Action, Condition>>,
+pub type Story<Action: Owned + Copy, Condition: Owned + Copy = NoCondition, Question: Owned + Copy = NoQuestion> {
+  roles: List<Role<Action, Condition, Question>>,
   message_names: List<Text>,
   line_names: List<Text>,
 }
@@ -37,9 +37,9 @@ pub type Story<Action: Owned + Copy, Condition: Owned + Copy = NoCondition> {
   }
 
 // What a character does. Its scripts' loops need `counter_count` counters between them.
-type Role<Action: Owned + Copy, Condition: Owned + Copy> {
+type Role<Action: Owned + Copy, Condition: Owned + Copy, Question: Owned + Copy> {
   name: Text,
-  routines: List<Routine<Action, Condition>>,
+  routines: List<Routine<Action, Condition, Question>>,
   counter_count: Size,
 }
   claim @routines.size <= 1 << 32
@@ -48,10 +48,10 @@ type Role<Action: Owned + Copy, Condition: Owned + Copy> {
   }
 
 // A script that's been given to a character.
-type Routine<Action: Owned + Copy, Condition: Owned + Copy> {
+type Routine<Action: Owned + Copy, Condition: Owned + Copy, Question: Owned + Copy> {
   name: Text,
   trigger: Trigger,
-  ops: List<Op<Action, Condition>>,
+  ops: List<Op<Action, Condition, Question>>,
   first_counter: Size,
 }
 
@@ -71,7 +71,7 @@ spec fn Routine.stays_within(
   }
 }
 
-pub fn Story.new() -> Story<Action, Condition> {
+pub fn Story.new() -> Story<Action, Condition, Question> {
   Story { roles: [], message_names: [], line_names: [] }
 }
 
@@ -107,7 +107,7 @@ pub fn Story.add_script(
   character: Character,
   name: Str,
   trigger: Trigger,
-  take script: Script<Action, Condition>,
+  take script: Script<Action, Condition, Question>,
 ) -> ScriptId {
   // A strict importer would have to prove a `require`, and can't see what a story has.
   if not @has_character(character) { panic("the character is from another story") }
@@ -135,7 +135,7 @@ fn handle_index(position: Size) -> u32 { u32.of(position) else out_of_numbers() 
 // deliveries, restarts, activities or waits in a line.
 fn out_of_numbers() -> never { panic("the story has too many of something to count") }
 
-fn Story.routines(self, actor: Actor) -> [Routine<Action, Condition>] {
+fn Story.routines(self, actor: Actor) -> [Routine<Action, Condition, Question>] {
   proved require @has_character(actor.character)
 
   @roles[actor.character.index].routines
@@ -148,7 +148,7 @@ fn Story.has_script(self, script: ScriptId) -> Bool {
   @has_character(script.character) and script.index < @roles[script.character.index].routines.size
 }
 
-fn Story.has_handle_in(self, op: Op<Action, Condition>) -> Bool {
+fn Story.has_handle_in(self, op: Op<Action, Condition, Question>) -> Bool {
   match op {
     :broadcast(message) | :broadcast_and_wait(message) => @has_message(message)
     :clone_of(character) => @has_character(character)

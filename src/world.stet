@@ -32,3 +32,6 @@ pub NoCondition is Unaskable {
 NoCondition is Shown {
   fn text(self) -> Text { panic("a NoCondition can't be made") }
 }
+
+// The Question of a story that asks for no numbers. No value of this type can be made.
+pub type NoQuestion { unmakeable: Bool }

@@ -3,7 +3,10 @@
 part of turns
 
 // A script that's waiting for listeners is due a turn, unless one of them is still running.
-spec fn Kernel.holds_nobody_up_for_nothing(self, story: Story<Action, Condition>) -> Bool {
+spec fn Kernel.holds_nobody_up_for_nothing(
+  self,
+  story: Story<Action, Condition, Question>,
+) -> Bool {
   every place, member in @members {
     every index, task in member.tasks {
       if task.state is :awaiting(message, _) {
@@ -17,8 +20,8 @@ spec fn Kernel.holds_nobody_up_for_nothing(self, story: Story<Action, Condition>
 // later delivery may have just started it afresh.
 spec fn Kernel.releases_nobody_early(
   self,
-  before: Kernel<Action, Condition>,
-  story: Story<Action, Condition>,
+  before: Kernel<Action, Condition, Question>,
+  story: Story<Action, Condition, Question>,
 ) -> Bool {
   @channels.size == before.channels.size and every message, channel in @channels {
     channel.done >= before.channels[message].done and every member in @members {
@@ -32,16 +35,20 @@ spec fn Kernel.releases_nobody_early(
   }
 }
 
-spec fn Kernel.has_running_listener(self, story: Story<Action, Condition>, message: Int) -> Bool {
+spec fn Kernel.has_running_listener(
+  self,
+  story: Story<Action, Condition, Question>,
+  message: Int,
+) -> Bool {
   any member in @members {
     any index in 0..member.tasks.size { member.is_listening(story, index, message) }
   }
 }
 
 // Whether a task is a listener of the message, and is running.
-spec fn Member.is_listening<Action: Owned + Copy, Condition: Owned + Copy>(
+spec fn Member.is_listening<Action: Owned + Copy, Condition: Owned + Copy, Question: Owned + Copy>(
   self,
-  story: Story<Action, Condition>,
+  story: Story<Action, Condition, Question>,
   index: Int,
   message: Int,
 ) -> Bool {
@@ -57,11 +64,11 @@ spec fn Story.hears(self, actor: Actor, index: Int, message: Int) -> Bool {
 
 // Each listener of a message that was sent is about to start from the top, and no other task has
 // changed.
-spec fn Member.has_heard<Action: Owned + Copy, Condition: Owned + Copy>(
+spec fn Member.has_heard<Action: Owned + Copy, Condition: Owned + Copy, Question: Owned + Copy>(
   self,
   before: Member,
-  kernel: Kernel<Action, Condition>,
-  story: Story<Action, Condition>,
+  kernel: Kernel<Action, Condition, Question>,
+  story: Story<Action, Condition, Question>,
 ) -> Bool {
   @actor == before.actor
     and @is_deleted == before.is_deleted
@@ -76,7 +83,12 @@ spec fn Member.has_heard<Action: Owned + Copy, Condition: Owned + Copy>(
 }
 
 // Whether one of an actor's scripts is triggered by a message that's about to be delivered.
-spec fn Kernel.is_calling(self, story: Story<Action, Condition>, actor: Actor, index: Int) -> Bool {
+spec fn Kernel.is_calling(
+  self,
+  story: Story<Action, Condition, Question>,
+  actor: Actor,
+  index: Int,
+) -> Bool {
   story.has_instance(actor, index)
     and story.roles[actor.character.index].routines[index].trigger is :heard(message)
     and message.index < @channels.size
@@ -97,8 +109,8 @@ spec fn Task.is_restart_of(self, before: Task, epoch: Int) -> Bool {
 // The listeners that come before `next` have heard their messages, and no other task has changed.
 spec fn Kernel.has_called_up_to(
   self,
-  before: Kernel<Action, Condition>,
-  story: Story<Action, Condition>,
+  before: Kernel<Action, Condition, Question>,
+  story: Story<Action, Condition, Question>,
   next: (Int, Int),
 ) -> Bool {
   @keeps_deliveries(before)
@@ -119,7 +131,7 @@ spec fn Kernel.has_called_up_to(
 }
 
 // Nothing about the messages has changed, apart from the counts of those that are being delivered.
-spec fn Kernel.keeps_deliveries(self, before: Kernel<Action, Condition>) -> Bool {
+spec fn Kernel.keeps_deliveries(self, before: Kernel<Action, Condition, Question>) -> Bool {
   @channels.size == before.channels.size and every message, channel in @channels {
     channel.done == before.channels[message].done
       and channel.delivered == before.channels[message].delivered
@@ -129,9 +141,9 @@ spec fn Kernel.keeps_deliveries(self, before: Kernel<Action, Condition>) -> Bool
   }
 }
 
-proof fn count_tells_if_any_runs<Action: Owned + Copy, Condition: Owned + Copy>(
-  kernel: Kernel<Action, Condition>,
-  story: Story<Action, Condition>,
+proof fn count_tells_if_any_runs<Action: Owned + Copy, Condition: Owned + Copy, Question: Owned + Copy>(
+  kernel: Kernel<Action, Condition, Question>,
+  story: Story<Action, Condition, Question>,
 ) {
   claim every message in 0..kernel.channels.size {
     kernel.listener_count(story, message) >= 0

@@ -4,7 +4,7 @@ part of turns
 
 // Each running task is one of its actor's scripts, and nothing else is running that script for
 // that actor, whether on stage or in the pool.
-spec fn Kernel.runs_nothing_twice(self, story: Story<Action, Condition>) -> Bool {
+spec fn Kernel.runs_nothing_twice(self, story: Story<Action, Condition, Question>) -> Bool {
   every place, member in @members {
     every index, task in member.tasks {
       if task.is_running() {
@@ -43,9 +43,9 @@ spec fn Member.is_idle(self) -> Bool {
 }
 
 // The scripts that have this trigger are about to start, and the others have never run.
-spec fn Member.is_new<Action: Owned + Copy, Condition: Owned + Copy>(
+spec fn Member.is_new<Action: Owned + Copy, Condition: Owned + Copy, Question: Owned + Copy>(
   self,
-  story: Story<Action, Condition>,
+  story: Story<Action, Condition, Question>,
   trigger: Trigger,
 ) -> Bool {
   every index, task in @tasks {

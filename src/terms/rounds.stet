@@ -30,8 +30,8 @@ spec fn has_had_turn(place: Int, index: Int) -> Bool {
 // Each task that comes before `next` has had a turn, if it was due one.
 spec fn Kernel.has_skipped_nobody(
   self,
-  before: Kernel<Action, Condition>,
-  story: Story<Action, Condition>,
+  before: Kernel<Action, Condition, Question>,
+  story: Story<Action, Condition, Question>,
   next: (Int, Int),
 ) -> Bool {
   every place, member in before.members {
@@ -47,8 +47,8 @@ spec fn Kernel.has_skipped_nobody(
 // as they were.
 spec fn Kernel.has_disturbed_nobody(
   self,
-  before: Kernel<Action, Condition>,
-  story: Story<Action, Condition>,
+  before: Kernel<Action, Condition, Question>,
+  story: Story<Action, Condition, Question>,
   next: (Int, Int),
 ) -> Bool {
   @keeps_cast(before) and every place in 0..min(before.cast_size, @members.size) {
@@ -75,8 +75,8 @@ spec fn Task.has_sat_out(self, before: Task) -> Bool {
 // The task is stopped, and one that was due a turn could get to a block that stops it.
 spec fn Kernel.was_stopped_by_block(
   self,
-  before: Kernel<Action, Condition>,
-  story: Story<Action, Condition>,
+  before: Kernel<Action, Condition, Question>,
+  story: Story<Action, Condition, Question>,
   place: Int,
   index: Int,
 ) -> Bool {
@@ -91,7 +91,7 @@ spec fn Kernel.was_stopped_by_block(
 // Whether a task's next turn can get to a block that stops the scripts of the member at `victim`.
 spec fn Kernel.can_stop(
   self,
-  story: Story<Action, Condition>,
+  story: Story<Action, Condition, Question>,
   place: Int,
   index: Int,
   victim: Int,
@@ -152,7 +152,7 @@ spec fn Routine.can_end_turn(self, at: Int, state: State) -> Bool {
 }
 
 // Nobody has moved or left, and no delivery has been made or marked as done.
-spec fn Kernel.keeps_cast(self, before: Kernel<Action, Condition>) -> Bool {
+spec fn Kernel.keeps_cast(self, before: Kernel<Action, Condition, Question>) -> Bool {
   @members.size == before.members.size
     and @cast_size >= before.cast_size
     and @channels.size == before.channels.size
@@ -170,8 +170,8 @@ spec fn Kernel.keeps_cast(self, before: Kernel<Action, Condition>) -> Bool {
 // reach.
 spec fn Kernel.only_stops(
   self,
-  before: Kernel<Action, Condition>,
-  story: Story<Action, Condition>,
+  before: Kernel<Action, Condition, Question>,
+  story: Story<Action, Condition, Question>,
   place: Int,
   index: Int,
 ) -> Bool {
@@ -188,7 +188,7 @@ spec fn Kernel.only_stops(
 // this ending.
 spec fn Kernel.only_stops_in(
   self,
-  before: Kernel<Action, Condition>,
+  before: Kernel<Action, Condition, Question>,
   from: Int,
   to: Int,
   ending: State,

@@ -2,7 +2,7 @@
 
 part of turns
 
-spec fn Kernel.is_sound(self, story: Story<Action, Condition>) -> Bool {
+spec fn Kernel.is_sound(self, story: Story<Action, Condition, Question>) -> Bool {
   @has_room(story)
     and @is_in_order(story)
     and @has_sound_tasks(story)
@@ -13,7 +13,7 @@ spec fn Kernel.is_sound(self, story: Story<Action, Condition>) -> Bool {
 
 // An original has a task and counters for each of its scripts, and a member of the pool has enough
 // to be anyone's clone.
-spec fn Kernel.has_room(self, story: Story<Action, Condition>) -> Bool {
+spec fn Kernel.has_room(self, story: Story<Action, Condition, Question>) -> Bool {
   story.roles.size <= @cast_size <= @members.size
     and @channels.size == story.message_names.size
     and every place, member in @members {
@@ -26,7 +26,7 @@ spec fn Kernel.has_room(self, story: Story<Action, Condition>) -> Bool {
 }
 
 // The originals come first, and then the clones, oldest first.
-spec fn Kernel.is_in_order(self, story: Story<Action, Condition>) -> Bool {
+spec fn Kernel.is_in_order(self, story: Story<Action, Condition, Question>) -> Bool {
   @clones_made >= 0 and every place, member in @members {
     if place < story.roles.size {
       member.actor.character.index == place
@@ -48,7 +48,7 @@ spec fn Kernel.is_in_order(self, story: Story<Action, Condition>) -> Bool {
 }
 
 // Only someone who's on stage has a running task, and it's at a real position in a real script.
-spec fn Kernel.has_sound_tasks(self, story: Story<Action, Condition>) -> Bool {
+spec fn Kernel.has_sound_tasks(self, story: Story<Action, Condition, Question>) -> Bool {
   every place, member in @members {
     every index, task in member.tasks {
       if task.is_running() {
@@ -68,9 +68,9 @@ spec fn Kernel.has_sent(self, message: Message, delivery: Int) -> Bool {
     and delivery <= @channels[message.index].delivered + Int(@channels[message.index].is_sent)
 }
 
-spec fn Task.can_be_in<Action: Owned + Copy, Condition: Owned + Copy>(
+spec fn Task.can_be_in<Action: Owned + Copy, Condition: Owned + Copy, Question: Owned + Copy>(
   self,
-  routine: Routine<Action, Condition>,
+  routine: Routine<Action, Condition, Question>,
 ) -> Bool {
   @at <= routine.ops.size and match @state {
     :starting => @at == 0
@@ -81,7 +81,7 @@ spec fn Task.can_be_in<Action: Owned + Copy, Condition: Owned + Copy>(
   }
 }
 
-spec fn Kernel.has_sound_channels(self, story: Story<Action, Condition>) -> Bool {
+spec fn Kernel.has_sound_channels(self, story: Story<Action, Condition, Question>) -> Bool {
   every channel in @channels {
     0 <= channel.done <= channel.delivered
       and (channel.last_sender is not some(sender)
@@ -89,19 +89,23 @@ spec fn Kernel.has_sound_channels(self, story: Story<Action, Condition>) -> Bool
   }
 }
 
-spec fn Kernel.has_true_counts(self, story: Story<Action, Condition>) -> Bool {
+spec fn Kernel.has_true_counts(self, story: Story<Action, Condition, Question>) -> Bool {
   every message, channel in @channels {
     channel.running_listeners == @listener_count(story, message)
   }
 }
 
-spec fn Kernel.listener_count(self, story: Story<Action, Condition>, message: Int) -> Int {
+spec fn Kernel.listener_count(
+  self,
+  story: Story<Action, Condition, Question>,
+  message: Int,
+) -> Int {
   @members.sum(member => member.listener_count(story, message))
 }
 
-spec fn Member.listener_count<Action: Owned + Copy, Condition: Owned + Copy>(
+spec fn Member.listener_count<Action: Owned + Copy, Condition: Owned + Copy, Question: Owned + Copy>(
   self,
-  story: Story<Action, Condition>,
+  story: Story<Action, Condition, Question>,
   message: Int,
 ) -> Int {
   range_list(0, @tasks.size).count(index => @is_listening(story, index, message))
