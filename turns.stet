@@ -2,7 +2,8 @@
 //
 // Build a Story out of characters and Scripts, put it on a Stage, and play a frame at a time. Each
 // frame is one round, in which every script that's ready takes one turn. The kernel never looks
-// inside an Action or a Condition, which are your own types. It only says who does what, and when.
+// inside an Action, a Condition or a Question, which are your own types. It only says who does
+// what, and when.
 
 pub module
 
@@ -111,19 +112,25 @@ pub fn Stage.mark_done(edit self, activity: Int) -> Bool {
   @kernel.mark_done(activity)
 }
 
-// Plays one round of a story that has no conditions, and returns what happened, in order.
-pub fn Stage.play_frame<Action, Condition: Unaskable, Question>(edit self) -> List<Event<Action>> {
-  claim never panics except [out_of_numbers, NoCondition.ask]
+// Plays one round of a story that asks nothing of a world, and returns what happened, in order.
+pub fn Stage.play_frame<Action, Condition: Unaskable, Question: Unaskable>(
+  edit self,
+) -> List<Event<Action>> {
+  claim never panics except [out_of_numbers, NoCondition.ask, NoQuestion.ask]
   claim identical(@kernel.reported, old @kernel.reported + result)
   claim never uses Kernel.end_task except [Kernel.give_turns]
 
-  @kernel.play_round(@story, (_, _, condition) => condition.ask())
+  @kernel.play_round(@story, (_, _, query) => match query {
+    :whether(condition) => condition.ask()
+    :how_many(question) => question.ask()
+  })
+
   @kernel.take_events()
 }
 
 // Plays one round, and returns what happened, in order. The world is given each of those events
-// too, and has had all the earlier ones whenever it's asked about a condition.
-pub fn Stage.play_frame_in<Action, Condition, Question, W: World<Action, Condition>>(
+// too, and has had all the earlier ones whenever it's asked anything.
+pub fn Stage.play_frame_in<Action, Condition, Question: Answerable<W>, W: World<Action, Condition>>(
   edit self,
   edit world: W,
 ) -> List<Event<Action>> {
@@ -131,9 +138,12 @@ pub fn Stage.play_frame_in<Action, Condition, Question, W: World<Action, Conditi
   claim never uses Kernel.end_task except [Kernel.give_turns]
 
   var applied: Size = 0
-  @kernel.play_round(@story, (so_far, actor, condition) => {
+  @kernel.play_round(@story, (so_far, actor, query) => {
     catch_up<Action, Condition, W>(edit world, so_far, edit applied)
-    world.holds(actor, condition)
+    match query {
+      :whether(condition) => Int(world.holds(actor, condition))
+      :how_many(question) => question.answer(actor, edit world).clamp(0, Size.largest())
+    }
   })
 
   events = @kernel.take_events()

@@ -33,7 +33,7 @@ fn Queue.position(self, ticket: Int) -> Size { @order.partition_point(other => o
 
 fn Task.is_in_activity(self) -> Bool { @activity != 0 }
 
-fn Routine.activity_at(self, at: Int) -> read Activity<Action> {
+fn Routine.activity_at(self, at: Int) -> read Activity<Action, Question> {
   some(:activity(activity)) = @ops.get(at) else panic("the task isn't at an activity's block")
   activity
 }
@@ -43,8 +43,9 @@ fn Kernel.reach_activity(
   edit self,
   place: Size,
   index: Size,
-  activity: Activity<Action>,
+  activity: Activity<Action, Question>,
   at: Size,
+  ask: fn([Event<Action>], Actor, Query<Condition, Question>) -> Size,
 ) {
   if activity.line is some(line) {
     edit queue = @queues[line.index]
@@ -58,15 +59,16 @@ fn Kernel.reach_activity(
     queue.user = Instance { actor: @members[place].actor, index }
   }
 
-  @begin_activity(place, index, activity, at)
+  @begin_activity(place, index, activity, at, ask)
 }
 
 fn Kernel.begin_activity(
   edit self,
   place: Size,
   index: Size,
-  activity: Activity<Action>,
+  activity: Activity<Action, Question>,
   at: Size,
+  ask: fn([Event<Action>], Actor, Query<Condition, Question>) -> Size,
 ) {
   actor = @members[place].actor
   @activities_begun = one_more(@activities_begun)
@@ -74,6 +76,7 @@ fn Kernel.begin_activity(
   frames: Size? = match activity.length {
     :open => none
     :frames(count) => max(count, 1)
+    :asked(question) => max(ask(@events, actor, :how_many(question)), 1)
   }
 
   @events.push(:begun(actor, activity.action, @activities_begun, frames))

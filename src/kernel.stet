@@ -439,11 +439,11 @@ fn Kernel.restart_listener(
   }
 }
 
-// `holds` is given the frame's events so far.
+// `ask` is given the frame's events so far.
 fn Kernel.play_round(
   edit self,
   story: Story<Action, Condition, Question>,
-  holds: fn([Event<Action>], Actor, Condition) -> Bool,
+  ask: fn([Event<Action>], Actor, Query<Condition, Question>) -> Size,
 ) {
   proved require @is_sound(story)
   claim @is_sound(story) and @members.size == old @members.size
@@ -455,14 +455,14 @@ fn Kernel.play_round(
 
   if not @cut_scripts.is_empty() { @sort_cuts() }
   @epoch = one_more(@epoch)
-  @give_turns(story, holds)
+  @give_turns(story, ask)
   @settle(story)
 }
 
 fn Kernel.give_turns(
   edit self,
   story: Story<Action, Condition, Question>,
-  holds: fn([Event<Action>], Actor, Condition) -> Bool,
+  ask: fn([Event<Action>], Actor, Query<Condition, Question>) -> Size,
 ) {
   proved require @is_sound(story)
   claim @is_sound(story) and @members.size == old @members.size
@@ -527,7 +527,7 @@ fn Kernel.give_turns(
         }
       }
 
-      @take_turn(story, place, index, holds)
+      @take_turn(story, place, index, ask)
       prove every p in 0..cast_size {
         every i, other in @members[p].tasks {
           (p == place and i == index)
@@ -553,7 +553,7 @@ fn Kernel.take_turn(
   story: Story<Action, Condition, Question>,
   place: Size,
   index: Size,
-  holds: fn([Event<Action>], Actor, Condition) -> Bool,
+  ask: fn([Event<Action>], Actor, Query<Condition, Question>) -> Size,
 ) {
   proved require @is_sound(story), place < @cast_size
 
@@ -593,9 +593,18 @@ fn Kernel.take_turn(
     match routine.ops[at] {
       :act(action) => @act(story, actor, action)
       :wait(frames) => return @pause(place, index, wake_in(frames), at + 1)
-      :activity(activity) => return @reach_activity(place, index, activity, at)
-      :begin_repeat(repeat) => {
-        @members[place].counters[routine.first_counter + repeat.counter] = repeat.times
+      :wait_asked(question) => {
+        frames = ask(@events, actor, :how_many(question))
+        return @pause(place, index, wake_in(frames), at + 1)
+      }
+      :activity(activity) => return @reach_activity(place, index, activity, at, ask)
+      :begin_repeat(times, repeat) => {
+        @members[place].counters[routine.first_counter + repeat.counter] = times
+      }
+      :begin_repeat_asked(question, repeat) => {
+        times = ask(@events, actor, :how_many(question))
+        @members[place].counters[routine.first_counter + repeat.counter] = times
+        if times == 0 { at += repeat.body_size + 1 }
       }
       :end_repeat(repeat) => {
         edit passes_left = @members[place].counters[routine.first_counter + repeat.counter]
@@ -606,10 +615,14 @@ fn Kernel.take_turn(
       :begin_forever => {}
       :end_forever(back) | :end_repeat_until(back) => return @pause(place, index, :ready, at - back)
       :skip(count) => at += count
-      :skip_if(condition, count) => if holds(@events, actor, condition) { at += count }
-      :skip_unless(condition, count) => if not holds(@events, actor, condition) { at += count }
+      :skip_if(condition, count) => if ask(@events, actor, :whether(condition)) != 0 { at += count }
+      :skip_unless(condition, count) => if ask(@events, actor, :whether(condition)) == 0 {
+        at += count
+      }
       :wait_until(condition) => {
-        if not holds(@events, actor, condition) { return @pause(place, index, :watching, at) }
+        if ask(@events, actor, :whether(condition)) == 0 {
+          return @pause(place, index, :watching, at)
+        }
       }
       :broadcast(message) => _ = @send(message, Instance { actor, index })
       :broadcast_and_wait(message) => {

@@ -17,8 +17,10 @@ pub type Script<Action: Owned + Copy, Condition: Owned + Copy = NoCondition, Que
 type Op<Action: Owned + Copy, Condition: Owned + Copy, Question: Owned + Copy> =
   | act(Action)
   | wait(Size)
-  | activity(Activity<Action>)
-  | begin_repeat(Repeat)
+  | wait_asked(Question)
+  | activity(Activity<Action, Question>)
+  | begin_repeat(Size, Repeat)
+  | begin_repeat_asked(Question, Repeat)
   | end_repeat(Repeat)
   // This does nothing, but without it a task that's paused just before the loop would be at the
   // same position as one that's between two passes, and an explanation couldn't tell them apart.
@@ -39,10 +41,15 @@ type Op<Action: Owned + Copy, Condition: Owned + Copy, Question: Owned + Copy> =
   | stop_other_scripts
   | stop_all
 
-type Activity<Action: Owned + Copy> { action: Action, label: Text, length: Length, line: Line? }
-type Length = open | frames(Size)
+type Activity<Action: Owned + Copy, Question: Owned + Copy> {
+  action: Action,
+  label: Text,
+  length: Length<Question>,
+  line: Line?,
+}
 
-type Repeat { times: Size, counter: Size, body_size: Size }
+type Length<Question: Owned + Copy> = open | frames(Size) | asked(Question)
+type Repeat { counter: Size, body_size: Size }
 
 // No jump leaves the code, and no loop uses a counter beyond the first `counter_count`.
 spec fn is_valid_code<Action: Owned + Copy, Condition: Owned + Copy, Question: Owned + Copy>(
@@ -51,7 +58,10 @@ spec fn is_valid_code<Action: Owned + Copy, Condition: Owned + Copy, Question: O
 ) -> Bool {
   every at, op in ops {
     match op {
-      :begin_repeat(repeat) => repeat.counter < counter_count
+      :begin_repeat(_, repeat) => repeat.counter < counter_count
+      :begin_repeat_asked(_, repeat) => {
+        repeat.counter < counter_count and at + repeat.body_size + 1 < ops.size
+      }
       :end_repeat(repeat) => repeat.counter < counter_count and repeat.body_size <= at
       :end_forever(back) | :end_repeat_until(back) => back <= at
       :skip(count) | :skip_if(_, count) | :skip_unless(_, count) => at + count < ops.size
@@ -72,6 +82,14 @@ pub fn Script.wait(take self, frames: Size) -> Script<Action, Condition, Questio
   @add(:wait(frames))
 }
 
+// Like `wait`, but asks the world for the length each time.
+pub fn Script.wait_asked(
+  take self,
+  take question: Question,
+) -> Script<Action, Condition, Question> {
+  @add(:wait_asked(question))
+}
+
 // Begins an activity that lasts that many frames, and at least 1, and ends the turn. The script
 // goes on when it would after a `wait`. Explanations call the activity by its label. If it
 // names a line that's in use or has anyone waiting, the script first joins the back and waits.
@@ -83,6 +101,18 @@ pub fn Script.timed_activity(
   line: Line? = none,
 ) -> Script<Action, Condition, Question> {
   @add(:activity(Activity { action, label, length: :frames(frames), line }))
+}
+
+// Like `timed_activity`, but asks the world for the length each time that the activity begins,
+// which is after any wait in line.
+pub fn Script.timed_activity_asked(
+  take self,
+  take action: Action,
+  label: Str,
+  take question: Question,
+  line: Line? = none,
+) -> Script<Action, Condition, Question> {
+  @add(:activity(Activity { action, label, length: :asked(question), line }))
 }
 
 // Begins an activity that lasts until the program calls `Stage.mark_done`, and ends the turn. The
@@ -103,9 +133,23 @@ pub fn Script.repeat(
   take body: Script<Action, Condition, Question>,
 ) -> Script<Action, Condition, Question> {
   if times == 0 { return self }
-  repeat = Repeat { times, counter: body.depth, body_size: body.ops.size }
+  repeat = Repeat { counter: body.depth, body_size: body.ops.size }
   @depth = max(@depth, body.depth + 1)
-  @ops.push(:begin_repeat(repeat))
+  @ops.push(:begin_repeat(times, repeat))
+  @ops.append(take body.ops)
+  @ops.push(:end_repeat(repeat))
+  self
+}
+
+// Like `repeat`, but asks the world for the count each time that the loop begins.
+pub fn Script.repeat_asked(
+  take self,
+  take question: Question,
+  take body: Script<Action, Condition, Question>,
+) -> Script<Action, Condition, Question> {
+  repeat = Repeat { counter: body.depth, body_size: body.ops.size }
+  @depth = max(@depth, body.depth + 1)
+  @ops.push(:begin_repeat_asked(question, repeat))
   @ops.append(take body.ops)
   @ops.push(:end_repeat(repeat))
   self

@@ -7,6 +7,13 @@ pub trait World<Action: Owned + Copy, Condition: Owned + Copy> {
   holds(self, actor: Actor, condition: Condition) -> Bool
 }
 
+// A Question asks a world of type W for a number. It may change the world, as a random number does.
+pub trait Answerable<W> { answer(self, actor: Actor, edit world: W) -> Int }
+
+// What a turn can ask. Two closures can't both edit the world, so one takes both kinds, and answers
+// a condition with 1 for yes or 0 for no.
+type Query<Condition, Question> = whether(read Condition) | how_many(read Question)
+
 // Gives the world the events that it hasn't had yet.
 fn catch_up<Action: Owned + Copy, Condition: Owned + Copy, W: World<Action, Condition>>(
   edit world: W,
@@ -22,16 +29,25 @@ fn catch_up<Action: Owned + Copy, Condition: Owned + Copy, W: World<Action, Cond
 // The Condition of a story that asks about nothing. No value of this type can be made.
 pub type NoCondition { unmakeable: Bool }
 
-// Only NoCondition meets this, so a story that has conditions can't be played without a World.
-trait Unaskable { ask(self) -> Bool }
+// The same, for the Question of a story that asks for no numbers.
+pub type NoQuestion { unmakeable: Bool }
+
+// Only those two meet this, so a story that asks anything can't be played without a World.
+trait Unaskable { ask(self) -> Size }
 
 pub NoCondition is Unaskable {
-  fn ask(self) -> Bool { panic("a NoCondition can't be made") }
+  fn ask(self) -> Size { panic("a NoCondition can't be made") }
 }
 
 NoCondition is Shown {
   fn text(self) -> Text { panic("a NoCondition can't be made") }
 }
 
-// The Question of a story that asks for no numbers. No value of this type can be made.
-pub type NoQuestion { unmakeable: Bool }
+pub NoQuestion is Unaskable {
+  fn ask(self) -> Size { panic("a NoQuestion can't be made") }
+}
+
+// So a story without questions can be played in any world.
+pub NoQuestion is Answerable {
+  fn answer(self, _actor: Actor, edit _world: W) -> Int { panic("a NoQuestion can't be made") }
+}
