@@ -2,11 +2,13 @@
 // runs trees of blocks, keeps only a list of the scripts that are running, and searches for the
 // rest.
 
-// Characters, messages, lines and conditions are numbers, and so are actions.
+// Characters, messages, lines, conditions and questions are numbers, and so are actions.
 pub type Block =
   | act(Int)
   | wait(Size)
+  | wait_asked(Int)
   | activity(Activity)
+  | repeat_asked(Int, List<Block>)
   | repeat(Size, List<Block>)
   | forever(List<Block>)
   | repeat_until(Int, List<Block>)
@@ -22,7 +24,7 @@ pub type Block =
   | stop_other_scripts
   | stop_all
 
-pub type Length = open | frames(Size)
+pub type Length = open | frames(Size) | asked(Int)
 pub data Activity { action: Int, length: Length, line: Int? }
 pub data UnderWay { activity: Activity, number: Int, is_open: Bool }
 
@@ -71,6 +73,7 @@ pub data Model {
   clones_made: Int = 0,
   activities_begun: Int = 0,
   joins: Int = 0,
+  questions_asked: Int = 0,
   places_taken: Int = 0,
   // Cuts and deletions wait here for their moment, each with its place in the turn order.
   endings: List<((Int, Int, Int), Happening)> = [],
@@ -83,12 +86,17 @@ pub fn answer(event_count: Int, who: Who, condition: Int) -> Bool {
   (event_count + who.clone + who.character) % (condition + 2) == 0
 }
 
+// A number also depends on how many were asked for before, so one question too many would show.
+pub fn number(event_count: Int, questions_asked: Int, who: Who, question: Int) -> Int {
+  (event_count + questions_asked + who.clone + who.character) % (question + 4) - 1
+}
+
 pub fn Model.new(sources: [Source], characters: Size, max_clones: Int) -> Model {
   actors = List.filled_by(characters, character => Who { clone: 0, character })
   Model { sources, max_clones, actors }
 }
 
-// Only the clones' and activities' numbers and the events carry over to a new play.
+// Only the clones' and activities' numbers, the events and the world carry over to a new play.
 pub fn Model.start(edit self) {
   @stop_all()
   self = Model {
@@ -97,6 +105,7 @@ pub fn Model.start(edit self) {
     actors: @actors,
     clones_made: @clones_made,
     activities_begun: @activities_begun,
+    questions_asked: @questions_asked,
     endings: @endings,
     history: @history,
     reported: @reported,
@@ -118,9 +127,9 @@ pub fn Model.broadcast(edit self, message: Int) {
   @deliver()
 }
 
-pub fn Model.mark_done(edit self, number: Int) -> Bool {
+pub fn Model.mark_done(edit self, activity: Int) -> Bool {
   for edit run in @runs {
-    if edit run.under_way is some(doing) and doing.number == number and doing.is_open {
+    if edit run.under_way is some(doing) and doing.number == activity and doing.is_open {
       doing.is_open = false
       return true
     }
@@ -255,10 +264,16 @@ fn Model.report_endings(edit self) {
   @endings.clear()
 }
 
+fn Model.ask(edit self, who: Who, question: Int) -> Size {
+  @questions_asked += 1
+  max(number(@history.size, @questions_asked, who, question), 0)
+}
+
 fn Model.begin_activity(edit self, take run: Run, activity: Activity) -> Run {
   frames: Size? = match activity.length {
     :open => none
     :frames(count) => max(count, 1)
+    :asked(question) => max(@ask(run.who, question), 1)
   }
 
   @activities_begun += 1
@@ -283,6 +298,8 @@ fn Model.take_turn(edit self, take run: Run) -> Run? {
     match block {
       :act(action) => @history.push(:acted(run.who, action))
       :wait(frames) => return Run { ..run, wakes_at: @frame + frames }
+      :wait_asked(question) => next = [:wait(@ask(run.who, question))]
+      :repeat_asked(question, body) => next = [:repeat(@ask(run.who, question), body)]
       :activity(activity) => {
         if run.in_line.take() is none and activity.line is some(line) {
           if @user_of(line) is not none or @runs.any(other => other.in_line == line) {

@@ -1,12 +1,13 @@
 // Plays random stories on the package and on the model, side by side.
 
 import random
-import turns { Actor, Event, World }
+import turns { Actor, Answerable, Event, World }
 import ./model { Activity, Block, Happening, Hat, Model, Source, Who }
 import ./model_words
 
-type Script = turns.Script<Int, Int>
-type Stage = turns.Stage<Int, Int>
+type Question { id: Int }
+type Script = turns.Script<Int, Int, Question>
+type Stage = turns.Stage<Int, Int, Question>
 
 // With so few, scripts often get in each other's way.
 const character_count = 3
@@ -23,7 +24,15 @@ fn Writer.blocks(edit self, depth: Int) -> List<Block> {
 }
 
 fn Writer.block(edit self, depth: Int) -> Block {
-  if @has_activities and @rng.below(3) == 0 { return :activity(@activity()) }
+  if @has_activities {
+    match @rng.below(20) {
+      0..=5 => return :activity(@activity())
+      6 => return :wait_asked(@rng.below(3))
+      7 if depth < 3 => return :repeat_asked(@rng.below(3), @blocks(depth + 1))
+      else => {}
+    }
+  }
+
   match @rng.below(if depth < 3 { 100 } else { 75 }) {
     0..=29 => {
       @actions_written += 1
@@ -49,7 +58,12 @@ fn Writer.block(edit self, depth: Int) -> Block {
 
 fn Writer.activity(edit self) -> Activity {
   @actions_written += 1
-  length: model.Length = if @rng.below(3) == 0 { :open } else { :frames(@rng.below(4)) }
+  length: model.Length = match @rng.below(3) {
+    0 => :open
+    1 => :frames(@rng.below(4))
+    else => :asked(@rng.below(3))
+  }
+
   line: Int? = if @rng.below(3) == 0 { none } else { @rng.below(line_count) }
   Activity { action: @actions_written, length, line }
 }
@@ -84,6 +98,8 @@ fn Handles.build(self, blocks: [Block]) -> Script {
     script = match block {
       :act(action) => script.act(action)
       :wait(frames) => script.wait(frames)
+      :wait_asked(id) => script.wait_asked(Question { id })
+      :repeat_asked(id, body) => script.repeat_asked(Question { id }, @build(body))
       :activity(activity) => script.then(@build_activity(activity))
       :repeat(times, body) => script.repeat(times, @build(body))
       :forever(body) => script.forever(@build(body))
@@ -111,6 +127,7 @@ fn Handles.build_activity(self, activity: Activity) -> Script {
   match activity.length {
     :open => Script().open_activity(action, "A{action}", line)
     :frames(frames) => Script().timed_activity(action, "A{action}", frames, line)
+    :asked(id) => Script().timed_activity_asked(action, "A{action}", Question { id }, line)
   }
 }
 
@@ -130,7 +147,7 @@ fn happening(event: Event<Int>) -> Happening {
   }
 }
 
-type Tally { event_count: Int = 0, deleted: List<Actor> = [] }
+type Tally { event_count: Int = 0, questions_asked: Int = 0, deleted: List<Actor> = [] }
 
 Tally is World<Int, Int> {
   fn apply(edit self, event: Event<Int>) {
@@ -140,6 +157,13 @@ Tally is World<Int, Int> {
 
   fn holds(self, actor: Actor, condition: Int) -> Bool {
     model.answer(@event_count, who_is(actor), condition)
+  }
+}
+
+Question is Answerable<Tally> {
+  fn answer(self, actor: Actor, edit tally: Tally) -> Int {
+    tally.questions_asked += 1
+    model.number(tally.event_count, tally.questions_asked, who_is(actor), @id)
   }
 }
 
@@ -248,7 +272,8 @@ fn expect_no_explanations(stage: Stage, deleted: [Actor], handles: Handles) {
 }
 
 fn compare(seed: u64, has_activities: Bool = false) {
-  var writer = Writer { rng: random.new(seed), has_activities }, story = turns.Story<Int, Int>.new()
+  var writer = Writer { rng: random.new(seed), has_activities }
+  var story = turns.Story<Int, Int, Question>.new()
   sources = writer.story()
   var handles = Handles {
     characters: List.filled_by(character_count, index => story.add_character("C{index}")),
@@ -300,6 +325,7 @@ fn compare(seed: u64, has_activities: Bool = false) {
         events = stage.play_frame_in(edit world).map(event => happening(event))
         expect_one_turn_each_in_order(events)
         expect events == plain.play_frame()
+        expect world.questions_asked == plain.questions_asked
         history.append(events)
       }
     }
@@ -319,10 +345,10 @@ fn compare(seed: u64, has_activities: Bool = false) {
 test "a thousand stories play as they do on the model" { compare(u64(each(0..1000))) }
 test "any story plays as it does on the model" (seed: u64) { compare(seed) }
 
-test "a thousand stories with activities play as they do on the model" {
+test "a thousand stories with activities and questions play as they do on the model" {
   compare(u64(each(0..1000)), has_activities: true)
 }
 
-test "any story with activities plays as it does on the model" (seed: u64) {
+test "any story with activities and questions plays as it does on the model" (seed: u64) {
   compare(seed, has_activities: true)
 }
