@@ -95,7 +95,7 @@ fn Kernel.mark_done(edit self, number: Int) -> Bool {
 }
 
 // This comes before a task is stopped or restarted, whatever it's doing.
-fn Kernel.cut_short(
+inline fn Kernel.cut_short(
   edit self,
   story: Story<Action, Condition, Question>,
   place: Size,

@@ -18,7 +18,7 @@ type Op<Action: Owned + Copy, Condition: Owned + Copy, Question: Owned + Copy> =
   | act(Action)
   | wait(Size)
   | wait_asked(Question)
-  | activity(Activity<Action, Question>)
+  | activity(Box<Activity<Action, Question>>)  // Without the Box, every op would be larger.
   | begin_repeat(Size, Repeat)
   | begin_repeat_asked(Question, Repeat)
   | end_repeat(Repeat)
@@ -100,7 +100,7 @@ pub fn Script.timed_activity(
   frames: Size,
   line: Line? = none,
 ) -> Script<Action, Condition, Question> {
-  @add(:activity(Activity { action, label, length: :frames(frames), line }))
+  @add(:activity(Box.of(Activity { action, label, length: :frames(frames), line })))
 }
 
 // Like `timed_activity`, but asks the world for the length each time that the activity begins,
@@ -112,7 +112,7 @@ pub fn Script.timed_activity_asked(
   take question: Question,
   line: Line? = none,
 ) -> Script<Action, Condition, Question> {
-  @add(:activity(Activity { action, label, length: :asked(question), line }))
+  @add(:activity(Box.of(Activity { action, label, length: :asked(question), line })))
 }
 
 // Begins an activity that lasts until the program calls `Stage.mark_done`, and ends the turn. The
@@ -123,7 +123,7 @@ pub fn Script.open_activity(
   label: Str,
   line: Line? = none,
 ) -> Script<Action, Condition, Question> {
-  @add(:activity(Activity { action, label, length: :open, line }))
+  @add(:activity(Box.of(Activity { action, label, length: :open, line })))
 }
 
 // Runs the body that many times. The end of each pass ends the turn.
