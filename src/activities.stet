@@ -31,7 +31,14 @@ fn Queue.call_first(edit self) {
 // Counts from 1. It's only right between rounds.
 fn Queue.position(self, ticket: Int) -> Size { @order.partition_point(other => other < ticket) + 1 }
 
-fn Task.is_in_activity(self) -> Bool { @activity != 0 }
+fn Task.is_at_activity(self) -> Bool {
+  @state is :queued(_, _) | :timed(_) | :held_open | :finishing
+}
+
+// Like `wake_in`, for a task that's in a timed activity.
+fn finish_in(rounds: Size) -> State {
+  if rounds > 1 { :timed(rounds - 1) } else { :finishing }
+}
 
 fn Routine.activity_at(self, at: Int) -> read Activity<Action, Question> {
   some(:activity(activity)) = @ops.get(at) else panic("the task isn't at an activity's block")
@@ -72,7 +79,7 @@ fn Kernel.begin_activity(
 ) {
   actor = @members[place].actor
   @activities_begun = one_more(@activities_begun)
-  @members[place].tasks[index].activity = @activities_begun
+  @under_way[Instance { actor, index }] = @activities_begun
   frames: Size? = match activity.length {
     :open => none
     :frames(count) => max(count, 1)
@@ -84,27 +91,27 @@ fn Kernel.begin_activity(
     @open_activities[@activities_begun] = Instance { actor, index }
   }
 
-  @pause(place, index, frames.map(wake_in) else :held_open, at + 1)
+  @pause(place, index, frames.map(finish_in) else :held_open, at + 1)
 }
 
 fn Kernel.mark_done(edit self, number: Int) -> Bool {
   owner = @open_activities.swap_remove(number) else return false
   place = @place_of(owner.actor) else panic("a clone's activities end before it's deleted")
-  @members[place].tasks[owner.index].state = :ready
+  @members[place].tasks[owner.index].state = :finishing
   true
 }
 
-// This comes before a task is stopped or restarted, whatever it's doing.
-inline fn Kernel.cut_short(
+// Takes a task out of its line or its activity, just before it's stopped or restarted.
+fn Kernel.cut_short(
   edit self,
   story: Story<Action, Condition, Question>,
   place: Size,
   index: Size,
 ) {
-  task = @members[place].tasks[index]
-  if task.state is :queued(line, ticket) {
+  if @members[place].tasks[index].state is :queued(line, ticket) {
     _ = @queues[line.index].waiting.swap_remove(ticket)
-  } else if task.is_in_activity() {
+    @members[place].tasks[index].state = :ready
+  } else {
     @end_activity(story, place, index, :cut_short)
   }
 }
@@ -119,8 +126,9 @@ fn Kernel.end_activity(
   actor = @members[place].actor
   edit task = @members[place].tasks[index]
   activity = story.routines(actor)[index].activity_at(task.at - 1)
-  number = replace(edit task.activity, 0)
+  number = @under_way.swap_remove(Instance { actor, index }) else panic("it has no activity")
   if task.state is :held_open { _ = @open_activities.swap_remove(number) }
+  task.state = :ready
   if activity.line is some(line) { @queues[line.index].user = none }
   if outcome is :cut_short { @cut_scripts[number] = index }
   @events.push(match outcome {

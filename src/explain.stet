@@ -83,8 +83,8 @@ fn Stage.status(self, task: Task) -> Status {
     :not_started => :not_started
     :finished => :finished
     :stopped | :interrupted(_) => :stopped
-    :starting | :ready => :ready
-    :sleeping(frames) if task.is_in_activity() => :in_timed_activity(frames)
+    :starting | :ready | :finishing => :ready
+    :timed(frames) => :in_timed_activity(frames)
     :sleeping(frames) => :sleeping(frames)
     :held_open => :in_open_activity
     :queued(line, ticket) => {

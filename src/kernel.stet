@@ -9,6 +9,8 @@ type Kernel<Action: Owned + Copy, Condition: Owned + Copy, Question: Owned + Cop
   cast_size: Size,
   clones_made: Int = 0,
   activities_begun: Int = 0,
+  // The activities' numbers are kept out of the tasks, since larger tasks would slow every story.
+  under_way: Map<Instance, Int> = Map(),
   open_activities: Map<Int, Instance> = Map(),  // These are waiting for `mark_done`, by number.
   epoch: Int = 0,  // This goes up when a round begins, and at each `stop_all`.
   has_deletions: Bool = false,  // Some member on stage is marked as deleted.
@@ -30,7 +32,6 @@ type Task {
   state: State = :not_started,
   at: Size = 0,       // This is the position of the next op.
   restarts: Int = 0,  // These are the times in a row that its message has sent it back to the top.
-  activity: Int = 0,  // This is the number of the activity that it has under way, or 0.
   // It wasn't running when its message started it.
   had_ended: ProofOnly<Bool> = proof_only(false),
 }
@@ -49,8 +50,11 @@ type State =
   | watching                // It's at a `wait_until`, and the last answer was no.
   | sleeping(Size)          // It sits out this many more rounds, which is at least 1.
   | awaiting(Message, Int)  // It goes on when this delivery of the message is done.
-  | held_open               // It's in an open activity, which the program hasn't marked as done.
-  | queued(Line, Int)       // It's at an activity's block, and waits in the line with this ticket.
+  | queued(Line, Int)       // It waits in the line with this ticket.
+  // These three are in an activity.
+  | timed(Size)             // It sits out this many more rounds, which is at least 1.
+  | held_open               // The program hasn't marked it as done.
+  | finishing               // It's ready, and its next turn opens by finishing the activity.
 
 // All the broadcasts of a message in one round make a single delivery, and deliveries are numbered
 // from 1. Each one restarts all the listeners, so once none is running, all of them are done.
@@ -290,7 +294,7 @@ fn Kernel.end_task(
   claim @is_sound(story) and @members.size == old @members.size
 
   if not @members[place].tasks[index].is_running() { return }
-  @cut_short(story, place, index)
+  if @members[place].tasks[index].is_at_activity() { @cut_short(story, place, index) }
   edit member = @members[place]
   member.tasks[index].state = ending
   if story.routines(member.actor)[index].trigger is :heard(message) {
@@ -427,7 +431,6 @@ fn Kernel.restart_listener(
   proved require story.hears(@members[place].actor, index, message.index)
   claim @is_sound(story) and @members.size == old @members.size
 
-  @cut_short(story, place, index)
   edit task = @members[place].tasks[index]
   if not task.is_running() {
     restarts = if task.state == :interrupted(@epoch) { one_more(task.restarts) } else { 0 }
@@ -435,7 +438,9 @@ fn Kernel.restart_listener(
     edit channel = @channels[message.index]
     channel.running_listeners = one_more(channel.running_listeners)
   } else if task.state is not :starting {
-    task = Task { state: :starting, restarts: one_more(task.restarts) }
+    restarts = one_more(task.restarts)
+    if task.is_at_activity() { @cut_short(story, place, index) }
+    @members[place].tasks[index] = Task { state: :starting, restarts }
   }
 }
 
@@ -512,9 +517,13 @@ fn Kernel.give_turns(
           task.state = wake_in(rounds)
           continue
         }
+        :timed(rounds) => {
+          task.state = finish_in(rounds)
+          continue
+        }
         :awaiting(message, delivery) => if @channels[message.index].done < delivery { continue }
         :queued(line, ticket) => if @queues[line.index].called != ticket { continue }
-        :starting | :ready | :watching => {}
+        :starting | :ready | :watching | :finishing => {}
       }
 
       // Whoever this turn stops is stopped by a block that was in reach when the round began, and
@@ -575,7 +584,9 @@ fn Kernel.take_turn(
     delivery == @channels[message.index].delivered + 1
   }
 
-  if @members[place].tasks[index].is_in_activity() { @end_activity(story, place, index, :finished) }
+  if @members[place].tasks[index].state is :finishing {
+    @end_activity(story, place, index, :finished)
+  }
 
   actor = @members[place].actor
   routine = story.routines(actor)[index]
