@@ -1,5 +1,5 @@
 import turns
-import ./helpers { Script, Story, say, started }
+import ./helpers { Script, Stage, Story, open, say, started }
 
 test "dozens of endless scripts and a full pool of clones each get one turn in every frame" {
   var story = Story()
@@ -99,4 +99,52 @@ test "a huge crowd is quickly explained, whatever it's doing and however many me
   }
 
   expect waiting.size == 105_000 and stage.explanations() == waiting
+}
+
+// In frame 2, each of 100,000 clones gets to the block.
+fn flock(take story: Story, take block: Script) -> (Stage, turns.ScriptId) {
+  var hatch = Script()
+  for _ in 0..100_000 { hatch = hatch.clone_myself() }
+  bird = story.add_character("Bird")
+  _ = story.add_script(bird, "hatch", :started, hatch)
+  sing = story.add_script(bird, "sing", :cloned, block)
+  var stage = started(story, max_clones: 100_000)
+  expect stage.play_frame().size == 100_000
+  (stage, sing)
+}
+
+test "100,000 clones can wait in one line, be explained, and be stopped" {
+  var story = Story()
+  perch = story.line("perch")
+  var (stage, sing) = flock(story, open("tweet", perch))
+  clones = copy stage.actors()[1..]
+  expect stage.play_frame() == [:begun(clones[0], "tweet", 1, none)]
+  for ahead, clone in clones {
+    expect stage.explain(clone, sing)?.status
+      == if ahead == 0 { :in_open_activity } else { :in_line(perch, ahead) }
+  }
+
+  expect stage.explanations().last()?.text
+    == `Bird clone 100000's "sing" is number 99,999 in line for "perch", which Bird clone 1's `
+      + `"sing" is using.`
+  stage.stop_all()
+  events = stage.play_frame()
+  expect events[0] == :cut_short(clones[0], "tweet", 1)
+  expect events.size == 100_001
+  for at, clone in clones { expect events[at + 1] == :deleted(clone) }
+}
+
+test "100,000 open activities can be explained, marked as done and finished" {
+  var (stage, sing) = flock(Story(), open("tweet"))
+  clones = copy stage.actors()[1..]
+  beginnings = stage.play_frame()
+  for at, clone in clones {
+    expect beginnings[at] == :begun(clone, "tweet", at + 1, none)
+    expect stage.explain(clone, sing)?.status == :in_open_activity
+    expect stage.mark_done(at + 1)
+  }
+
+  finishes = stage.play_frame()
+  expect beginnings.size == 100_000 and finishes.size == 100_000
+  for at, clone in clones { expect finishes[at] == :finished(clone, "tweet", at + 1) }
 }
