@@ -1,26 +1,43 @@
 // A little play with a mistake in it. The owl calls for a dance and waits for it to end, but the
 // dog dances forever. The stage explains what's wrong, and a whistle from outside puts it right.
+// Meanwhile, as many frogs as a die shows take turns to dive into the pond.
 
-import turns { Actor, Event, World }
+import random
+import turns { Actor, Answerable, Event, World }
 
-type Action = say(Text) | step
+type Action = say(Text) | step | twirl | dive
 type Condition = at_the_pond
-type Script = turns.Script<Action, Condition>
-type Story = turns.Story<Action, Condition>
+type Question = roll(Int)  // The die has this many sides.
+type Script = turns.Script<Action, Condition, Question>
+type Story = turns.Story<Action, Condition, Question>
+type Stage = turns.Stage<Action, Condition, Question>
 
 const steps_to_the_pond = 3
 
-// The kernel knows nothing of positions or speech, so those are kept here.
-type Garden { cat_steps: Int = 0 }
+// The kernel knows nothing of positions, sounds or dice, so those are kept here.
+type Garden {
+  cat_steps: Int = 0,
+  splash: Int? = none,  // This is the number of the dive whose sound is playing.
+  dice: random.Rng,
+}
 
 Garden is World<Action, Condition> {
   fn apply(edit self, event: Event<Action>) {
     if event is :acted(_, :step) { @cat_steps += 1 }
+    if event is :begun(_, :dive, number, _) { @splash = number }
   }
 
   fn holds(self, _actor: Actor, condition: Condition) -> Bool {
     match condition {
       :at_the_pond => @cat_steps >= steps_to_the_pond
+    }
+  }
+}
+
+Question is Answerable<Garden> {
+  fn answer(self, _actor: Actor, edit garden: Garden) -> Int {
+    match self {
+      :roll(sides) => garden.dice.below(sides) + 1
     }
   }
 }
@@ -47,7 +64,8 @@ fn write_story(edit story: Story, whistle: turns.Message) {
   )
 
   dog = story.add_character("Dog")
-  _ = story.add_script(dog, "spin", :heard(dance), Script().forever(say("Woof!").wait(2)))
+  twirl = say("Woof!").timed_activity(:twirl, "twirl", 2)
+  _ = story.add_script(dog, "spin", :heard(dance), Script().forever(twirl))
   _ = story.add_script(dog, "sit", :heard(whistle), say("Oh, all right.").stop_other_scripts())
 
   frog = story.add_character("Frog")
@@ -55,26 +73,38 @@ fn write_story(edit story: Story, whistle: turns.Message) {
     frog,
     "lurk",
     :started,
-    Script().wait_until(:at_the_pond).clone_myself().clone_myself(),
+    Script().wait_until(:at_the_pond).repeat_asked(:roll(4), Script().clone_myself()),
   )
-  _ = story.add_script(frog, "leap", :cloned, say("Splash!").wait(1).delete_this_clone())
+  leap = Script().open_activity(:dive, "splash", story.line("the pond")).delete_this_clone()
+  _ = story.add_script(frog, "leap", :cloned, leap)
 }
 
-fn describe(stage: turns.Stage<Action, Condition>, event: Event<Action>) -> Text {
+Action is Shown {
+  fn text(self) -> Text {
+    match self {
+      :say(words) => words
+      :step => "a step"
+      :twirl => "a twirl"
+      :dive => "a dive"
+    }
+  }
+}
+
+fn describe(stage: Stage, event: Event<Action>) -> Text {
   match event {
     :acted(actor, :say(words)) => "{stage.name_of(actor)}: {words}"
-    :acted(actor, :step) => "{stage.name_of(actor)} takes a step."
+    :acted(actor, action) => "{stage.name_of(actor)} takes {action}."
     :cloned(_, clone) => "{stage.name_of(clone)} appears."
     :clone_refused(parent) => "There's no room for another {stage.name_of(parent)}."
     :deleted(clone) => "{stage.name_of(clone)} vanishes."
-    :begun(actor, _, _, _) => "{stage.name_of(actor)} begins."
-    :finished(actor, _, _) => "{stage.name_of(actor)} finishes."
-    :cut_short(actor, _, _) => "{stage.name_of(actor)} is cut short."
+    :begun(actor, action, _, _) => "{stage.name_of(actor)} begins {action}."
+    :finished(actor, action, _) => "{stage.name_of(actor)} finishes {action}."
+    :cut_short(actor, action, _) => "{stage.name_of(actor)} breaks off {action}."
   }
 }
 
 fn main() {
-  var story = Story(), garden = Garden {}, frame = 0
+  var story = Story(), garden = Garden { dice: random.new(1) }, frame = 0
   whistle = story.message("whistle")
   write_story(edit story, whistle)
 
@@ -91,5 +121,8 @@ fn main() {
     }
 
     if frame == 7 { stage.broadcast(whistle) }
+
+    // A real program would do this when the sound had ended.
+    if frame % 2 == 0 and garden.splash.take() is some(number) { _ = stage.mark_done(number) }
   }
 }
