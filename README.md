@@ -40,7 +40,7 @@ Dog: hop
 Cat: say("Good dog.")
 ```
 
-demo/main.stet is a longer story, with clones, conditions and a mistake to explain. Build it with `stet build demo/main.stet -o tmp/demo`, and run `tmp/demo`.
+demo/main.stet is a longer story, with clones, conditions, activities, a line, a die and a mistake to explain. Build it with `stet build demo/main.stet -o tmp/demo`, and run `tmp/demo`.
 
 ## How a story plays
 - **A frame is one round.** Each script that's ready takes one turn. Characters go in the order that they were added, and then clones, oldest first. Each one's scripts go in the order that they were added.
@@ -54,6 +54,9 @@ demo/main.stet is a longer story, with clones, conditions and a mistake to expla
 | `act(action)` | Reports one of your actions | No |
 | `wait(frames)` | Goes on that many frames later, and at least 1 | Yes |
 | `repeat(times, body)`, `forever(body)`, `repeat_until(condition, body)` | Loop | After each pass |
+| `timed_activity(action, label, frames)` | Begins an activity, and goes on when `wait(frames)` would | Yes |
+| `open_activity(action, label)` | Begins an activity, and goes on in the frame after `mark_done` | Yes |
+| `wait_asked(question)`, `repeat_asked(question, body)`, `timed_activity_asked(action, label, question)` | Ask your world for the number, each time that they begin | As above, but a loop of no passes doesn't |
 | `wait_until(condition)` | Asks once a round | If the answer is no |
 | `if_then(condition, body)`, `if_else(condition, body, otherwise)` | Choose | No |
 | `broadcast(message)` | Starts or restarts the listeners | No |
@@ -68,14 +71,58 @@ demo/main.stet is a longer story, with clones, conditions and a mistake to expla
 |-|-|
 | `start()`, `stop_all()` | The green flag, which forgets how the last play's scripts ended, and the stop sign, which doesn't |
 | `broadcast(message)` | Broadcasts from outside, as for a key press |
-| `play_frame()`, `play_frame_in(edit world)` | Play a round, and return its `:acted`, `:cloned`, `:clone_refused` and `:deleted` events in order |
-| `explanations()` | Explains each script that's in a wait, or has started over twice or more without finishing |
+| `play_frame()`, `play_frame_in(edit world)` | Play a round, and return its `:acted`, `:cloned`, `:clone_refused`, `:deleted`, `:begun`, `:finished` and `:cut_short` events in order |
+| `mark_done(number)` | Says that an open activity is done, and returns whether that took effect |
+| `explanations()` | Explains each script that's in a wait, an activity or a line, or has started over twice or more without finishing |
 | `explain(actor, script)` | Explains any one script, even if it hasn't started |
 | `actors()`, `name_of(actor)`, `is_running()` | Say who's on stage, what they're called, and whether any script is running |
 
 An explanation has a `status` and a count of `restarts` beside its `text`, so you can word it yourself. A listener has also started over if `stop_other_scripts` stops it and its message arrives before the next frame. A script that's waiting for listeners is told if its message has since arrived twice or more, and who sent the last.
 
 **Conditions** are your own type too, as in `Story<Action, Condition>`. Positions, keys and variables stay in your program, in a type that meets the `World` trait, and you play with `play_frame_in`. The world is given every event, and has had all the earlier ones whenever it's asked about a condition. So a script can test a variable and set it in one turn, and nobody gets in between.
+
+## Activities and lines
+An activity is something that takes time, such as a glide, a sound or a question for the child.
+
+```stet fragment
+talking = story.line("talking")
+quiz = Script()
+  .timed_activity(:say("Ready?"), "say", 60, talking)
+  .open_activity(:ask("What's 6 times 7?"), "ask", talking)
+```
+
+| Event | When it comes |
+|-|-|
+| `:begun(actor, action, number, frames)` | The activity begins. `frames` is none if it's open, so keep its number for `mark_done` |
+| `:finished(actor, action, number)` | Its script goes on. This opens that turn |
+| `:cut_short(actor, action, number)` | Its script is stopped or restarted first. That's at the stop block, at the round's end for a broadcast, or at the top of the next frame for a call between frames. Several come in turn order, and a clone's come just before its deletion |
+
+So put a speech bubble up at `:begun`, and take it down at either of the others.
+
+**A line** is an activity's optional last argument, and all the characters and clones share it. If it has an activity under way, or anyone waiting, the script joins the back and ends its turn. If it's free when a frame starts, the first in it begins at its turn in that frame. A script that's stopped or restarted leaves the line, with no event.
+
+A script in an activity or a line is running, so it holds up a waiting broadcaster. Unless it goes on in the next frame, it's explained like this:
+
+| Status | Text |
+|-|-|
+| `:in_timed_activity(frames)` | Cat's "greet" is waiting 2 more frames for "say" to finish. |
+| `:in_open_activity` | Dog's "bark" is waiting for "woof" to finish. |
+| `:in_line(line, number)` | Dog's "chat" is number 2 in line for "talking", which Cat's "chat" is using. |
+
+## Numbers from your world
+**Questions** are a third type of your own, as in `Story<Action, Condition, Question>`, and the blocks whose names end in `_asked` take one. The type says how your world answers, and `play_frame_in` doesn't compile without that. The world has had all the earlier events, and may change, as it does for a random number. An answer below 0 counts as 0. If you have no conditions, write `turns.NoCondition` for theirs.
+
+```stet fragment
+type Question = roll(Int)
+
+Question is turns.Answerable<Garden> {
+  fn answer(self, _actor: turns.Actor, edit garden: Garden) -> Int {
+    match self {
+      :roll(sides) => garden.dice.below(sides) + 1
+    }
+  }
+}
+```
 
 ## What's proved
 These hold for any story, after any calls on its stage. The claims are in turns.stet, proved.stet and src/, and the words that they use are defined in src/terms/.
