@@ -3,7 +3,7 @@
 
 must only panic explicitly
 
-import ./turns { Actor, Event, World }
+import ./turns { Actor, Answerable, Event, World }
 
 pub type Action = say(Text) | hop
 pub type Condition = is_lit | is_clone
@@ -31,6 +31,26 @@ pub fn play_frame_in_a_world(edit stage: turns.Stage<Action, Condition>, edit la
   _ = stage.play_frame_in(edit lamp)
 }
 
+// A question for any number at all.
+pub type Question = exactly(Int)
+
+Question is Answerable<Lamp> {
+  fn answer(self, _actor: Actor, edit _lamp: Lamp) -> Int {
+    match self {
+      :exactly(number) => number
+    }
+  }
+}
+
+pub fn play_frame_with_any_answers(
+  edit stage: turns.Stage<Action, Condition, Question>,
+  edit lamp: Lamp,
+) {
+  claim never panics except [turns.out_of_numbers]
+
+  _ = stage.play_frame_in(edit lamp)
+}
+
 // A story can go on growing after a stage is made, so these take any handles. A `claim never
 // panics` on the stage's own methods would say nothing of a handle that a `require` refuses.
 pub fn press_any_key(edit stage: turns.Stage<Action, Condition>, message: turns.Message) {
@@ -53,9 +73,11 @@ pub fn add_any_script(
   trigger: turns.Trigger,
   message: turns.Message,
   other: turns.Character,
+  line: turns.Line,
 ) {
   script = turns.Script<Action, Condition>.new().broadcast(message).broadcast_and_wait(message)
   _ = story.add_script(character, "any", trigger, script.clone_of(other))
+  _ = story.add_script(character, "any", trigger, script.open_activity(:hop, "hop", line))
 }
 
 pub fn name_anyone(

@@ -11,6 +11,7 @@ part src/script, src/story, src/kernel, src/activities, src/world, src/explain
 
 // These define the words that the claims use. None of them is compiled.
 part src/terms/soundness, src/terms/rounds, src/terms/broadcasts, src/terms/cast
+part src/terms/activities
 
 pub type Event<Action: Owned + Copy> =
   | acted(Actor, Action)
@@ -35,6 +36,10 @@ pub type Stage<Action: Owned + Copy, Condition: Owned + Copy = NoCondition, Ques
   // A script that waits for listeners goes on when they've ended, and no sooner.
   claim @kernel.holds_nobody_up_for_nothing(@story)
   claim every pub method { @kernel.releases_nobody_early((old self).kernel, @story) }
+  // An activity ends once, when its script leaves it, and a line has one under way at most.
+  claim @kernel.has_sound_activities(@story) and @kernel.ends_each_activity_once()
+  claim @kernel.shares_no_line(@story)
+  claim @kernel.has_only_endings()
   // A deleted clone does nothing more. `reported` is all that the frames have returned.
   claim is_silent_after_deletions(@kernel.reported)
   claim every pub method except [play_frame, play_frame_in] {
@@ -100,7 +105,7 @@ pub fn Stage.broadcast(edit self, message: Message) {
 
   // If the story named the message after this stage was made, nobody here listens for it.
   if not @story.has_message(message) { return }
-  _ = @kernel.send(message, none)
+  _ = @kernel.send(@story, message, none)
   @kernel.settle(@story)
 }
 
@@ -109,14 +114,32 @@ pub fn Stage.broadcast(edit self, message: Message) {
 pub fn Stage.mark_done(edit self, activity: Int) -> Bool {
   claim never panics
 
-  @kernel.mark_done(activity)
+  // It takes effect just if a script is held open by that activity, and no other script is touched.
+  claim result == any member in old @kernel.cast() {
+    any index in 0..member.tasks.size { (old self).kernel.is_held_by(member, index, activity) }
+  }
+
+  claim every place, member in old @kernel.cast() {
+    every index, task in member.tasks {
+      @kernel.members[place].tasks[index]
+        == if (old self).kernel.is_held_by(member, index, activity) {
+          Task { ..task, state: :finishing }
+        } else {
+          task
+        }
+    }
+  }
+
+  claim result or identical(@kernel, old @kernel)
+
+  @kernel.mark_done(@story, activity)
 }
 
 // Plays one round of a story that asks nothing of a world, and returns what happened, in order.
 pub fn Stage.play_frame<Action, Condition: Unaskable, Question: Unaskable>(
   edit self,
 ) -> List<Event<Action>> {
-  claim never panics except [out_of_numbers, NoCondition.ask, NoQuestion.ask]
+  claim never panics except [out_of_numbers, NoCondition.ask]
   claim identical(@kernel.reported, old @kernel.reported + result)
   claim never uses Kernel.end_task except [Kernel.give_turns]
 

@@ -78,6 +78,7 @@ pub fn Stage.name_of(self, actor: Actor) -> Text {
 
 fn Stage.status(self, task: Task) -> Status {
   proved require task.state is not :awaiting(message, _) or @story.has_message(message)
+  proved require task.state is not :queued(line, _) or line.index < @story.line_names.size
 
   match task.state {
     :not_started => :not_started
@@ -156,6 +157,8 @@ fn Stage.explanation<Action, Condition: Shown, Question>(
 fn more_frames(frames: Size) -> Text { frames.with_noun("more frame", "more frames") }
 
 fn Stage.place_in_line(self, line: Line, position: Size) -> Text {
+  proved require line.index < @story.line_names.size
+
   place = "is number {position.with_commas()} in line for \"{@story.line_names[line.index]}\""
   user = @kernel.queues[line.index].user else return place
   "{place}, which {@name(user)} is using"

@@ -153,6 +153,7 @@ fn Kernel.start(edit self, story: Story<Action, Condition, Question>) {
 fn Kernel.stop_all(edit self, story: Story<Action, Condition, Question>) {
   proved require @is_sound(story)
   claim @is_sound(story) and @only_stops_in(old self, 0, @cast_size, :stopped)
+  claim if (old self).has_only_endings() { @has_only_endings() }
   claim every member in @members { member.is_idle() }
   claim every place in story.roles.size..@cast_size { @members[place].is_deleted }
   claim every channel in @channels { not channel.is_sent }
@@ -192,6 +193,7 @@ fn Kernel.stop_others(
 fn Kernel.stop_member(edit self, story: Story<Action, Condition, Question>, place: Size) {
   proved require @is_sound(story), place < @cast_size
   claim @is_sound(story) and @only_stops_in(old self, place, place + 1, :stopped)
+  claim if (old self).has_only_endings() { @has_only_endings() }
   claim @members[place].is_idle()
 
   for index in 0..@members[place].tasks.size { @end_task(story, place, index, :stopped) }
@@ -245,6 +247,7 @@ fn Member.become<Action: Owned + Copy, Condition: Owned + Copy, Question: Owned 
 fn Kernel.delete_clone(edit self, story: Story<Action, Condition, Question>, place: Size) {
   proved require @is_sound(story), story.roles.size <= place < @cast_size
   claim @is_sound(story) and @only_stops_in(old self, place, place + 1, :stopped)
+  claim if (old self).has_only_endings() { @has_only_endings() }
 
   if @members[place].is_deleted { return }
   @stop_member(story, place)
@@ -292,19 +295,39 @@ fn Kernel.end_task(
   proved require @is_sound(story), place < @cast_size, index < @members[place].tasks.size
   proved require ending is :finished | :stopped | :interrupted(_)
   claim @is_sound(story) and @members.size == old @members.size
+  claim if (old self).has_only_endings() { @has_only_endings() }
 
   if not @members[place].tasks[index].is_running() { return }
   if @members[place].tasks[index].is_at_activity() { @cut_short(story, place, index) }
-  edit member = @members[place]
-  member.tasks[index].state = ending
-  if story.routines(member.actor)[index].trigger is :heard(message) {
+  actor = @members[place].actor
+  spec so_far = self
+  @members[place].tasks[index].state = ending
+  prove every message in 0..@channels.size {
+    @members[place].listener_count(story, message)
+      == so_far.members[place].listener_count(story, message)
+        - Int(story.hears(actor, index, message))
+  }
+
+  prove every message in 0..@channels.size {
+    @listener_count(story, message)
+      == so_far.listener_count(story, message) - Int(story.hears(actor, index, message))
+  }
+
+  if story.routines(actor)[index].trigger is :heard(message) {
     @channels[message.index].running_listeners -= 1
   }
 }
 
 // Returns the number of the delivery that will carry the broadcast.
-fn Kernel.send(edit self, message: Message, sender: Instance?) -> Int {
-  proved require message.index < @channels.size
+fn Kernel.send(
+  edit self,
+  story: Story<Action, Condition, Question>,
+  message: Message,
+  sender: Instance?,
+) -> Int {
+  proved require @is_sound(story), story.has_message(message)
+  proved require sender is not some(from) or story.has_instance(from.actor, from.index)
+  claim @is_sound(story)
 
   edit channel = @channels[message.index]
   channel.is_sent = true
@@ -316,6 +339,7 @@ fn Kernel.send(edit self, message: Message, sender: Instance?) -> Int {
 fn Kernel.settle(edit self, story: Story<Action, Condition, Question>) {
   proved require @is_sound(story)
   claim @is_sound(story) and @members.size == old @members.size
+  claim if (old self).has_only_endings() { @has_only_endings() }
   claim @is_settled()
 
   // Deleted clones leave, the listeners of each message that was sent start over, and that's all
@@ -402,6 +426,7 @@ fn Channel.note_if_done(edit self) {
 fn Kernel.restart_listeners(edit self, story: Story<Action, Condition, Question>) {
   proved require @is_sound(story), not @has_deletions
   claim @is_sound(story) and @members.size == old @members.size
+  claim if (old self).has_only_endings() { @has_only_endings() }
   claim @keeps_deliveries(old self)
   claim every place in 0..@cast_size {
     @members[place].has_heard((old @members)[place], old self, story)
@@ -430,6 +455,7 @@ fn Kernel.restart_listener(
   proved require @is_sound(story), not @has_deletions, place < @cast_size
   proved require story.hears(@members[place].actor, index, message.index)
   claim @is_sound(story) and @members.size == old @members.size
+  claim if (old self).has_only_endings() { @has_only_endings() }
 
   edit task = @members[place].tasks[index]
   if not task.is_running() {
@@ -450,13 +476,14 @@ fn Kernel.play_round(
   story: Story<Action, Condition, Question>,
   ask: fn([Event<Action>], Actor, Query<Condition, Question>) -> Size,
 ) {
-  proved require @is_sound(story)
+  proved require @is_sound(story), @has_only_endings()
   claim @is_sound(story) and @members.size == old @members.size
   claim @is_settled()
   claim @releases_nobody_early(old self, story) and @holds_nobody_up_for_nothing(story)
   claim terminates
   claim Kernel.give_turns.calls.size == 1
   claim never uses Kernel.take_turn except [Kernel.give_turns]
+  claim never uses Kernel.begin_activity except [Kernel.reach_activity]
 
   if not @cut_scripts.is_empty() { @sort_cuts() }
   @epoch = one_more(@epoch)
@@ -510,15 +537,10 @@ fn Kernel.give_turns(
       invariant @has_disturbed_nobody(old self, story, (place, index))
       invariant @has_skipped_nobody(old self, story, (place, index))
 
-      edit task = @members[place].tasks[index]
-      match task.state {
+      match @members[place].tasks[index].state {
         :not_started | :finished | :stopped | :interrupted(_) | :held_open => continue
-        :sleeping(rounds) => {
-          task.state = wake_in(rounds)
-          continue
-        }
-        :timed(rounds) => {
-          task.state = finish_in(rounds)
+        :sleeping(_) | :timed(_) => {
+          @count_down(story, place, index)
           continue
         }
         :awaiting(message, delivery) => if @channels[message.index].done < delivery { continue }
@@ -556,6 +578,24 @@ fn Kernel.give_turns(
   }
 }
 
+inline fn Kernel.count_down(
+  edit self,
+  story: Story<Action, Condition, Question>,
+  place: Size,
+  index: Size,
+) {
+  proved require @is_sound(story), @state_of(place, index) is some(:sleeping(_) | :timed(_))
+  claim @is_sound(story) and @only_changes(old self, place, index)
+  claim @members[place].tasks[index].has_sat_out((old @members)[place].tasks[index])
+
+  edit task = @members[place].tasks[index]
+  if task.state is :sleeping(rounds) {
+    task.state = wake_in(rounds)
+  } else if task.state is :timed(rounds) {
+    task.state = finish_in(rounds)
+  }
+}
+
 // Runs a task until it waits, reaches the end of a loop or ends.
 fn Kernel.take_turn(
   edit self,
@@ -579,6 +619,11 @@ fn Kernel.take_turn(
     script.can_reach(start, last) and script.can_end_turn(last, @members[place].tasks[index].state)
   }
 
+  // A task that was in an activity only goes on by finishing it.
+  claim if (old @members)[place].tasks[index].is_in_activity() {
+    Kernel.end_activity(_, _, place, index, :finished) returned _
+  }
+
   // A script that waits for listeners waits for a delivery that hasn't been made yet.
   claim if @state_of(place, index) is some(:awaiting(message, delivery)) {
     delivery == @channels[message.index].delivered + 1
@@ -595,6 +640,9 @@ fn Kernel.take_turn(
     decreases routine.ops.size - at
     invariant @is_sound(story) and @only_stops(old self, story, place, index)
     invariant @members[place].tasks[index].is_running() and at <= routine.ops.size
+    invariant not @members[place].tasks[index].is_in_activity()
+    invariant @members[place].tasks[index].state is not :queued(_, _)
+      or (@is_due(place, index) and @members[place].tasks[index].at == at)
     invariant every to in 0..=routine.ops.size {
       if routine.can_reach(at, to) { routine.can_reach(start, to) }
     }
@@ -603,28 +651,30 @@ fn Kernel.take_turn(
 
     match routine.ops[at] {
       :act(action) => @act(story, actor, action)
-      :wait(frames) => return @pause(place, index, wake_in(frames), at + 1)
+      :wait(frames) => return @pause(story, place, index, wake_in(frames), at + 1)
       :wait_asked(question) => {
         frames = ask(@events, actor, :how_many(question))
-        return @pause(place, index, wake_in(frames), at + 1)
+        return @pause(story, place, index, wake_in(frames), at + 1)
       }
-      :activity(activity) => return @reach_activity(place, index, activity, at, ask)
+      :activity(_) => return @reach_activity(story, place, index, at, ask)
       :begin_repeat(times, repeat) => {
-        @members[place].counters[routine.first_counter + repeat.counter] = times
+        @set_counter(story, place, routine.first_counter + repeat.counter, times)
       }
       :begin_repeat_asked(question, repeat) => {
         times = ask(@events, actor, :how_many(question))
-        @members[place].counters[routine.first_counter + repeat.counter] = times
+        @set_counter(story, place, routine.first_counter + repeat.counter, times)
         if times == 0 { at += repeat.body_size + 1 }
       }
       :end_repeat(repeat) => {
-        edit passes_left = @members[place].counters[routine.first_counter + repeat.counter]
-        if passes_left <= 1 { return @pause(place, index, :ready, at + 1) }
-        passes_left -= 1
-        return @pause(place, index, :ready, at - repeat.body_size)
+        counter = routine.first_counter + repeat.counter
+        passes_left = @members[place].counters[counter]
+        if passes_left <= 1 { return @pause(story, place, index, :ready, at + 1) }
+        @set_counter(story, place, counter, passes_left - 1)
+        return @pause(story, place, index, :ready, at - repeat.body_size)
       }
       :begin_forever => {}
-      :end_forever(back) | :end_repeat_until(back) => return @pause(place, index, :ready, at - back)
+      :end_forever(back) | :end_repeat_until(back) =>
+        return @pause(story, place, index, :ready, at - back)
       :skip(count) => at += count
       :skip_if(condition, count) => if ask(@events, actor, :whether(condition)) != 0 { at += count }
       :skip_unless(condition, count) => if ask(@events, actor, :whether(condition)) == 0 {
@@ -632,13 +682,13 @@ fn Kernel.take_turn(
       }
       :wait_until(condition) => {
         if ask(@events, actor, :whether(condition)) == 0 {
-          return @pause(place, index, :watching, at)
+          return @pause(story, place, index, :watching, at)
         }
       }
-      :broadcast(message) => _ = @send(message, Instance { actor, index })
+      :broadcast(message) => _ = @send(story, message, Instance { actor, index })
       :broadcast_and_wait(message) => {
-        delivery = @send(message, Instance { actor, index })
-        return @pause(place, index, :awaiting(message, delivery), at + 1)
+        delivery = @send(story, message, Instance { actor, index })
+        return @pause(story, place, index, :awaiting(message, delivery), at + 1)
       }
       :clone_myself => @make_clone(story, actor)
       :clone_of(character) => @make_clone(story, character.original())
@@ -666,8 +716,32 @@ inline fn Kernel.act(
   @events.push(:acted(actor, action))
 }
 
-fn Kernel.pause(edit self, place: Size, index: Size, state: State, at: Size) {
-  proved require @state_of(place, index) is not none
+inline fn Kernel.set_counter(
+  edit self,
+  story: Story<Action, Condition, Question>,
+  place: Size,
+  counter: Int,
+  passes: Size,
+) {
+  proved require @is_sound(story), place < @cast_size, 0 <= counter < @members[place].counters.size
+  claim @is_sound(story)
+
+  @members[place].counters[counter] = passes
+}
+
+inline fn Kernel.pause(
+  edit self,
+  story: Story<Action, Condition, Question>,
+  place: Size,
+  index: Size,
+  state: State,
+  at: Size,
+) {
+  proved require @is_sound(story), @is_at_large(place, index)
+  proved require state is :ready | :watching | :sleeping(_) | :awaiting(_, _)
+  proved require Task { state, at }.can_be_in(story.routines(@members[place].actor)[index])
+  proved require state is not :awaiting(message, delivery) or @has_sent(message, delivery)
+  claim @is_sound(story)
 
   edit task = @members[place].tasks[index]
   task.state = state

@@ -29,8 +29,9 @@ fn catch_up<Action: Owned + Copy, Condition: Owned + Copy, W: World<Action, Cond
 // The Condition of a story that asks about nothing. No value of this type can be made.
 pub type NoCondition { unmakeable: Bool }
 
-// The same, for the Question of a story that asks for no numbers.
-pub type NoQuestion { unmakeable: Bool }
+// The same, for the Question of a story that asks for no numbers. Its methods can never run. They
+// don't panic, since that would cost a caller its proof that a frame never does.
+pub type NoQuestion { unmakeable: Size }
 
 // Only those two meet this, so a story that asks anything can't be played without a World.
 trait Unaskable { ask(self) -> Size }
@@ -44,10 +45,10 @@ NoCondition is Shown {
 }
 
 pub NoQuestion is Unaskable {
-  fn ask(self) -> Size { panic("a NoQuestion can't be made") }
+  fn ask(self) -> Size { @unmakeable }
 }
 
 // So a story without questions can be played in any world.
 pub NoQuestion is Answerable {
-  fn answer(self, _actor: Actor, edit _world: W) -> Int { panic("a NoQuestion can't be made") }
+  fn answer(self, _actor: Actor, edit _world: W) -> Int { @unmakeable }
 }

@@ -13,10 +13,12 @@ spec fn Kernel.state_of(self, place: Int, index: Int) -> State? {
 // Whether a task is owed a turn.
 spec fn Kernel.is_due(self, place: Int, index: Int) -> Bool {
   match @state_of(place, index) {
-    some(:starting | :ready | :watching) => true
+    some(:starting | :ready | :watching | :finishing) => true
     some(:awaiting(message, delivery)) => {
       message.index < @channels.size and @channels[message.index].done >= delivery
     }
+    some(:queued(line, ticket)) =>
+      line.index < @queues.size and @queues[line.index].called == ticket
     else => false
   }
 }
@@ -68,6 +70,8 @@ spec fn Task.has_sat_out(self, before: Task) -> Bool {
   @at == before.at and @restarts == before.restarts and match before.state {
     :sleeping(rounds) if rounds > 1 => @state is :sleeping(left) and left == rounds - 1
     :sleeping(_) => @state is :ready
+    :timed(rounds) if rounds > 1 => @state is :timed(left) and left == rounds - 1
+    :timed(_) => @state is :finishing
     else => @state == before.state
   }
 }
@@ -125,7 +129,12 @@ spec fn Routine.can_reach(self, from: Int, to: Int) -> Bool {
   if from == to { return true }
   match @ops.get(from) {
     none | some(:wait(_) | :broadcast_and_wait(_) | :stop_this_script | :stop_all) => false
+    some(:wait_asked(_) | :activity(_)) => false
     some(:end_repeat(_) | :end_forever(_) | :end_repeat_until(_)) => false
+    some(:begin_repeat_asked(_, repeat)) => {
+      last = from + repeat.body_size + 1
+      @can_reach(from + 1, to) or (last < @ops.size and @can_reach(last + 1, to))
+    }
     some(:skip(count)) => from + count < @ops.size and @can_reach(from + count + 1, to)
     some(:skip_if(_, count) | :skip_unless(_, count)) => {
       @can_reach(from + 1, to) or (from + count < @ops.size and @can_reach(from + count + 1, to))
@@ -144,6 +153,8 @@ spec fn Routine.can_end_turn(self, at: Int, state: State) -> Bool {
       state is :ready
     }
     some(:end_repeat(_) | :end_forever(_) | :end_repeat_until(_)) => state is :ready
+    some(:wait_asked(_)) => state is :sleeping(_) | :ready
+    some(:activity(activity)) => activity.can_leave_task(state)
     some(:wait_until(_)) => state is :watching
     some(:broadcast_and_wait(sent)) => state is :awaiting(message, _) and message == sent
     some(:stop_this_script | :stop_all | :delete_this_clone) => state is :stopped
@@ -151,7 +162,8 @@ spec fn Routine.can_end_turn(self, at: Int, state: State) -> Bool {
   }
 }
 
-// Nobody has moved or left, and no delivery has been made or marked as done.
+// Nobody has moved or left, and no delivery has been made or marked as done, and no line has called
+// anyone else.
 spec fn Kernel.keeps_cast(self, before: Kernel<Action, Condition, Question>) -> Bool {
   @members.size == before.members.size
     and @cast_size >= before.cast_size
@@ -160,6 +172,8 @@ spec fn Kernel.keeps_cast(self, before: Kernel<Action, Condition, Question>) -> 
       @channels[at].done == before.channels[at].done
         and @channels[at].delivered == before.channels[at].delivered
     })
+    and @queues.size == before.queues.size
+    and (every at in 0..@queues.size { @queues[at].called == before.queues[at].called })
     and every place in 0..min(before.cast_size, @members.size) {
       @members[place].actor == before.members[place].actor
         and @members[place].tasks.size == before.members[place].tasks.size
@@ -197,5 +211,23 @@ spec fn Kernel.only_stops_in(
     every index, task in @members[place].tasks {
       task == before.members[place].tasks[index] or (from <= place < to and task.state == ending)
     }
+  }
+}
+
+// Nothing has happened to any task but this one, which is still running.
+spec fn Kernel.only_changes(
+  self,
+  before: Kernel<Action, Condition, Question>,
+  place: Int,
+  index: Int,
+) -> Bool {
+  @keeps_cast(before) and every p, member in @members {
+    earlier = before.members[p]
+    member.actor == earlier.actor
+      and member.is_deleted == earlier.is_deleted
+      and member.tasks.size == earlier.tasks.size
+      and every i, task in member.tasks {
+        if p == place and i == index { task.is_running() } else { task == earlier.tasks[i] }
+      }
   }
 }

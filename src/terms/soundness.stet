@@ -9,6 +9,10 @@ spec fn Kernel.is_sound(self, story: Story<Action, Condition, Question>) -> Bool
     and @has_sound_channels(story)
     and @has_true_counts(story)
     and @has_no_ghosts()
+    and @has_sound_activities(story)
+    and @ends_each_activity_once()
+    and @knows_cut_scripts()
+    and @has_sound_lines(story)
 }
 
 // An original has a task and counters for each of its scripts, and a member of the pool has enough
@@ -16,6 +20,7 @@ spec fn Kernel.is_sound(self, story: Story<Action, Condition, Question>) -> Bool
 spec fn Kernel.has_room(self, story: Story<Action, Condition, Question>) -> Bool {
   story.roles.size <= @cast_size <= @members.size
     and @channels.size == story.message_names.size
+    and @queues.size == story.line_names.size
     and every place, member in @members {
       every character, role in story.roles {
         if place == character or place >= story.roles.size {
@@ -77,6 +82,8 @@ spec fn Task.can_be_in<Action: Owned + Copy, Condition: Owned + Copy, Question: 
     :watching => routine.ops.get(@at) is some(:wait_until(_))
     :awaiting(message, _) =>
       routine.ops.get(@at - 1) is some(:broadcast_and_wait(sent)) and sent == message
+    :queued(line, _) => routine.ops.get(@at) is some(:activity(activity)) and activity.line == line
+    :timed(_) | :held_open | :finishing => routine.ops.get(@at - 1) is some(:activity(_))
     else => true
   }
 }
