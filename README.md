@@ -128,14 +128,23 @@ Question is turns.Answerable<Garden> {
 These hold for any story, after any calls on its stage. The claims are in turns.stet, proved.stet and src/, and the words that they use are defined in src/terms/.
 
 **Turns**
-- A round always ends, whatever loops the scripts have, as long as your `World`'s methods return.
+- A round always ends, whatever loops the scripts have, as long as your `World`'s methods and your questions' `answer` return.
 - No script of a character or clone gets two turns in a round. Turns go in one order: the characters, and then the clones by number.
 - A script that's ready when a round begins gets its turn, unless it's stopped. It can only be stopped if a ready script could get, in that turn, to a `stop_all`, or to a `stop_other_scripts` or `delete_this_clone` of the same original or clone. So in a story without those blocks, nobody ever loses a turn.
-- A script gets no turn while it's asleep, stopped, finished or waiting for listeners. A sleeping script comes one frame closer to waking in each round.
+- A script gets no turn while it's asleep, stopped, finished, waiting for listeners or waiting in line. A script that's asleep or in a timed activity comes one frame closer to going on in each round.
 
 **Broadcasts**
 - When a message arrives, each of its listeners on stage starts from the top, and no other script does. A broadcast from outside arrives at once.
 - A script that waits for listeners goes on only after its message has arrived and all of them have ended, so that none is running. It's then ready, unless it's stopped or restarted itself. A later broadcast may have started them afresh by the time it takes its turn.
+
+**Activities**
+- Each activity that has begun is either still under way, with its script in it, or has been reported exactly once as finished or cut short. No two have the same number.
+- A turn stops at an activity's block, and waiting in line doesn't take a script past it. Once the activity has begun, the script gets no turn until its frames are up or it's marked as done, and that turn reports the script's own activity as finished. It can't be reported as finished any sooner.
+- `mark_done` takes effect just if a script is in that open activity and it hasn't been marked yet. It touches no other script, and otherwise changes nothing.
+
+**Lines**
+- A line never has two activities under way.
+- A script joins a line behind everyone who's in it, and never begins an activity in a line while anyone is waiting ahead of it.
 
 **The green flag**
 - Whatever was played before, `start` leaves only the originals on stage. Their `:started` scripts are about to start from the top, their other scripts haven't started, and none has any restarts.
@@ -150,34 +159,36 @@ These hold for any story, after any calls on its stage. The claims are in turns.
 
 **Where the proofs stop**
 - They're about the flat code that a script's blocks are turned into. Its jumps and counters are proved to stay in range, but that it does what the blocks say is only tested.
-- They don't follow conditions, so a stop block inside an `if_then` counts as one that the script could get to.
+- They don't follow conditions or questions, so a stop block inside an `if_then` counts as one that the script could get to.
 - The claims about turns are about one round of the kernel. That a frame plays exactly one round is only tested.
-- They're checked for the action, condition and world types in this project, and aren't checked again for yours.
+- They're checked for the action, condition, question and world types in this project, and aren't checked again for yours.
 
 ## What's only tested
 - What each block does, such as how many passes a loop makes, which way a branch goes, whom a stop block does stop, that a clone block asks for a clone, and that a `broadcast` block sends its message.
 - Which scripts a new clone sets going.
-- Which events a frame returns, and that your `World` has had the earlier ones when it's asked.
+- Which events a frame returns, and in what order, and that your `World` has had the earlier ones when it's asked.
+- That a question is asked once each time, and what's done with its answer.
+- That a line keeps moving: the first in a free line does begin, and nobody waits at a line that's empty and free.
 - That the explanations are true, with their counts and senders, and that nothing from an earlier play shows up in them later.
 - That the example above releases in a separate project, with or without `must only panic explicitly`, and prints what's shown (test/importer.sh).
 
-Besides examples, the tests play a thousand random stories on both the kernel and a plain model (tests/model.tests). They compare every frame, and after each one, the explanation of every script on stage, word for word.
+Besides examples, the tests play two thousand random stories on both the kernel and a plain model (tests/model.tests), half of them with activities, lines and questions. They compare every frame, and after each one, the explanation of every script on stage, word for word.
 
 ## What panics
 These are checked at run time. A program that says `must only panic explicitly` has nothing to prove about a handle, except that the script it passes to `explain` is the actor's. It can test that with `script.character == actor.character`.
-- **A handle from another story.** Use a character, message or script only with the story that it came from. `add_script` panics on one that's out of range, even in a block, and a stage takes it for one that was added later. One that's in range is taken for this story's.
+- **A handle from another story.** Use a character, message, line or script only with the story that it came from. `add_script` panics on one that's out of range, even in a block, and a stage takes it for one that was added later. One that's in range is taken for this story's.
 - **Asking about the wrong character.** `name_of` panics if the character was added after the stage was made, and `explain` panics if the script belongs to another character.
-- **A negative wait, count or pool size.** Test a child's number with `Size.of` first.
-- **Running out** of memory, or of numbers, which takes billions of characters, messages or scripts, or 2^63 frames, stops, clones, broadcasts or restarts.
-- **Your own code,** if your `World` or a condition's `text` panics.
+- **A negative wait, length, count or pool size.** Test a child's number with `Size.of` first. Any answer to a question is safe.
+- **Running out** of memory, or of numbers, which takes billions of characters, messages, lines or scripts, or 2^63 frames, stops, clones, broadcasts, restarts, activities or waits in a line.
+- **Your own code,** if your `World`, a question's `answer` or a condition's `text` panics.
 
 ## Speed
-A round allocates only its list of events, and any copies that your actions need. These times are from bench/main.stet, in which every character has eight scripts.
+A round allocates only its list of events, any copies that your actions need, and room for more activities or longer lines than it has had before. These times are from bench/main.stet, in which every character has eight scripts.
 
 | On stage | Events in a frame | A frame takes about |
 |-|-:|-:|
 | 12 characters | 36 | 0.4 µs |
 | 12 characters and about 300 clones | 811 | 10 µs |
-| 2,000 characters and about 100,000 clones | 273,313 | 8 ms |
+| 2,000 characters and about 100,000 clones | 273,313 | 9 ms |
 
 Explaining every script on the largest of those stages takes a fraction of a second. The exception is a broadcaster whose listeners are all far back among the clones, since `explain` searches the stage for the first three. `explanations()` only does that once for each message.

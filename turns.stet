@@ -165,6 +165,7 @@ pub fn Stage.play_frame_in<Action, Condition, Question: Answerable<W>, W: World<
     catch_up<Action, Condition, W>(edit world, so_far, edit applied)
     match query {
       :whether(condition) => Int(world.holds(actor, condition))
+      // An answer that's too large for a wait or a count is as good as forever.
       :how_many(question) => question.answer(actor, edit world).clamp(0, Size.largest())
     }
   })

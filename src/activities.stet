@@ -101,7 +101,7 @@ fn Kernel.join_line(
   at: Size,
   line: Line,
 ) {
-  proved require @is_sound(story), @is_at_large(place, index)
+  proved require @is_sound(story), @is_between_blocks(place, index)
   proved require story.routines(@members[place].actor)[index].ops.get(at)
       is some(:activity(activity))
     and activity.line == line
@@ -140,7 +140,7 @@ fn Kernel.begin_activity(
   at: Size,
   ask: fn([Event<Action>], Actor, Query<Condition, Question>) -> Size,
 ) {
-  proved require @is_sound(story), @is_at_large(place, index)
+  proved require @is_sound(story), @is_between_blocks(place, index)
   proved require story.routines(@members[place].actor)[index].ops.get(at)
       is some(:activity(activity))
     and (activity.line is not some(line) or @queues[line.index].is_spare())

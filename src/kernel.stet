@@ -737,7 +737,7 @@ inline fn Kernel.pause(
   state: State,
   at: Size,
 ) {
-  proved require @is_sound(story), @is_at_large(place, index)
+  proved require @is_sound(story), @is_between_blocks(place, index)
   proved require state is :ready | :watching | :sleeping(_) | :awaiting(_, _)
   proved require Task { state, at }.can_be_in(story.routines(@members[place].actor)[index])
   proved require state is not :awaiting(message, delivery) or @has_sent(message, delivery)

@@ -8,6 +8,7 @@ pub trait World<Action: Owned + Copy, Condition: Owned + Copy> {
 }
 
 // A Question asks a world of type W for a number. It may change the world, as a random number does.
+// An answer below 0 counts as 0.
 pub trait Answerable<W> { answer(self, actor: Actor, edit world: W) -> Int }
 
 // What a turn can ask. Two closures can't both edit the world, so one takes both kinds, and answers

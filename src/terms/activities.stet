@@ -134,11 +134,11 @@ spec fn Activity.can_leave_task(self, state: State) -> Bool {
   }
 }
 
-// Nobody is using the line, or has been called to.
+// Nobody is using the line, and nobody who's waiting has been called to use it.
 spec fn Queue.is_spare(self) -> Bool { @user is none and not @waiting.has(@called) }
 
 // The task is running, and isn't in an activity or a line.
-spec fn Kernel.is_at_large(self, place: Size, index: Size) -> Bool {
+spec fn Kernel.is_between_blocks(self, place: Size, index: Size) -> Bool {
   place < min(@cast_size, @members.size)
     and index < @members[place].tasks.size
     and @members[place].tasks[index].is_running()
