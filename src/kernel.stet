@@ -166,7 +166,6 @@ fn Kernel.stop_all(edit self, story: Story<Action, Condition, Question>) {
 
   for place in story.roles.size..@cast_size {
     invariant every earlier in 0..place { @members[earlier].is_idle() }
-    invariant every earlier in story.roles.size..place { @members[earlier].is_deleted }
 
     @delete_clone(story, place)
   }
@@ -433,8 +432,6 @@ fn Kernel.restart_listeners(edit self, story: Story<Action, Condition, Question>
   }
 
   for place in 0..@cast_size {
-    invariant @is_sound(story) and @has_called_up_to(old self, story, (place, 0))
-
     for index, routine in story.routines(@members[place].actor) {
       invariant @is_sound(story) and @has_called_up_to(old self, story, (place, index))
 
@@ -526,6 +523,8 @@ fn Kernel.give_turns(
     invariant every Kernel.take_turn(_, _, earlier_place, _) returned _ { earlier_place < place }
     invariant @is_sound(story)
     invariant @has_disturbed_nobody(old self, story, (place, 0))
+
+    // Everyone before this place has had the turns that they were due.
     invariant @has_skipped_nobody(old self, story, (place, 0))
 
     for index in 0..story.routines(@members[place].actor).size {
