@@ -131,7 +131,7 @@ These hold for any story, after any calls on its stage. The claims are in turns.
 - A round always ends, whatever loops the scripts have, as long as your `World`'s methods and your questions' `answer` return.
 - No script of a character or clone gets two turns in a round. Turns go in one order: the characters, and then the clones by number.
 - A script that's ready when a round begins gets its turn, unless it's stopped. It can only be stopped if a ready script could get, in that turn, to a `stop_all`, or to a `stop_other_scripts` or `delete_this_clone` of the same original or clone. So in a story without those blocks, nobody ever loses a turn.
-- A script gets no turn while it's asleep, stopped, finished, waiting for listeners or waiting in line. A script that's asleep or in a timed activity comes one frame closer to going on in each round.
+- A script gets no turn while it's asleep, stopped, finished, waiting for listeners, or in a line that hasn't called it. A script that's asleep or in a timed activity comes one frame closer to going on in each round.
 
 **Broadcasts**
 - When a message arrives, each of its listeners on stage starts from the top, and no other script does. A broadcast from outside arrives at once.
