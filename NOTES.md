@@ -1,8 +1,10 @@
 # Notes
 
 ## Open questions
-- If several calls between two frames cut activities short, is "turn order" meant across all of them? For now it is, since they're all reported at one moment. The other reading is call by call.
-- If the first in a free line is stopped before its turn comes, should the second begin in that frame? For now it begins in the next one, since it wasn't first when the frame started.
+- How should a loop that won't end behave inside an all-at-once block? The ticket says that no pass there ends the turn, but rule 3 says that every turn ends, and it outranks the ticket. So for now a pass does end the turn in the three cases below. Are they right, and are the two numbers? They're ours, and a program can give its stage others.
+  - A `forever` that has no wait, activity or stop of its own script in it can't end its turn any other way, so each of its passes ends the turn, as it does outside the block.
+  - Nobody can tell whether any other `forever`, or a `repeat_until`, will end. Its pass ends the turn once the turn has made 250,000 passes of any loops. That's more than the 172,800 dots of the largest drawing in the ticket.
+  - A `repeat` does end, but 2^56 passes would take years, which is as good as endless. Any loop's pass ends the turn once the turn has made 10,000,000.
 
 ## Rules that must always hold
 1. A script is never running twice for the same character or clone. A broadcast starts it over instead.
@@ -16,10 +18,13 @@
 9. After the green flag, no explanation depends on an earlier play, apart from the number in a new clone's name. That's the number in its events, which is never used twice.
 10. An activity is reported as finished or cut short exactly once, when its script leaves it. No script gets past the block unless its own activity has finished.
 11. A line never has two activities under way, and nobody in it is overtaken.
+12. An all-at-once block changes only where its script's turns end. Given the same answers from the world, the script does the same blocks in the same order as it would without it.
 
 ## Other rules that a user would notice
 - A frame is one round. A program that wants a faster story plays several frames between drawings.
-- The last pass of a loop ends the turn too, so a script that ends with a loop finishes a frame after that pass. Where two loops end together, each takes a turn.
+- Outside an all-at-once block, the last pass of a loop ends the turn too, so a script that ends with a loop finishes a frame after that pass. Where two loops end together, each takes a turn.
+- Inside one, at any depth, the end of a pass doesn't end the turn, apart from the cases in the open question. A script is still inside the block after a wait, and has left it if it starts over.
+- Each turn counts its own passes from 0, so one script's endless loop never slows another's all-at-once block. A script whose turn is ended by a limit is ready, and goes on in the next frame.
 - A broadcast arrives when the round ends, so all of its listeners start in the same frame, wherever they stand in the order.
 - All of a round's broadcasts of a message are one arrival, and each broadcast from outside is one. An explanation names the last sender.
 - A broadcast reaches whoever is on stage when the round ends. That includes a clone made later in that round, and a listener that `stop_other_scripts` stopped in it. Only `stop_all` cancels a broadcast.
@@ -38,6 +43,8 @@
 - Activities are numbered from 1 as they begin, across the stage, and a number is never used again, even after `start`. A status holds no activity's number, because of rule 9.
 - An activity is under way until it's reported as finished. So it still holds its line, and can still be cut short, after its frames are up or the program has said that it's done.
 - An activity that's cut short between frames frees its line at once, though it's reported at the top of the next frame.
+- If several calls between two frames cut activities short, the cuts are reported in turn order across all the calls.
+- If the first in a free line is stopped before its turn comes, the second begins in the next frame.
 - A line that comes free during a frame goes to the first in it in the next frame. If nobody is waiting, the next script to get there begins at once.
 - The first in a free line is explained as ready, and still counts as number 1 for those behind it.
 - A timed activity's length of 0 counts as 1. If the script has to wait in line, the world is only asked for the length when the activity begins.
