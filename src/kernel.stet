@@ -595,7 +595,7 @@ inline fn Kernel.count_down(
   }
 }
 
-// Runs a task until it waits, reaches the end of a loop or ends.
+// Runs a task until it waits, ends, or reaches the end of a loop that doesn't run at once.
 fn Kernel.take_turn(
   edit self,
   story: Story<Action, Condition, Question>,
@@ -664,12 +664,13 @@ fn Kernel.take_turn(
         @set_counter(story, place, routine.first_counter + repeat.counter, times)
         if times == 0 { at += repeat.body_size + 1 }
       }
-      :end_repeat(repeat) => {
+      :end_repeat(repeat, pace) => {
         counter = routine.first_counter + repeat.counter
         passes_left = @members[place].counters[counter]
-        if passes_left <= 1 { return @pause(story, place, index, :ready, at + 1) }
-        @set_counter(story, place, counter, passes_left - 1)
-        return @pause(story, place, index, :ready, at - repeat.body_size)
+        if passes_left > 1 { @set_counter(story, place, counter, passes_left - 1) }
+        at = if passes_left > 1 { at - repeat.body_size } else { at + 1 }
+        if pace is :at_once { continue }
+        return @pause(story, place, index, :ready, at)
       }
       :begin_forever => {}
       :end_forever(back) | :end_repeat_until(back) =>

@@ -12,8 +12,8 @@ pub type Script<Action: Owned + Copy, Condition: Owned + Copy = NoCondition, Que
   claim is_valid_code(@ops, @depth) and @depth <= @ops.size
 
 // Jumps are relative, and loops number their counters from the inside out, so code can be moved
-// into another script unchanged. An op that jumps back has to end the turn. That's what keeps an
-// endless loop from holding up the others.
+// into another script unchanged. An op that jumps back ends the turn, unless its loop is counted
+// and runs at once. That's what keeps an endless loop from holding up the others.
 type Op<Action: Owned + Copy, Condition: Owned + Copy, Question: Owned + Copy> =
   | act(Action)
   | wait(Size)
@@ -21,7 +21,7 @@ type Op<Action: Owned + Copy, Condition: Owned + Copy, Question: Owned + Copy> =
   | activity(Box<Activity<Action, Question>>)  // Without the Box, every op would be larger.
   | begin_repeat(Size, Repeat)
   | begin_repeat_asked(Question, Repeat)
-  | end_repeat(Repeat)
+  | end_repeat(Repeat, Pace)
   // This does nothing, but without it a task that's paused just before the loop would be at the
   // same position as one that's between two passes, and an explanation couldn't tell them apart.
   | begin_forever
@@ -51,6 +51,10 @@ type Activity<Action: Owned + Copy, Question: Owned + Copy> {
 type Length<Question: Owned + Copy> = open | frames(Size) | asked(Question)
 type Repeat { counter: Size, body_size: Size }
 
+// An all-at-once block has no op. It sets the pace of the loops inside it, so a task has nothing to
+// remember when it waits there, or to forget when it starts over.
+type Pace = pass_by_pass | at_once
+
 // No jump leaves the code, and no loop uses a counter beyond the first `counter_count`.
 spec fn is_valid_code<Action: Owned + Copy, Condition: Owned + Copy, Question: Owned + Copy>(
   ops: [Op<Action, Condition, Question>],
@@ -62,7 +66,7 @@ spec fn is_valid_code<Action: Owned + Copy, Condition: Owned + Copy, Question: O
       :begin_repeat_asked(_, repeat) => {
         repeat.counter < counter_count and at + repeat.body_size + 1 < ops.size
       }
-      :end_repeat(repeat) => repeat.counter < counter_count and repeat.body_size <= at
+      :end_repeat(repeat, _) => repeat.counter < counter_count and repeat.body_size <= at
       :end_forever(back) | :end_repeat_until(back) => back <= at
       :skip(count) | :skip_if(_, count) | :skip_unless(_, count) => at + count < ops.size
       else => true
@@ -137,7 +141,7 @@ pub fn Script.repeat(
   @depth = max(@depth, body.depth + 1)
   @ops.push(:begin_repeat(times, repeat))
   @ops.append(take body.ops)
-  @ops.push(:end_repeat(repeat))
+  @ops.push(:end_repeat(repeat, :pass_by_pass))
   self
 }
 
@@ -151,7 +155,7 @@ pub fn Script.repeat_asked(
   @depth = max(@depth, body.depth + 1)
   @ops.push(:begin_repeat_asked(question, repeat))
   @ops.append(take body.ops)
-  @ops.push(:end_repeat(repeat))
+  @ops.push(:end_repeat(repeat, :pass_by_pass))
   self
 }
 
@@ -177,6 +181,19 @@ pub fn Script.repeat_until(
   @ops.append(take body.ops)
   @ops.push(:end_repeat_until(distance))
   self
+}
+
+// Runs the body without ending the turn after each pass of its loops, however deep they are. Waits
+// and activities still end it.
+pub fn Script.all_at_once(
+  take self,
+  take body: Script<Action, Condition, Question>,
+) -> Script<Action, Condition, Question> {
+  for at in 0..body.ops.size {
+    if body.ops[at] is :end_repeat(repeat, _) { body.ops[at] = :end_repeat(repeat, :at_once) }
+  }
+
+  @then(body)
 }
 
 // Asks once a round until the condition holds. If it already does, the turn goes on.

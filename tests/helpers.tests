@@ -15,6 +15,9 @@ pub fn open(word: Str, line: turns.Line? = none) -> Script {
   Script().open_activity(word, word, line)
 }
 
+pub fn at_once(take body: Script) -> Script { Script().all_at_once(body) }
+pub fn repeat(times: Size, take body: Script) -> Script { Script().repeat(times, body) }
+
 pub fn started(take story: Story, max_clones: Size = 10) -> Stage {
   var stage = Stage(story, max_clones)
   stage.start()
