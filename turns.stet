@@ -25,6 +25,13 @@ pub type Event<Action: Owned + Copy> =
 
 pub const default_max_clones = 300
 
+// Every turn has to end, even in an all-at-once block. So once a turn has made this many passes, of
+// any loops, the end of a pass does end it. The script goes on in the next frame.
+pub data PassLimits {
+  // This is for `forever` and `repeat_until`. It's enough to visit each dot of a 480 by 360 screen.
+  uncounted: Size = 250_000,
+}
+
 // A story that's being played.
 pub type Stage<Action: Owned + Copy, Condition: Owned + Copy = NoCondition, Question: Owned + Copy = NoQuestion> {
   story: Story<Action, Condition, Question>,
@@ -51,11 +58,12 @@ pub type Stage<Action: Owned + Copy, Condition: Owned + Copy = NoCondition, Ques
 pub fn Stage.new(
   take story: Story<Action, Condition, Question>,
   max_clones: Size = default_max_clones,
+  pass_limits: PassLimits = PassLimits {},
 ) -> Stage<Action, Condition, Question> {
   claim never panics
   claim result.pool_size() == max_clones
 
-  kernel = Kernel<Action, Condition, Question>.new(story, max_clones)
+  kernel = Kernel<Action, Condition, Question>.new(story, max_clones, pass_limits)
   Stage { story, kernel }
 }
 

@@ -239,7 +239,7 @@ fn Routine.is_in_forever(self, at: Size) -> Bool {
   proved require at <= @ops.size
 
   for distance, op in @ops[at..] {
-    if op is :end_forever(back) and back >= distance { return true }
+    if op is :end_forever(back, _) and back >= distance { return true }
   }
 
   false

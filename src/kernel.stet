@@ -7,6 +7,7 @@ type Kernel<Action: Owned + Copy, Condition: Owned + Copy, Question: Owned + Cop
   // The first `cast_size` members are on stage, in the order of their turns. The rest are the pool.
   members: List<Member>,
   cast_size: Size,
+  pass_limits: PassLimits,
   clones_made: Int = 0,
   activities_begun: Int = 0,
   // The activities' numbers are kept out of the tasks, since larger tasks would slow every story.
@@ -88,6 +89,7 @@ fn Member.new(index: u32, task_count: Size, counter_count: Size) -> Member {
 fn Kernel.new(
   story: Story<Action, Condition, Question>,
   max_clones: Size,
+  pass_limits: PassLimits,
 ) -> Kernel<Action, Condition, Question> {
   claim result.is_sound(story) and result.is_settled()
   claim result.members.size == story.roles.size + max_clones
@@ -104,7 +106,7 @@ fn Kernel.new(
 
   channels = List.filled(story.message_names.size, Channel {})
   queues = List.filled(story.line_names.size, Queue {})
-  Kernel { members, cast_size: story.roles.size, channels, queues }
+  Kernel { members, cast_size: story.roles.size, pass_limits, channels, queues }
 }
 
 fn Kernel.cast(self) -> [Member] {
@@ -595,7 +597,7 @@ inline fn Kernel.count_down(
   }
 }
 
-// Runs a task until it waits, ends, or reaches the end of a loop that doesn't run at once.
+// Runs a task until it waits, ends, or reaches the end of a pass that it can't go straight on from.
 fn Kernel.take_turn(
   edit self,
   story: Story<Action, Condition, Question>,
@@ -634,7 +636,7 @@ fn Kernel.take_turn(
 
   actor = @members[place].actor
   routine = story.routines(actor)[index]
-  var at = @members[place].tasks[index].at
+  var at = @members[place].tasks[index].at, passes = 0
   while at < routine.ops.size {
     decreases routine.ops.size - at
     invariant @is_sound(story) and @only_stops(old self, story, place, index)
@@ -669,12 +671,17 @@ fn Kernel.take_turn(
         passes_left = @members[place].counters[counter]
         if passes_left > 1 { @set_counter(story, place, counter, passes_left - 1) }
         at = if passes_left > 1 { at - repeat.body_size } else { at + 1 }
+        passes += 1
         if pace is :at_once { continue }
         return @pause(story, place, index, :ready, at)
       }
       :begin_forever => {}
-      :end_forever(back) | :end_repeat_until(back) =>
-        return @pause(story, place, index, :ready, at - back)
+      :end_forever(back, pace) | :end_repeat_until(back, pace) => {
+        at -= back
+        passes += 1
+        if pace is :at_once and passes < @pass_limits.uncounted { continue }
+        return @pause(story, place, index, :ready, at)
+      }
       :skip(count) => at += count
       :skip_if(condition, count) => if ask(@events, actor, :whether(condition)) != 0 { at += count }
       :skip_unless(condition, count) => if ask(@events, actor, :whether(condition)) == 0 {

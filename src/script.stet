@@ -12,8 +12,9 @@ pub type Script<Action: Owned + Copy, Condition: Owned + Copy = NoCondition, Que
   claim is_valid_code(@ops, @depth) and @depth <= @ops.size
 
 // Jumps are relative, and loops number their counters from the inside out, so code can be moved
-// into another script unchanged. An op that jumps back ends the turn, unless its loop is counted
-// and runs at once. That's what keeps an endless loop from holding up the others.
+// into another script unchanged. An op that jumps back ends the turn, unless its loop runs at
+// once and the turn is within its `PassLimits`. That's what keeps an endless loop from holding up
+// the others.
 type Op<Action: Owned + Copy, Condition: Owned + Copy, Question: Owned + Copy> =
   | act(Action)
   | wait(Size)
@@ -26,8 +27,8 @@ type Op<Action: Owned + Copy, Condition: Owned + Copy, Question: Owned + Copy> =
   // same position as one that's between two passes, and an explanation couldn't tell them apart.
   | begin_forever
   // These hold the number of ops to go back by, or to pass over.
-  | end_forever(Size)
-  | end_repeat_until(Size)
+  | end_forever(Size, Pace)
+  | end_repeat_until(Size, Pace)
   | skip(Size)
   | skip_if(Condition, Size)
   | skip_unless(Condition, Size)
@@ -67,7 +68,7 @@ spec fn is_valid_code<Action: Owned + Copy, Condition: Owned + Copy, Question: O
         repeat.counter < counter_count and at + repeat.body_size + 1 < ops.size
       }
       :end_repeat(repeat, _) => repeat.counter < counter_count and repeat.body_size <= at
-      :end_forever(back) | :end_repeat_until(back) => back <= at
+      :end_forever(back, _) | :end_repeat_until(back, _) => back <= at
       :skip(count) | :skip_if(_, count) | :skip_unless(_, count) => at + count < ops.size
       else => true
     }
@@ -165,7 +166,7 @@ pub fn Script.forever(
   take body: Script<Action, Condition, Question>,
 ) -> Script<Action, Condition, Question> {
   body_size = body.ops.size
-  @add(:begin_forever).then(body).add(:end_forever(body_size))
+  @add(:begin_forever).then(body).add(:end_forever(body_size, :pass_by_pass))
 }
 
 // Runs the body until the condition holds, which is asked before each pass. The end of each pass
@@ -179,18 +180,24 @@ pub fn Script.repeat_until(
   @depth = max(@depth, body.depth)
   @ops.push(:skip_if(condition, distance))
   @ops.append(take body.ops)
-  @ops.push(:end_repeat_until(distance))
+  @ops.push(:end_repeat_until(distance, :pass_by_pass))
   self
 }
 
 // Runs the body without ending the turn after each pass of its loops, however deep they are. Waits
-// and activities still end it.
+// and activities still end it. So does a loop that might otherwise hold up the other scripts for
+// good: see `PassLimits`.
 pub fn Script.all_at_once(
   take self,
   take body: Script<Action, Condition, Question>,
 ) -> Script<Action, Condition, Question> {
   for at in 0..body.ops.size {
-    if body.ops[at] is :end_repeat(repeat, _) { body.ops[at] = :end_repeat(repeat, :at_once) }
+    body.ops[at] = match body.ops[at] {
+      :end_repeat(repeat, _) => :end_repeat(repeat, :at_once)
+      :end_repeat_until(back, _) => :end_repeat_until(back, :at_once)
+      :end_forever(back, _) => :end_forever(back, :at_once)
+      else => continue
+    }
   }
 
   @then(body)

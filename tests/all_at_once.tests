@@ -100,3 +100,8 @@ test "a whole screen of dots is painted in one frame" {
   expected.push(:acted(pen, "done"))
   expect stage.play_frame() == expected and not stage.is_running()
 }
+
+test "a forever loop goes straight on to its next pass, as far as its wait" {
+  var stage = solo(at_once(Script().forever(say("step").wait(1).act("turn"))))
+  expect play(edit stage, 3) == "step|turn step|turn step"
+}

@@ -130,7 +130,7 @@ spec fn Routine.can_reach(self, from: Int, to: Int) -> Bool {
   match @ops.get(from) {
     none | some(:wait(_) | :broadcast_and_wait(_) | :stop_this_script | :stop_all) => false
     some(:wait_asked(_) | :activity(_)) => false
-    some(:end_repeat(_, _) | :end_forever(_) | :end_repeat_until(_)) => false
+    some(:end_repeat(_, _) | :end_forever(_, _) | :end_repeat_until(_, _)) => false
     some(:begin_repeat_asked(_, repeat)) => {
       last = from + repeat.body_size + 1
       @can_reach(from + 1, to) or (last < @ops.size and @can_reach(last + 1, to))
@@ -152,7 +152,7 @@ spec fn Routine.can_end_turn(self, at: Int, state: State) -> Bool {
     } else {
       state is :ready
     }
-    some(:end_repeat(_, _) | :end_forever(_) | :end_repeat_until(_)) => state is :ready
+    some(:end_repeat(_, _) | :end_forever(_, _) | :end_repeat_until(_, _)) => state is :ready
     some(:wait_asked(_)) => state is :sleeping(_) | :ready
     some(:activity(activity)) => activity.can_leave_task(state)
     some(:wait_until(_)) => state is :watching
