@@ -56,6 +56,12 @@ type Repeat { counter: Size, body_size: Size }
 // remember when it waits there, or to forget when it starts over.
 type Pace = pass_by_pass | at_once
 
+// Whether it can make its own script wait, or stop it.
+fn Op.is_wait_or_stop(self) -> Bool {
+  self is :wait(_) | :wait_asked(_) | :wait_until(_) | :activity(_) | :broadcast_and_wait(_)
+    or self is :delete_this_clone | :stop_this_script | :stop_all
+}
+
 // No jump leaves the code, and no loop uses a counter beyond the first `counter_count`.
 spec fn is_valid_code<Action: Owned + Copy, Condition: Owned + Copy, Question: Owned + Copy>(
   ops: [Op<Action, Condition, Question>],
@@ -185,8 +191,9 @@ pub fn Script.repeat_until(
 }
 
 // Runs the body without ending the turn after each pass of its loops, however deep they are. Waits
-// and activities still end it. So does a loop that might otherwise hold up the other scripts for
-// good: see `PassLimits`.
+// and activities still end it. So that no loop holds up the other scripts for good, so does each
+// pass of a `forever` that has no wait or stop in it, and a pass that reaches the stage's
+// `PassLimits`.
 pub fn Script.all_at_once(
   take self,
   take body: Script<Action, Condition, Question>,
@@ -195,7 +202,10 @@ pub fn Script.all_at_once(
     body.ops[at] = match body.ops[at] {
       :end_repeat(repeat, _) => :end_repeat(repeat, :at_once)
       :end_repeat_until(back, _) => :end_repeat_until(back, :at_once)
-      :end_forever(back, _) => :end_forever(back, :at_once)
+      // One that has no other way to end its turn keeps its pace, or it would always run to the
+      // limit.
+      :end_forever(back, _) if body.ops[at - back..at].any(op => op.is_wait_or_stop()) =>
+        :end_forever(back, :at_once)
       else => continue
     }
   }

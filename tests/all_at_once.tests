@@ -105,3 +105,23 @@ test "a forever loop goes straight on to its next pass, as far as its wait" {
   var stage = solo(at_once(Script().forever(say("step").wait(1).act("turn"))))
   expect play(edit stage, 3) == "step|turn step|turn step"
 }
+
+test "a forever loop with no wait or stop makes one pass a frame, with its inner loops at once" {
+  var story = Story()
+  cast(edit story, :started, at_once(Script().wait(1).forever(repeat(3, say("dot"))).wait(1)))
+  cast(edit story, :started, at_once(Script().forever(Script())))
+  cast(edit story, :started, Script().forever(say("step")))
+  var stage = started(story)
+  expect play(edit stage, 3) == "step|dot dot dot step|dot dot dot step"
+}
+
+test "a full pool of clones in such loops each take one step in every frame" {
+  var story = Story()
+  ant = story.add_character("Ant")
+  _ = story.add_script(ant, "hatch", :started, at_once(repeat(300, Script().clone_myself())))
+  _ = story.add_script(ant, "march", :cloned, at_once(Script().forever(say("step"))))
+  var stage = started(story, max_clones: 300)
+  expect stage.play_frame().size == 300
+  steps = stage.actors()[1..].map(clone => turns.Event<Text>.acted(clone, "step"))
+  for _ in 0..3 { expect stage.play_frame() == steps }
+}
