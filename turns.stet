@@ -30,6 +30,8 @@ pub const default_max_clones = 300
 pub data PassLimits {
   // This is for `forever` and `repeat_until`. It's enough to visit each dot of a 480 by 360 screen.
   uncounted: Size = 250_000,
+  // This is for `repeat` too, whose count can be as good as forever.
+  any_loop: Size = 10_000_000,
 }
 
 // A story that's being played.

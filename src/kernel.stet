@@ -672,14 +672,17 @@ fn Kernel.take_turn(
         if passes_left > 1 { @set_counter(story, place, counter, passes_left - 1) }
         at = if passes_left > 1 { at - repeat.body_size } else { at + 1 }
         passes += 1
-        if pace is :at_once { continue }
+        if pace is :at_once and passes < @pass_limits.any_loop { continue }
         return @pause(story, place, index, :ready, at)
       }
       :begin_forever => {}
       :end_forever(back, pace) | :end_repeat_until(back, pace) => {
         at -= back
         passes += 1
-        if pace is :at_once and passes < @pass_limits.uncounted { continue }
+        if pace is :at_once and passes < min(@pass_limits.uncounted, @pass_limits.any_loop) {
+          continue
+        }
+
         return @pause(story, place, index, :ready, at)
       }
       :skip(count) => at += count

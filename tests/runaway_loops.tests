@@ -96,3 +96,37 @@ test "an inner loop's passes count towards the limit, but only the uncounted loo
   var stage = started([rows], PassLimits { uncounted: 3 }), ground = Ground {}
   expect play(edit stage, edit ground, 2) == "a a a a a b|a a a a a b"
 }
+
+test "a counted loop that reaches its limit goes on in the next frame, and loses no pass" {
+  rows = at_once(Script().repeat(2, Script().repeat(3, say("a")).act("b"))).act("hop")
+  var stage = started([rows], PassLimits { any_loop: 3 }), ground = Ground {}
+  expect play(edit stage, edit ground, 3) == "a a a|b a a|a b hop"
+}
+
+test "a count that's as good as forever holds nobody up" {
+  endless = each(
+    Script().repeat(1 << 56, Script()),
+    Script().repeat_asked(:next_number, Script()),
+    Script().repeat(1_000_000, Script().repeat(1_000_000, Script())),
+  )
+
+  var stage = started([at_once(endless).act("hop"), say("step")], PassLimits { any_loop: 1000 })
+  var ground = Ground { numbers: [Int.max_value()] }
+  expect play(edit stage, edit ground, 2) == "step|" and stage.is_running()
+}
+
+test "unless the stage has other limits, a counted loop gets 10,000,000 passes in a turn" {
+  scripts = [
+    at_once(Script().repeat(9_999_999, Script())).act("early"),
+    at_once(Script().repeat(10_000_000, Script())).act("late"),
+  ]
+
+  var stage = started(scripts), ground = Ground {}
+  expect play(edit stage, edit ground, 2) == "early|late"
+}
+
+test "with a limit of 0 or 1, every pass ends the turn" {
+  loops = at_once(Script().repeat(2, say("a")).then(until(:is_out, say("rise")))).act("hop")
+  var stage = started([loops], PassLimits { any_loop: each(0, 1) }), ground = Ground { depth: 2 }
+  expect play(edit stage, edit ground, 5) == "a|a|rise|rise|hop"
+}
