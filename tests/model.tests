@@ -23,7 +23,14 @@ pub type Block =
   | stop_this_script
   | stop_other_scripts
   | stop_all
+  | all_at_once(List<Block>)
+  // No story has these two. They only mark places in a run's `to_do`.
+  | end_of_pass(Loop)
+  | end_of_all_at_once
 
+// A loop is endless if it's a `forever` with nothing in it that waits or stops its script.
+pub type Loop = counted | uncounted | endless
+pub data Limits { uncounted: Int, any_loop: Int }
 pub type Length = open | frames(Size) | asked(Int)
 pub data Activity { action: Int, length: Length, line: Int? }
 pub data UnderWay { activity: Activity, number: Int, is_open: Bool }
@@ -56,11 +63,13 @@ pub data Run {
   has_begun: Bool = false,
   is_in_forever: Bool = false,  // Nothing but a stop or a restart gets a script out of one.
   restarts: Int = 0,
+  all_at_once_depth: Int = 0,  // It's inside this many of those blocks.
 }
 
 pub data Model {
   sources: List<Source>,
   max_clones: Int,
+  limits: Limits,
   actors: List<Who>,
   runs: List<Run> = [],
   interrupted: List<Run> = [],  // `stop_other_scripts` stopped these in the latest frame.
@@ -91,9 +100,9 @@ pub fn number(event_count: Int, questions_asked: Int, who: Who, question: Int) -
   (event_count + questions_asked + who.clone + who.character) % (question + 4) - 1
 }
 
-pub fn Model.new(sources: [Source], characters: Size, max_clones: Int) -> Model {
+pub fn Model.new(sources: [Source], characters: Size, max_clones: Int, limits: Limits) -> Model {
   actors = List.filled_by(characters, character => Who { clone: 0, character })
-  Model { sources, max_clones, actors }
+  Model { sources, max_clones, limits, actors }
 }
 
 // Only the clones' and activities' numbers, the events and the world carry over to a new play.
@@ -102,6 +111,7 @@ pub fn Model.start(edit self) {
   self = Model {
     sources: @sources,
     max_clones: @max_clones,
+    limits: @limits,
     actors: @actors,
     clones_made: @clones_made,
     activities_begun: @activities_begun,
@@ -282,6 +292,24 @@ fn Model.begin_activity(edit self, take run: Run, activity: Activity) -> Run {
   Run { ..run, under_way: doing, wakes_at: @frame + (frames else 0) }
 }
 
+fn waits_or_stops(blocks: [Block]) -> Bool {
+  blocks.any(block => match block {
+    :wait(_) | :wait_asked(_) | :wait_until(_) | :activity(_) | :broadcast_and_wait(_) => true
+    :delete_this_clone | :stop_this_script | :stop_all => true
+    :repeat(times, body) => times > 0 and waits_or_stops(body)
+    :repeat_asked(_, body) | :repeat_until(_, body) | :if_then(_, body) => waits_or_stops(body)
+    :forever(body) | :all_at_once(body) => waits_or_stops(body)
+    :if_else(_, body, otherwise) => waits_or_stops(body + otherwise)
+    else => false
+  })
+}
+
+fn Model.is_runaway(self, kind: Loop, passes: Int) -> Bool {
+  kind is :endless
+    or passes >= @limits.any_loop
+    or (kind is :uncounted and passes >= @limits.uncounted)
+}
+
 // The run has been taken off the list. It's returned unless it has ended.
 fn Model.take_turn(edit self, take run: Run) -> Run? {
   run.has_begun = true
@@ -290,7 +318,7 @@ fn Model.take_turn(edit self, take run: Run) -> Run? {
     @history.push(:finished(run.who, doing.activity.action, doing.number))
   }
 
-  loop_end: List<Block> = [:wait(1)]
+  var passes = 0
   while not run.to_do.is_empty() {
     block = run.to_do.remove(0)
     event_count = @history.size
@@ -310,13 +338,27 @@ fn Model.take_turn(edit self, take run: Run) -> Run? {
 
         return @begin_activity(run, activity)
       }
-      :repeat(times, body) => if times > 0 { next = body + loop_end + [:repeat(times - 1, body)] }
+      :repeat(times, body) => if times > 0 {
+        next = body + [:end_of_pass(:counted), :repeat(times - 1, body)]
+      }
       :forever(body) => {
         run.is_in_forever = true
-        next = body + loop_end + [block]
+        next =
+          body + [:end_of_pass(if waits_or_stops(body) { :uncounted } else { :endless }), block]
       }
       :repeat_until(condition, body) => {
-        if not answer(event_count, run.who, condition) { next = body + loop_end + [block] }
+        if not answer(event_count, run.who, condition) {
+          next = body + [:end_of_pass(:uncounted), block]
+        }
+      }
+      :all_at_once(body) => {
+        run.all_at_once_depth += 1
+        next = body + [:end_of_all_at_once]
+      }
+      :end_of_all_at_once => run.all_at_once_depth -= 1
+      :end_of_pass(kind) => {
+        passes += 1
+        if run.all_at_once_depth == 0 or @is_runaway(kind, passes) { next = [:wait(1)] }
       }
       :wait_until(condition) => {
         if not answer(event_count, run.who, condition) {

@@ -15,7 +15,12 @@ const message_count = 3
 const line_count = 2
 
 // Actions are numbered in the order that they're written, across the whole story.
-type Writer { rng: random.Rng, has_activities: Bool, actions_written: Int = 0 }
+type Writer {
+  rng: random.Rng,
+  has_activities: Bool,
+  has_all_at_once: Bool,
+  actions_written: Int = 0,
+}
 
 fn Writer.blocks(edit self, depth: Int) -> List<Block> {
   var blocks = List<Block>()
@@ -24,6 +29,15 @@ fn Writer.blocks(edit self, depth: Int) -> List<Block> {
 }
 
 fn Writer.block(edit self, depth: Int) -> Block {
+  if @has_all_at_once and depth < 3 {
+    match @rng.below(10) {
+      0..=1 => return :all_at_once(@blocks(depth))
+      2 => return :repeat(@rng.below(5), @blocks(depth + 1))
+      3 => return :repeat_until(@rng.below(3), @blocks(depth + 1))
+      else => {}
+    }
+  }
+
   if @has_activities {
     match @rng.below(20) {
       0..=5 => return :activity(@activity())
@@ -115,6 +129,8 @@ fn Handles.build(self, blocks: [Block]) -> Script {
       :stop_this_script => script.stop_this_script()
       :stop_other_scripts => script.stop_other_scripts()
       :stop_all => script.stop_all()
+      :all_at_once(body) => script.all_at_once(@build(body))
+      :end_of_pass(_) | :end_of_all_at_once => panic("only the model writes these")
     }
   }
 
@@ -168,7 +184,8 @@ Question is Answerable<Tally> {
 }
 
 // This doesn't rely on the model. If a script ran twice in a round, or out of its order, the
-// numbers of the frame's actions wouldn't keep rising.
+// numbers of the frame's actions wouldn't keep rising. A loop that runs at once repeats its
+// numbers, so this is for stories without one.
 fn expect_one_turn_each_in_order(events: [Happening]) {
   var last = (0, 0)
   for event in events {
@@ -271,8 +288,8 @@ fn expect_no_explanations(stage: Stage, deleted: [Actor], handles: Handles) {
   }
 }
 
-fn compare(seed: u64, has_activities: Bool = false) {
-  var writer = Writer { rng: random.new(seed), has_activities }
+fn compare(seed: u64, has_activities: Bool = false, has_all_at_once: Bool = false) {
+  var writer = Writer { rng: random.new(seed), has_activities, has_all_at_once }
   var story = turns.Story<Int, Int, Question>.new()
   sources = writer.story()
   var handles = Handles {
@@ -294,8 +311,12 @@ fn compare(seed: u64, has_activities: Bool = false) {
   }
 
   max_clones = writer.rng.below(6)
-  var stage = turns.Stage.new(story, max_clones)
-  var plain = Model(sources, character_count, max_clones)
+
+  // These limits are low enough that some turns reach each of them.
+  uncounted = Size(seed % 11)
+  any_loop = Size(seed % 29)
+  var stage = turns.Stage.new(story, max_clones, turns.PassLimits { uncounted, any_loop })
+  var plain = Model(sources, character_count, max_clones, model.Limits { uncounted, any_loop })
   var world = Tally {}, history = List<Happening>()
   expect_true_explanations(stage, plain, handles)
   for step in 0..50 {
@@ -323,7 +344,7 @@ fn compare(seed: u64, has_activities: Bool = false) {
       }
       else => {
         events = stage.play_frame_in(edit world).map(event => happening(event))
-        expect_one_turn_each_in_order(events)
+        if not has_all_at_once { expect_one_turn_each_in_order(events) }
         expect events == plain.play_frame()
         expect world.questions_asked == plain.questions_asked
         history.append(events)
@@ -351,4 +372,16 @@ test "a thousand stories with activities and questions play as they do on the mo
 
 test "any story with activities and questions plays as it does on the model" (seed: u64) {
   compare(seed, has_activities: true)
+}
+
+test "a thousand stories with all-at-once blocks play as they do on the model" {
+  seed = each(0..1000)
+  compare(u64(seed), has_activities: seed % 2 == 0, has_all_at_once: true)
+}
+
+test "any story with all-at-once blocks plays as it does on the model" (
+  seed: u64,
+  has_activities: Bool,
+) {
+  compare(seed, has_activities, has_all_at_once: true)
 }
