@@ -106,6 +106,14 @@ type Handles {
   scripts: List<turns.ScriptId> = [],
 }
 
+fn Handles.new(edit story: turns.Story<Int, Int, Question>) -> Handles {
+  Handles {
+    characters: List.filled_by(character_count, index => story.add_character("C{index}")),
+    messages: List.filled_by(message_count, index => story.message("M{index}")),
+    lines: List.filled_by(line_count, index => story.line("L{index}")),
+  }
+}
+
 fn Handles.build(self, blocks: [Block]) -> Script {
   var script = Script()
   for block in blocks {
@@ -292,12 +300,7 @@ fn compare(seed: u64, has_activities: Bool = false, has_all_at_once: Bool = fals
   var writer = Writer { rng: random.new(seed), has_activities, has_all_at_once }
   var story = turns.Story<Int, Int, Question>.new()
   sources = writer.story()
-  var handles = Handles {
-    characters: List.filled_by(character_count, index => story.add_character("C{index}")),
-    messages: List.filled_by(message_count, index => story.message("M{index}")),
-    lines: List.filled_by(line_count, index => story.line("L{index}")),
-  }
-
+  var handles = Handles.new(edit story)
   for index, source in sources {
     trigger: turns.Trigger = match source.hat {
       :started => :started
@@ -384,4 +387,85 @@ test "any story with all-at-once blocks plays as it does on the model" (
   has_activities: Bool,
 ) {
   compare(seed, has_activities, has_all_at_once: true)
+}
+
+// A world's `holds` can't change it, so this one keeps its diary behind a port.
+port Diary {
+  note(entry: Str) -> Int
+}
+
+// Each answer depends only on how many entries came before it.
+type Notebook { entries: List<Text> = [] }
+
+Notebook is Diary {
+  fn note(edit self, entry: Str) -> Int {
+    @entries.push(entry)
+    var rng = random.new(u64(@entries.size))
+    rng.below(5) - 1
+  }
+}
+
+type Diarist {}
+
+Diarist is World<Int, Int> {
+  fn apply(edit self, event: Event<Int>) { _ = Diary.note("{happening(event)}") }
+  fn holds(self, _actor: Actor, condition: Int) -> Bool { Diary.note("whether {condition}") > 1 }
+}
+
+Question is Answerable<Diarist> {
+  fn answer(self, _actor: Actor, edit _diarist: Diarist) -> Int { Diary.note("how many {@id}") }
+}
+
+fn without_all_at_once(blocks: [Block]) -> List<Block> {
+  var plain = List<Block>()
+  for block in blocks {
+    plain.append(match block {
+      :all_at_once(body) => without_all_at_once(body)
+      :repeat(times, body) => [:repeat(times, without_all_at_once(body))]
+      :repeat_asked(id, body) => [:repeat_asked(id, without_all_at_once(body))]
+      :forever(body) => [:forever(without_all_at_once(body))]
+      :repeat_until(condition, body) => [:repeat_until(condition, without_all_at_once(body))]
+      :if_then(condition, body) => [:if_then(condition, without_all_at_once(body))]
+      :if_else(condition, body, other) => [
+        :if_else(condition, without_all_at_once(body), without_all_at_once(other)),
+      ]
+      else => [block]
+    })
+  }
+
+  plain
+}
+
+const diary_size = 100
+
+// The first events, conditions and questions of a script that has the stage to itself.
+fn diary_of(blocks: [Block], limits: turns.PassLimits) -> List<Text> {
+  var story = turns.Story<Int, Int, Question>.new()
+  handles = Handles.new(edit story)
+  _ = story.add_script(handles.characters[0], "solo", :started, handles.build(blocks))
+  var stage = turns.Stage.new(story, max_clones: 3, pass_limits: limits)
+  var notebook = Notebook {}, world = Diarist {}, quiet_frames = 0
+  stage.start()
+
+  // An endless loop may have nothing in it to write down.
+  while stage.is_running() and notebook.entries.size < diary_size and quiet_frames < 500 {
+    size = notebook.entries.size
+    with Diary = edit notebook {
+      for event in stage.play_frame_in(edit world) {
+        if event is :begun(_, _, number, _) { _ = stage.mark_done(number) }
+      }
+    }
+
+    quiet_frames = if notebook.entries.size == size { quiet_frames + 1 } else { 0 }
+  }
+
+  copy notebook.entries.first_items(diary_size)
+}
+
+test "a script does and asks the same things in the same order without its all-at-once blocks" {
+  seed = each(0..1000)
+  var writer = Writer { rng: random.new(u64(seed)), has_activities: true, has_all_at_once: true }
+  blocks = writer.blocks(0) + [:all_at_once(writer.blocks(0))] + writer.blocks(0)
+  limits = turns.PassLimits { uncounted: seed % 11, any_loop: seed % 29 }
+  expect diary_of(blocks, limits) == diary_of(without_all_at_once(blocks), limits)
 }

@@ -8,6 +8,19 @@ type Question = next_number
 type Script = turns.Script<Text, Condition, Question>
 type Stage = turns.Stage<Text, Condition, Question>
 
+// A world's `holds` can't change it, so this is how a test counts the times that it's asked.
+port Asked {
+  about(condition: Condition)
+}
+
+type Unheeded {}
+
+Unheeded is Asked {
+  fn about(self, _condition: Condition) {}
+}
+
+with Asked = Unheeded {}
+
 // The cat is out once it has had `depth` rises. Each number is given out once.
 type Ground { depth: Int = 0, is_key_down: Bool = false, numbers: List<Int> = [] }
 
@@ -17,6 +30,7 @@ Ground is World<Text, Condition> {
   }
 
   fn holds(self, _actor: Actor, condition: Condition) -> Bool {
+    Asked.about(condition)
     match condition {
       :is_out => @depth <= 0
       :is_key_down => @is_key_down
@@ -54,6 +68,7 @@ test "a loop until the world says so is done in one turn" {
   var stage = started([at_once(until(:is_out, say("rise"))).act("hop")])
   var ground = Ground { depth: 5 }
   expect play(edit stage, edit ground, 1) == "rise rise rise rise rise hop"
+  expect Asked.about.calls.size == 6
 }
 
 test "an inner loop asks for its count on each pass of the outer one" {
