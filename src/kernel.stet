@@ -612,12 +612,14 @@ fn Kernel.take_turn(
   claim @is_sound(story) and @members.size == old @members.size
   claim @only_stops(old self, story, place, index)
 
-  // A turn stops at the first wait or loop end that it meets, and a script only ends at its last
-  // block or at one that stops it.
+  // A turn stops at the first wait that it meets, or the first end of a loop that doesn't run at
+  // once. A script only ends at its last block or at one that stops it.
   spec start = (old @members)[place].tasks[index].at
   spec script = story.roles[(old @members)[place].actor.character.index].routines[index]
+  spec most_passes = old @pass_limits.any_loop
   claim any last in 0..=script.ops.size {
-    script.can_reach(start, last) and script.can_end_turn(last, @members[place].tasks[index].state)
+    script.can_reach(start, last, most_passes)
+      and script.can_end_turn(last, @members[place].tasks[index].state)
   }
 
   // A task that was in an activity only goes on by finishing it.
@@ -638,17 +640,20 @@ fn Kernel.take_turn(
   routine = story.routines(actor)[index]
   var at = @members[place].tasks[index].at, passes = 0
   while at < routine.ops.size {
-    decreases routine.ops.size - at
+    decreases (most_passes - passes, routine.ops.size - at)
+    invariant 0 <= passes <= most_passes
     invariant @is_sound(story) and @only_stops(old self, story, place, index)
     invariant @members[place].tasks[index].is_running() and at <= routine.ops.size
     invariant not @members[place].tasks[index].is_in_activity()
     invariant @members[place].tasks[index].state is not :queued(_, _)
       or (@is_due(place, index) and @members[place].tasks[index].at == at)
     invariant every to in 0..=routine.ops.size {
-      if routine.can_reach(at, to) { routine.can_reach(start, to) }
+      if routine.can_reach(at, to, most_passes - passes) {
+        routine.can_reach(start, to, most_passes)
+      }
     }
 
-    invariant routine.can_reach(start, at)
+    invariant routine.can_reach(start, at, most_passes)
 
     match routine.ops[at] {
       :act(action) => @act(story, actor, action)

@@ -62,6 +62,15 @@ fn Op.is_wait_or_stop(self) -> Bool {
     or self is :delete_this_clone | :stop_this_script | :stop_all
 }
 
+spec fn Op.differs_only_in_pace(self, other: Op<Action, Condition, Question>) -> Bool {
+  match other {
+    :end_repeat(repeat, _) => self is :end_repeat(same, _) and same == repeat
+    :end_forever(back, _) => self is :end_forever(same, _) and same == back
+    :end_repeat_until(back, _) => self is :end_repeat_until(same, _) and same == back
+    else => identical(self, other)
+  }
+}
+
 // No jump leaves the code, and no loop uses a counter beyond the first `counter_count`.
 spec fn is_valid_code<Action: Owned + Copy, Condition: Owned + Copy, Question: Owned + Copy>(
   ops: [Op<Action, Condition, Question>],
@@ -198,6 +207,11 @@ pub fn Script.all_at_once(
   take self,
   take body: Script<Action, Condition, Question>,
 ) -> Script<Action, Condition, Question> {
+  // It adds the body's own code, and changes nothing but the pace of the body's loops.
+  claim result.ops.size == old @ops.size + old body.ops.size
+  claim identical(result.ops[..old @ops.size], old @ops)
+  claim every at, op in old body.ops { result.ops[old @ops.size + at].differs_only_in_pace(op) }
+
   for at in 0..body.ops.size {
     body.ops[at] = match body.ops[at] {
       :end_repeat(repeat, _) => :end_repeat(repeat, :at_once)

@@ -105,7 +105,7 @@ spec fn Kernel.can_stop(
   role = story.roles.get(member.actor.character.index) else return false
   routine = role.routines.get(index) else return false
   any at, op in routine.ops {
-    routine.can_reach(task.at, at) and match op {
+    routine.can_reach(task.at, at, @pass_limits.any_loop) and match op {
       :stop_all => true
       :stop_other_scripts => victim == place
       :delete_this_clone => victim == place and member.actor.clone_number > 0
@@ -122,24 +122,34 @@ spec fn Story.has_stop_block(self) -> Bool {
   }
 }
 
-// Whether one turn can get from one position to another, if the conditions go its way.
-spec fn Routine.can_reach(self, from: Int, to: Int) -> Bool {
-  decreases @ops.size - from
+// Whether one turn can get from one position to another, if the conditions go its way. It only gets
+// past the end of a loop that runs at once, and does that at most `passes` times.
+spec fn Routine.can_reach(self, from: Int, to: Int, passes: Int) -> Bool {
+  decreases (max(passes, 0), @ops.size - from)
 
   if from == to { return true }
   match @ops.get(from) {
     none | some(:wait(_) | :broadcast_and_wait(_) | :stop_this_script | :stop_all) => false
     some(:wait_asked(_) | :activity(_)) => false
-    some(:end_repeat(_, _) | :end_forever(_, _) | :end_repeat_until(_, _)) => false
+    some(:end_repeat(repeat, pace)) => {
+      pace is :at_once
+        and passes > 0
+        and (@can_reach(from - repeat.body_size, to, passes - 1)
+          or @can_reach(from + 1, to, passes - 1))
+    }
+    some(:end_forever(back, pace) | :end_repeat_until(back, pace)) => {
+      pace is :at_once and passes > 0 and @can_reach(from - back, to, passes - 1)
+    }
     some(:begin_repeat_asked(_, repeat)) => {
       last = from + repeat.body_size + 1
-      @can_reach(from + 1, to) or (last < @ops.size and @can_reach(last + 1, to))
+      @can_reach(from + 1, to, passes) or (last < @ops.size and @can_reach(last + 1, to, passes))
     }
-    some(:skip(count)) => from + count < @ops.size and @can_reach(from + count + 1, to)
+    some(:skip(count)) => from + count < @ops.size and @can_reach(from + count + 1, to, passes)
     some(:skip_if(_, count) | :skip_unless(_, count)) => {
-      @can_reach(from + 1, to) or (from + count < @ops.size and @can_reach(from + count + 1, to))
+      @can_reach(from + 1, to, passes)
+        or (from + count < @ops.size and @can_reach(from + count + 1, to, passes))
     }
-    else => @can_reach(from + 1, to)
+    else => @can_reach(from + 1, to, passes)
   }
 }
 
