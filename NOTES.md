@@ -4,7 +4,7 @@
 - How should a loop that won't end behave inside an all-at-once block? The ticket says that no pass there ends the turn, but rule 3 says that every turn ends, and it outranks the ticket. So for now a pass does end the turn in the three cases below. Are they right, and are the two numbers? They're ours, and a program can give its stage others.
   - A `forever` that has no wait, activity or stop of its own script in it can't end its turn any other way, so each of its passes ends the turn, as it does outside the block.
   - Nobody can tell whether any other `forever`, or a `repeat_until`, will end. Its pass ends the turn once the turn has made 250,000 passes of any loops. That's more than the 172,800 dots of the largest drawing in the ticket.
-  - A `repeat` does end, but 2^56 passes would take years, which is as good as endless. Any loop's pass ends the turn once the turn has made 10,000,000.
+  - A `repeat` does end, but 2^56 passes would take years, which is as good as endless. So any loop's pass ends the turn once the turn has made 10,000,000.
 
 ## Rules that must always hold
 1. A script is never running twice for the same character or clone. A broadcast starts it over instead.

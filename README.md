@@ -54,6 +54,7 @@ demo/main.stet is a longer story, with clones, conditions, activities, a line, a
 | `act(action)` | Reports one of your actions | No |
 | `wait(frames)` | Goes on that many frames later, and at least 1 | Yes |
 | `repeat(times, body)`, `forever(body)`, `repeat_until(condition, body)` | Loop | After each pass |
+| `all_at_once(body)` | Runs the body without ending the turn after each pass of its loops | No |
 | `timed_activity(action, label, frames)` | Begins an activity, and goes on when `wait(frames)` would | Yes |
 | `open_activity(action, label)` | Begins an activity, and goes on in the frame after `mark_done` | Yes |
 | `wait_asked(question)`, `repeat_asked(question, body)`, `timed_activity_asked(action, label, question)` | Ask your world for the number, each time that they begin | As above, but a loop of no passes doesn't |
@@ -80,6 +81,26 @@ demo/main.stet is a longer story, with clones, conditions, activities, a line, a
 An explanation has a `status` and a count of `restarts` beside its `text`, so you can word it yourself. A listener has also started over if `stop_other_scripts` stops it and its message arrives before the next frame. A script that's waiting for listeners is told if its message has since arrived twice or more, and who sent the last.
 
 **Conditions** are your own type too, as in `Story<Action, Condition>`. Positions, keys and variables stay in your program, in a type that meets the `World` trait, and you play with `play_frame_in`. The world is given every event, and has had all the earlier ones whenever it's asked about a condition. So a script can test a variable and set it in one turn, and nobody gets in between.
+
+## All at once
+Each pass of a loop takes a frame, so a circle of 360 steps takes 360 frames. `all_at_once` is the cure that children know as "run without screen refresh".
+
+```stet fragment
+circle = Script().repeat(360, Script().act(:move).act(:turn))
+draw = Script().all_at_once(circle).act(:say("Done!"))  // This all happens in one frame.
+```
+
+Inside the block, at any depth, the script goes straight on from the end of a pass. Nothing else changes. A wait, an activity, a line or a broadcast-and-wait still ends the turn, and the script goes on inside the block. A loop around the block still ends the turn after each pass.
+
+**An endless loop still holds nobody up.** So in these three cases, the end of a pass does end the turn. Nothing is skipped, and the script goes on in the next frame.
+
+| The loop | Its pass ends the turn |
+|-|-|
+| A `forever` with no wait, activity, broadcast-and-wait, `stop_this_script`, `stop_all` or `delete_this_clone` in it | Always. The loops inside it still run at once |
+| Any other `forever`, or a `repeat_until` | If the turn has made 250,000 passes, counting those of all its loops |
+| Any loop | If the turn has made 10,000,000 passes |
+
+The limits are for each turn, so each script or clone that runs away adds that many passes' events to the frame. To change them, write `Stage.new(story, pass_limits: turns.PassLimits { uncounted: 1000, any_loop: 500_000 })`.
 
 ## Activities and lines
 An activity is something that takes time, such as a glide, a sound or a question for the child.
@@ -128,10 +149,13 @@ Question is turns.Answerable<Garden> {
 These hold for any story, after any calls on its stage. The claims are in turns.stet, proved.stet and src/, and the words that they use are defined in src/terms/.
 
 **Turns**
-- A round always ends, whatever loops the scripts have, as long as your `World`'s methods and your questions' `answer` return.
+- A round always ends, whatever loops the scripts have, even in an `all_at_once`, as long as your `World`'s methods and your questions' `answer` return.
 - No script of a character or clone gets two turns in a round. Turns go in one order: the characters, and then the clones by number.
 - A script that's ready when a round begins gets its turn, unless it's stopped. It can only be stopped if a ready script could get, in that turn, to a `stop_all`, or to a `stop_other_scripts` or `delete_this_clone` of the same original or clone. So in a story without those blocks, nobody ever loses a turn.
 - A script gets no turn while it's asleep, stopped, finished, waiting for listeners, or in a line that hasn't called it. A script that's asleep or in a timed activity comes one frame closer to going on in each round.
+
+**All at once**
+- The block adds its body's code to the script, and changes nothing in it but the marks that say which loops run at once.
 
 **Broadcasts**
 - When a message arrives, each of its listeners on stage starts from the top, and no other script does. A broadcast from outside arrives at once.
@@ -165,6 +189,8 @@ These hold for any story, after any calls on its stage. The claims are in turns.
 
 ## What's only tested
 - What each block does, such as how many passes a loop makes, which way a branch goes, whom a stop block does stop, that a clone block asks for a clone, and that a `broadcast` block sends its message.
+- Which loops run at once, and where a turn ends in an `all_at_once`, including the three cases for endless loops.
+- That a script does and asks the same things in the same order with that block as without it, and that a story without it plays as it always has.
 - Which scripts a new clone sets going.
 - Which events a frame returns, and in what order, and that your `World` has had the earlier ones when it's asked.
 - That a question is asked once each time, and what's done with its answer.
@@ -172,7 +198,7 @@ These hold for any story, after any calls on its stage. The claims are in turns.
 - That the explanations are true, with their counts and senders, and that nothing from an earlier play shows up in them later.
 - That the example above releases in a separate project, with or without `must only panic explicitly`, and prints what's shown (test/importer.sh).
 
-Besides examples, the tests play two thousand random stories on both the kernel and a plain model (tests/model.tests), half of them with activities, lines and questions. They compare every frame, and after each one, the explanation of every script on stage, word for word.
+Besides examples, the tests play three thousand random stories on both the kernel and a plain model (tests/model.tests). Half of them have activities, lines and questions, and a third have all-at-once blocks. They compare every frame, and after each one, the explanation of every script on stage, word for word. A thousand random scripts are also played with and without their all-at-once blocks.
 
 ## What panics
 These are checked at run time. A program that says `must only panic explicitly` has nothing to prove about a handle, except that the script it passes to `explain` is the actor's. It can test that with `script.character == actor.character`.
@@ -190,5 +216,7 @@ A round allocates only its list of events, any copies that your actions need, an
 | 12 characters | 36 | 0.4 µs |
 | 12 characters and about 300 clones | 811 | 10 µs |
 | 2,000 characters and about 100,000 clones | 273,313 | 9 ms |
+
+In an `all_at_once`, 172,800 passes of one action take about 3 ms. A turn that runs to the limit of 10,000,000 takes up to half a second, and about 400 MB for its events.
 
 Explaining every script on the largest of those stages takes a fraction of a second. The exception is a broadcaster whose listeners are all far back among the clones, since `explain` searches the stage for the first three. `explanations()` only does that once for each message.
