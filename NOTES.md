@@ -24,6 +24,7 @@
 - A frame is one round. A program that wants a faster story plays several frames between drawings.
 - Outside an all-at-once block, the last pass of a loop ends the turn too, so a script that ends with a loop finishes a frame after that pass. Where two loops end together, each takes a turn.
 - Inside one, at any depth, the end of a pass doesn't end the turn, apart from the cases in the open question. A script is still inside the block after a wait, and has left it if it starts over.
+- A wait or a stop inside a `repeat` of 0 doesn't count as being in the `forever` around it, since it can never run.
 - Each turn counts its own passes from 0, so one script's endless loop never slows another's all-at-once block. A script whose turn is ended by a limit is ready, and goes on in the next frame.
 - A broadcast arrives when the round ends, so all of its listeners start in the same frame, wherever they stand in the order.
 - All of a round's broadcasts of a message are one arrival, and each broadcast from outside is one. An explanation names the last sender.

@@ -183,7 +183,7 @@ These hold for any story, after any calls on its stage. The claims are in turns.
 
 **Where the proofs stop**
 - They're about the flat code that a script's blocks are turned into. Its jumps and counters are proved to stay in range, but that it does what the blocks say is only tested.
-- They don't follow conditions or questions, so a stop block inside an `if_then` counts as one that the script could get to.
+- They don't follow conditions or questions, so a stop block inside an `if_then` counts as one that the script could get to. Nor do they count passes, so one that follows a `repeat` in an `all_at_once` counts too.
 - The claims about turns are about one round of the kernel. That a frame plays exactly one round is only tested.
 - They're checked for the action, condition, question and world types in this project, and aren't checked again for yours.
 
