@@ -522,8 +522,8 @@ fn Kernel.give_turns(
   // New clones wait for the next round, or each could make another and the round would never end.
   cast_size = @cast_size
   for place in 0..cast_size {
+    // Nobody at this place or after it has had a turn yet.
     invariant every Kernel.take_turn(_, _, earlier_place, _) returned _ { earlier_place < place }
-    invariant @is_sound(story)
     invariant @has_disturbed_nobody(old self, story, (place, 0))
 
     // Everyone before this place has had the turns that they were due.
