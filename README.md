@@ -149,20 +149,21 @@ Question is turns.Answerable<Garden> {
 These hold for any story, after any calls on its stage. The claims are in turns.stet, proved.stet and src/, and the words that they use are defined in src/terms/.
 
 **Turns**
-- A round always ends, whatever loops the scripts have, even in an `all_at_once`, as long as your `World`'s methods and your questions' `answer` return.
+- A round always ends, whatever loops the scripts have, even in an `all_at_once`, as long as your `World`'s methods and your questions' `answer` return. That doesn't mean that it ends soon, or fits in memory: see "Speed".
 - No script of a character or clone gets two turns in a round. Turns go in one order: the characters, and then the clones by number.
 - A script that's ready when a round begins gets its turn, unless it's stopped. It can only be stopped if a ready script could get, in that turn, to a `stop_all`, or to a `stop_other_scripts` or `delete_this_clone` of the same original or clone. So in a story without those blocks, nobody ever loses a turn.
-- A script gets no turn while it's asleep, stopped, finished, waiting for listeners, or in a line that hasn't called it. A script that's asleep or in a timed activity comes one frame closer to going on in each round.
+- A script gets no turn while it's stopped, finished, or waiting for frames to pass or listeners to end. One that's in a line gets none until it's first and the line is free.
+- Each round takes one frame off a `wait` or a timed activity, unless its script is stopped or restarted.
 
 **All at once**
-- The block adds its body's code to the script, and changes nothing in it but the marks that say which loops run at once.
+- Putting blocks inside `all_at_once` doesn't add, drop or reorder any of them. All that it can change is whether a loop is set to run at once. How the script then plays is only tested.
 
 **Broadcasts**
 - When a message arrives, each of its listeners on stage starts from the top, and no other script does. A broadcast from outside arrives at once.
 - A script that waits for listeners goes on only after its message has arrived and all of them have ended, so that none is running. It's then ready, unless it's stopped or restarted itself. A later broadcast may have started them afresh by the time it takes its turn.
 
 **Activities**
-- Each activity that has begun is either still under way, with its script in it, or has been reported exactly once as finished or cut short. No two have the same number.
+- Each activity that has begun is either still under way, with its script in it, or has ended exactly once, as finished or cut short. Its end is never reported twice, and no two activities have the same number. That every cut does reach you, in the frame that's promised above, is only tested.
 - A turn stops at an activity's block, and waiting in line doesn't take a script past it. Once the activity has begun, the script gets no turn until its frames are up or it's marked as done, and that turn reports the script's own activity as finished. It can't be reported as finished any sooner.
 - `mark_done` takes effect just if a script is in that open activity and it hasn't been marked yet. It touches no other script, and otherwise changes nothing.
 
@@ -182,8 +183,8 @@ These hold for any story, after any calls on its stage. The claims are in turns.
 - No index, conversion or sum in the package can go out of range. Playing a story and explaining it never panic, apart from the cases under "What panics".
 
 **Where the proofs stop**
-- They're about the flat code that a script's blocks are turned into. Its jumps and counters are proved to stay in range, but that it does what the blocks say is only tested.
-- They don't follow conditions or questions, so a stop block inside an `if_then` counts as one that the script could get to. Nor do they count passes, so one that follows a `repeat` in an `all_at_once` counts too.
+- A script's blocks are turned into a list of simple steps, and the proofs are about those. That the steps do what the blocks say, and that a script picks up at the right one after a `wait` or a pass, is only tested.
+- "Could get to a stop block" is meant generously. A stop block inside an `if_then` counts, whatever your world would answer. So does one after a loop in an `all_at_once`, however many passes are left.
 - The claims about turns are about one round of the kernel. That a frame plays exactly one round is only tested.
 - They're checked for the action, condition, question and world types in this project, and aren't checked again for yours.
 
@@ -217,6 +218,6 @@ A round allocates only its list of events, any copies that your actions need, an
 | 12 characters and about 300 clones | 811 | 10 µs |
 | 2,000 characters and about 100,000 clones | 273,313 | 9 ms |
 
-In an `all_at_once`, 172,800 passes of one action take about 3 ms. A turn that runs to the limit of 10,000,000 takes up to half a second, and about 400 MB for its events.
+In an `all_at_once`, 172,800 passes of one action take about 3 ms. A turn that runs to the limit of 10,000,000 takes about half a second and 400 to 600 MB for each action in the loop. Nothing limits a whole frame, so 300 clones in runaway loops can take many seconds, or more memory than the machine has. Lower `pass_limits` if your users can write such loops.
 
 Explaining every script on the largest of those stages takes a fraction of a second. The exception is a broadcaster whose listeners are all far back among the clones, since `explain` searches the stage for the first three. `explanations()` only does that once for each message.
