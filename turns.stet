@@ -25,13 +25,19 @@ pub type Event<Action: Owned + Copy> =
 
 pub const default_max_clones = 300
 
-// Every turn has to end, even in an all-at-once block. So once a turn has made this many passes, of
-// any loops, the end of a pass does end it. The script goes on in the next frame.
+// Every turn has to end, even in an all-at-once block. So once a turn has reached one of these
+// limits, the end of a pass does end it. The script goes on in the next frame.
 pub data PassLimits {
-  // This is for `forever` and `repeat_until`. It's enough to visit each dot of a 480 by 360 screen.
+  // A `forever` or a `repeat_until` ends a turn that has made this many passes, of any loops. It's
+  // enough to visit each dot of a 480 by 360 screen.
   uncounted: Size = 250_000,
   // This is for `repeat` too, whose count can be as good as forever.
   any_loop: Size = 10_000_000,
+  // A frame's steps are its events and its loops' passes, and it has this allowance of them. Any
+  // loop ends a turn that has had its share, which is half of what was left when the turn began.
+  allowance: Size = 4_000_000,
+  // No share is smaller than this, however little is left.
+  least_share: Size = 2000,
 }
 
 // A story that's being played.

@@ -30,7 +30,7 @@ pub type Block =
 
 // A loop is endless if it's a `forever` with nothing in it that waits or stops its script.
 pub type Loop = counted | uncounted | endless
-pub data Limits { uncounted: Int, any_loop: Int }
+pub data Limits { uncounted: Int, any_loop: Int, allowance: Int, least_share: Int }
 pub type Length = open | frames(Size) | asked(Int)
 pub data Activity { action: Int, length: Length, line: Int? }
 pub data UnderWay { activity: Activity, number: Int, is_open: Bool }
@@ -84,6 +84,7 @@ pub data Model {
   joins: Int = 0,
   questions_asked: Int = 0,
   places_taken: Int = 0,
+  passes_in_frame: Int = 0,
   // Cuts and deletions wait here for their moment, each with its place in the turn order.
   endings: List<((Int, Int, Int), Happening)> = [],
   history: List<Happening> = [],
@@ -151,6 +152,7 @@ pub fn Model.mark_done(edit self, activity: Int) -> Bool {
 pub fn Model.play_frame(edit self) -> List<Happening> {
   @report_endings()
   @frame += 1
+  @passes_in_frame = 0
   @interrupted.clear()
   @places_taken = @actors.count(who => who.clone > 0)
   for planned in in_turn_order(@runs.filter(run => @is_due(run))) {
@@ -310,8 +312,12 @@ fn Model.is_runaway(self, kind: Loop, passes: Int) -> Bool {
     or (kind is :uncounted and passes >= @limits.uncounted)
 }
 
+fn Model.steps_in_frame(self) -> Int { @history[@reported..].size + @passes_in_frame }
+
 // The run has been taken off the list. It's returned unless it has ended.
 fn Model.take_turn(edit self, take run: Run) -> Run? {
+  steps_before = @steps_in_frame()
+  share = max((@limits.allowance - steps_before).floor_div(2), @limits.least_share)
   run.has_begun = true
   run.is_watching = false
   if run.under_way.take() is some(doing) {
@@ -358,7 +364,11 @@ fn Model.take_turn(edit self, take run: Run) -> Run? {
       :end_of_all_at_once => run.all_at_once_depth -= 1
       :end_of_pass(kind) => {
         passes += 1
-        if run.all_at_once_depth == 0 or @is_runaway(kind, passes) { next = [:wait(1)] }
+        @passes_in_frame += 1
+        has_had_share = @steps_in_frame() - steps_before >= share
+        if run.all_at_once_depth == 0 or @is_runaway(kind, passes) or has_had_share {
+          next = [:wait(1)]
+        }
       }
       :wait_until(condition) => {
         if not answer(event_count, run.who, condition) {

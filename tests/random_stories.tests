@@ -296,7 +296,25 @@ fn expect_no_explanations(stage: Stage, deleted: [Actor], handles: Handles) {
   }
 }
 
-fn compare(seed: u64, has_activities: Bool = false, has_all_at_once: Bool = false) {
+// These limits are low enough that some turns reach each of them. A small allowance ends many turns
+// before the other limits can, so it's optional.
+fn limits_for(seed: u64, has_small_allowance: Bool) -> turns.PassLimits {
+  limits = turns.PassLimits { uncounted: Size(seed % 11), any_loop: Size(seed % 29) }
+  if not has_small_allowance { return limits }
+  turns.PassLimits { ..limits, allowance: Size(seed % 41), least_share: Size(seed % 7) }
+}
+
+fn model_limits(limits: turns.PassLimits) -> model.Limits {
+  turns.PassLimits { uncounted, any_loop, allowance, least_share } = limits
+  model.Limits { uncounted, any_loop, allowance, least_share }
+}
+
+fn compare(
+  seed: u64,
+  has_activities: Bool = false,
+  has_all_at_once: Bool = false,
+  has_small_allowance: Bool = false,
+) {
   var writer = Writer { rng: random.new(seed), has_activities, has_all_at_once }
   var story = turns.Story<Int, Int, Question>.new()
   sources = writer.story()
@@ -314,12 +332,9 @@ fn compare(seed: u64, has_activities: Bool = false, has_all_at_once: Bool = fals
   }
 
   max_clones = writer.rng.below(6)
-
-  // These limits are low enough that some turns reach each of them.
-  uncounted = Size(seed % 11)
-  any_loop = Size(seed % 29)
-  var stage = turns.Stage.new(story, max_clones, turns.PassLimits { uncounted, any_loop })
-  var plain = Model(sources, character_count, max_clones, model.Limits { uncounted, any_loop })
+  limits = limits_for(seed, has_small_allowance)
+  var stage = turns.Stage.new(story, max_clones, limits)
+  var plain = Model(sources, character_count, max_clones, model_limits(limits))
   var world = Tally {}, history = List<Happening>()
   expect_true_explanations(stage, plain, handles)
   for step in 0..50 {
@@ -387,6 +402,24 @@ test "any story with all-at-once blocks plays as it does on the model" (
   has_activities: Bool,
 ) {
   compare(seed, has_activities, has_all_at_once: true)
+}
+
+test "a thousand stories with a small allowance play as they do on the model" {
+  seed = each(0..1000)
+  compare(
+    u64(seed),
+    has_activities: seed % 2 == 0,
+    has_all_at_once: true,
+    has_small_allowance: true,
+  )
+}
+
+test "any story with a small allowance plays as it does on the model" (
+  seed: u64,
+  has_activities: Bool,
+  has_all_at_once: Bool,
+) {
+  compare(seed, has_activities, has_all_at_once, has_small_allowance: true)
 }
 
 // A world's `holds` can't change it, so this one keeps its diary behind a port.
@@ -466,6 +499,6 @@ test "a script does and asks the same things in the same order without its all-a
   seed = each(0..1000)
   var writer = Writer { rng: random.new(u64(seed)), has_activities: true, has_all_at_once: true }
   blocks = writer.blocks(0) + [:all_at_once(writer.blocks(0))] + writer.blocks(0)
-  limits = turns.PassLimits { uncounted: seed % 11, any_loop: seed % 29 }
+  limits = limits_for(u64(seed), has_small_allowance: each(false, true))
   expect diary_of(blocks, limits) == diary_of(without_all_at_once(blocks), limits)
 }

@@ -1,8 +1,8 @@
 // Runaway loops share a frame's allowance of steps, so that no crowd of them can fill the memory.
 
-import turns { Actor, Event, World }
+import turns { Actor, Event, PassLimits, World }
 
-type Action = move | step | dot | done
+type Action = move | step | dot | hop | done
 type Condition = is_key_down
 type Script = turns.Script<Action, Condition>
 type Story = turns.Story<Action, Condition>
@@ -20,8 +20,8 @@ fn at_once(take body: Script) -> Script { Script().all_at_once(body) }
 fn repeat(times: Size, take body: Script) -> Script { Script().repeat(times, body) }
 fn until_key(take body: Script) -> Script { Script().repeat_until(:is_key_down, body) }
 
-fn started(take story: Story) -> Stage {
-  var stage = Stage(story)
+fn started(take story: Story, limits: PassLimits = PassLimits {}) -> Stage {
+  var stage = Stage(story, pass_limits: limits)
   stage.start()
   stage
 }
@@ -79,4 +79,44 @@ test "a long body uses up a share sooner, and leaves enough for a whole screen o
   var stage = started(story)
   expect play(edit stage) == [("Cat", :move, 1_904_780), ("Pen", :dot, 172_800), ("Pen", :done, 1)]
   expect play(edit stage) == [("Cat", :move, 1_904_780)]
+}
+
+test "a script that has had its share goes on in the next frame, and loses no pass" {
+  var story = Story()
+  for name in ["Ant", "Bee", "Cow"] {
+    draw = at_once(repeat(6, act(:dot))).act(:hop)
+    _ = story.add_script(story.add_character(name), "draw", :started, draw)
+  }
+
+  var stage = started(story, PassLimits { allowance: 20, least_share: 4 })
+  expect play(edit stage) == [("Ant", :dot, 5), ("Bee", :dot, 3), ("Cow", :dot, 2)]
+  expect play(edit stage)
+    == [("Ant", :dot, 1), ("Ant", :hop, 1), ("Bee", :dot, 3), ("Bee", :hop, 1), ("Cow", :dot, 3)]
+  expect play(edit stage) == [("Cow", :dot, 1), ("Cow", :hop, 1)]
+}
+
+// This doesn't rely on how shares are worked out. Beyond the allowance, each script only adds the
+// least share and the pass that it was in.
+test "however many scripts run away, each takes its turn and the frame stays small" (
+  runaways: List<(u8, Bool)>,
+  allowance: u16,
+  least_share: u8,
+) {
+  var story = Story(), most_moves = Int(allowance)
+  for at, (extra_moves, is_counted) in runaways {
+    var body = act(:move)
+    for _ in 0..extra_moves { body = body.act(:move) }
+    spin = if is_counted { repeat(1 << 56, body) } else { until_key(body) }
+    _ = story.add_script(story.add_character("Cat {at}"), "spin", :started, at_once(spin))
+    most_moves += Int(least_share) + extra_moves + 1
+  }
+
+  // The other two limits are too high to help.
+  limits = PassLimits { uncounted: 100_000, any_loop: 100_000, allowance, least_share }
+  var stage = started(story, limits)
+  for _ in 0..2 {
+    runs = play(edit stage)
+    expect runs.map(run => run.0) == stage.actors().map(actor => stage.name_of(actor))
+    expect runs.sum(run => run.2) <= most_moves
+  }
 }
