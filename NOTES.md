@@ -1,10 +1,7 @@
 # Notes
 
 ## Open questions
-- How should a loop that won't end behave inside an all-at-once block? The ticket says that no pass there ends the turn, but rule 3 says that every turn ends, and it outranks the ticket. So for now a pass does end the turn in the three cases below. Are they right, and are the two numbers? They're ours, and a program can give its stage others.
-  - A `forever` that has no wait, activity or stop of its own script in it can't end its turn any other way, so each of its passes ends the turn, as it does outside the block.
-  - Nobody can tell whether any other `forever`, or a `repeat_until`, will end. Its pass ends the turn once the turn has made 250,000 passes of any loops. That's more than the 172,800 dots of the largest drawing in the ticket.
-  - A `repeat` does end, but 2^56 passes would take years, which is as good as endless. So any loop's pass ends the turn once the turn has made 10,000,000.
+None.
 
 ## Rules that must always hold
 1. A script is never running twice for the same character or clone. A broadcast starts it over instead.
@@ -19,13 +16,16 @@
 10. An activity is reported as finished or cut short exactly once, when its script leaves it. No script gets past the block unless its own activity has finished.
 11. A line never has two activities under way, and nobody in it is overtaken.
 12. An all-at-once block changes only where its script's turns end. Given the same answers from the world, the script does the same blocks in the same order as it would without it.
+13. No loop goes on in a turn that has had its share of the frame, and runaways cost nobody a turn.
 
 ## Other rules that a user would notice
 - A frame is one round. A program that wants a faster story plays several frames between drawings.
 - Outside an all-at-once block, the last pass of a loop ends the turn too, so a script that ends with a loop finishes a frame after that pass. Where two loops end together, each takes a turn.
-- Inside one, at any depth, the end of a pass doesn't end the turn, apart from the cases in the open question. A script is still inside the block after a wait, and has left it if it starts over.
+- Inside one, at any depth, the end of a pass doesn't end the turn, apart from the cases that README.md lists. A script is still inside the block after a wait, and has left it if it starts over.
 - A wait or a stop inside a `repeat` of 0 doesn't count as being in the `forever` around it, since it can never run.
-- Each turn counts its own passes from 0, so one script's endless loop never slows another's all-at-once block. A script whose turn is ended by a limit is ready, and goes on in the next frame.
+- Each turn counts its own passes from 0 for the two pass limits. Only its share depends on the turns before it.
+- Every event that a frame returns is one of its steps, including the cuts and deletions at its top, and so is every pass outside an all-at-once block. The `:finished` that opens a turn counts towards that turn's share.
+- A share only ends a turn at the end of a pass. So a turn that has had its share still does the rest of the pass that it's in, or the first pass of the next loop that it meets.
 - A broadcast arrives when the round ends, so all of its listeners start in the same frame, wherever they stand in the order.
 - All of a round's broadcasts of a message are one arrival, and each broadcast from outside is one. An explanation names the last sender.
 - A broadcast reaches whoever is on stage when the round ends. That includes a clone made later in that round, and a listener that `stop_other_scripts` stopped in it. Only `stop_all` cancels a broadcast.

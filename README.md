@@ -92,15 +92,23 @@ draw = Script().all_at_once(circle).act(:say("Done!"))  // This all happens in o
 
 Inside the block, at any depth, the script goes straight on from the end of a pass. Nothing else changes. A wait, an activity, a line or a broadcast-and-wait still ends the turn, and the script goes on inside the block. A loop around the block still ends the turn after each pass.
 
-**An endless loop still holds nobody up.** So in these three cases, the end of a pass does end the turn. Nothing is skipped, and the script goes on in the next frame.
+**An endless loop still holds nobody up.** So in these four cases, the end of a pass does end the turn. Nothing is skipped, and the script goes on in the next frame.
 
 | The loop | Its pass ends the turn |
 |-|-|
 | A `forever` with no wait, activity, broadcast-and-wait, `stop_this_script`, `stop_all` or `delete_this_clone` in it | Always. The loops inside it still run at once |
 | Any other `forever`, or a `repeat_until` | If the turn has made 250,000 passes, counting those of all its loops |
 | Any loop | If the turn has made 10,000,000 passes |
+| Any loop | If the turn has had its share of the frame |
 
-The limits are for each turn, so each script or clone that runs away adds that many passes' events to the frame. To change them, write `Stage.new(story, pass_limits: turns.PassLimits { uncounted: 1000, any_loop: 500_000 })`.
+A frame's *steps* are its events and its loops' passes, and it has an allowance of 4,000,000. A turn's *share* is half of what's left when the turn begins, rounded down, and at least 2,000. The pass that has just ended counts. So every script still gets its turn, but a crowd of runaways can slow a later script's large drawing.
+
+To change any of these numbers, give the stage other limits. A turn only gets to `any_loop`'s 10,000,000 if you allow it a larger share.
+
+```stet fragment
+limits = turns.PassLimits { uncounted: 1000, any_loop: 50_000, allowance: 200_000, least_share: 100 }
+var stage = turns.Stage.new(story, pass_limits: limits)
+```
 
 ## Activities and lines
 An activity is something that takes time, such as a glide, a sound or a question for the child.
@@ -190,7 +198,7 @@ These hold for any story, after any calls on its stage. The claims are in turns.
 
 ## What's only tested
 - What each block does, such as how many passes a loop makes, which way a branch goes, whom a stop block does stop, that a clone block asks for a clone, and that a `broadcast` block sends its message.
-- Which loops run at once, and where a turn ends in an `all_at_once`, including the three cases for endless loops.
+- Which loops run at once, and where a turn ends in an `all_at_once`, including the four cases for endless loops.
 - That a script does and asks the same things in the same order with that block as without it, and that a story without it plays as it always has.
 - Which scripts a new clone sets going.
 - Which events a frame returns, and in what order, and that your `World` has had the earlier ones when it's asked.
@@ -199,14 +207,14 @@ These hold for any story, after any calls on its stage. The claims are in turns.
 - That the explanations are true, with their counts and senders, and that nothing from an earlier play shows up in them later.
 - That the example above releases in a separate project, with or without `must only panic explicitly`, and prints what's shown (test/importer.sh).
 
-Besides examples, the tests play three thousand random stories on both the kernel and a plain model (tests/model.tests). Half of them have activities, lines and questions, and a third have all-at-once blocks. They compare every frame, and after each one, the explanation of every script on stage, word for word. A thousand random scripts are also played with and without their all-at-once blocks.
+Besides examples, the tests play four thousand random stories on both the kernel and a plain model (tests/model.tests). Half of them have activities, lines and questions, half have all-at-once blocks, and a quarter have a small allowance. They compare every frame, and after each one, the explanation of every script on stage, word for word. A thousand random scripts are also played with and without their all-at-once blocks.
 
 ## What panics
 These are checked at run time. A program that says `must only panic explicitly` has nothing to prove about a handle, except that the script it passes to `explain` is the actor's. It can test that with `script.character == actor.character`.
 - **A handle from another story.** Use a character, message, line or script only with the story that it came from. `add_script` panics on one that's out of range, even in a block, and a stage takes it for one that was added later. One that's in range is taken for this story's.
 - **Asking about the wrong character.** `name_of` panics if the character was added after the stage was made, and `explain` panics if the script belongs to another character.
 - **A negative wait, length, count or pool size.** Test a child's number with `Size.of` first. Any answer to a question is safe.
-- **Running out** of memory, or of numbers, which takes billions of characters, messages, lines or scripts, or 2^63 frames, stops, clones, broadcasts, restarts, activities or waits in a line.
+- **Running out** of memory, or of numbers, which takes billions of characters, messages, lines or scripts, 2^56 passes in one frame, or 2^63 frames, stops, clones, broadcasts, restarts, activities or waits in a line.
 - **Your own code,** if your `World`, a question's `answer` or a condition's `text` panics.
 
 ## Speed
@@ -218,6 +226,6 @@ A round allocates only its list of events, any copies that your actions need, an
 | 12 characters and about 300 clones | 811 | 10 µs |
 | 2,000 characters and about 100,000 clones | 273,313 | 9 ms |
 
-In an `all_at_once`, 172,800 passes of one action take about 3 ms. A turn that runs to the limit of 10,000,000 takes about half a second and 400 to 600 MB for each action in the loop. Nothing limits a whole frame, so 300 clones in runaway loops can take many seconds, or more memory than the machine has. Lower `pass_limits` if your users can write such loops.
+In an `all_at_once`, 172,800 passes of one action take about 3 ms. With the default limits, 300 runaway clones that each repeat one action make a frame of 2.3 million events, which takes about 0.1 s and 90 MB. Once the allowance is spent, each further runaway still adds its 2,000 steps and the rest of its pass. So lower `least_share` if your pool is far larger: 100,000 of those clones take seconds, and 4 GB.
 
 Explaining every script on the largest of those stages takes a fraction of a second. The exception is a broadcaster whose listeners are all far back among the clones, since `explain` searches the stage for the first three. `explanations()` only does that once for each message.

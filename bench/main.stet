@@ -42,8 +42,26 @@ fn time(characters: Size, max_clones: Size, frames: Size) {
   Console.print("  {explained - played} for {explanations.size} explanations")
 }
 
+// Each clone of a full pool repeats the body all at once, for as good as ever.
+fn time_runaways(name: Str, take body: Script) {
+  var story = turns.Story<Int>.new()
+  cat = story.add_character("Cat")
+  make = Script().repeat(turns.default_max_clones, Script().clone_myself())
+  _ = story.add_script(cat, "make", :started, Script().all_at_once(make))
+  _ = story.add_script(cat, "spin", :cloned, Script().all_at_once(Script().repeat(1 << 56, body)))
+  var stage = turns.Stage.new(story)
+  stage.start()
+  _ = stage.play_frame()
+  start = Clock.monotonic()
+  events = stage.play_frame().size
+  Console.print("{turns.default_max_clones} runaway clones that repeat {name}:")
+  Console.print("  {Clock.monotonic() - start} for a frame, with {events} events")
+}
+
 fn main() {
   time(12, 0, 1_000_000)
   time(12, 300, 100_000)
   time(2000, 100_000, 300)
+  time_runaways("nothing", Script())
+  time_runaways("an action", Script().act(1))
 }

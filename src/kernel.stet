@@ -8,6 +8,7 @@ type Kernel<Action: Owned + Copy, Condition: Owned + Copy, Question: Owned + Cop
   members: List<Member>,
   cast_size: Size,
   pass_limits: PassLimits,
+  passes_in_round: Size = 0,
   clones_made: Int = 0,
   activities_begun: Int = 0,
   // The activities' numbers are kept out of the tasks, since larger tasks would slow every story.
@@ -486,6 +487,7 @@ fn Kernel.play_round(
 
   if not @cut_scripts.is_empty() { @sort_cuts() }
   @epoch = one_more(@epoch)
+  @passes_in_round = 0
   @give_turns(story, ask)
   @settle(story)
 }
@@ -632,6 +634,7 @@ fn Kernel.take_turn(
     delivery == @channels[message.index].delivered + 1
   }
 
+  steps_before = @steps()
   if @members[place].tasks[index].state is :finishing {
     @end_activity(story, place, index, :finished)
   }
@@ -677,17 +680,22 @@ fn Kernel.take_turn(
         if passes_left > 1 { @set_counter(story, place, counter, passes_left - 1) }
         at = if passes_left > 1 { at - repeat.body_size } else { at + 1 }
         passes += 1
-        if pace is :at_once and passes < @pass_limits.any_loop { continue }
+        @count_pass(story)
+        if pace is :at_once
+            and passes < @pass_limits.any_loop
+            and not @has_had_share(steps_before) {
+          continue
+        }
+
         return @pause(story, place, index, :ready, at)
       }
       :begin_forever => {}
       :end_forever(back, pace) | :end_repeat_until(back, pace) => {
         at -= back
         passes += 1
-        if pace is :at_once and passes < min(@pass_limits.uncounted, @pass_limits.any_loop) {
-          continue
-        }
-
+        @count_pass(story)
+        limit = min(@pass_limits.uncounted, @pass_limits.any_loop)
+        if pace is :at_once and passes < limit and not @has_had_share(steps_before) { continue }
         return @pause(story, place, index, :ready, at)
       }
       :skip(count) => at += count
@@ -717,6 +725,22 @@ fn Kernel.take_turn(
   }
 
   @end_task(story, place, index, :finished)
+}
+
+// The frame's steps so far, which are its events and its loops' passes.
+fn Kernel.steps(self) -> Int { @events.size + @passes_in_round }
+
+// This is about the turn that's under way, which began after `steps_before` of the frame's steps.
+fn Kernel.has_had_share(self, steps_before: Int) -> Bool {
+  left = @pass_limits.allowance - steps_before
+  @steps() - steps_before >= max(left / 2, @pass_limits.least_share)
+}
+
+inline fn Kernel.count_pass(edit self, story: Story<Action, Condition, Question>) {
+  proved require @is_sound(story)
+  claim @is_sound(story)
+
+  @passes_in_round = Size.of(@passes_in_round + 1) else out_of_numbers()
 }
 
 inline fn Kernel.act(

@@ -131,8 +131,8 @@ pub fn Actor.is_clone(self) -> Bool { @clone_number > 0 }
 
 fn handle_index(position: Size) -> u32 { u32.of(position) else out_of_numbers() }
 
-// This takes 2^32 characters, messages, lines or scripts, or 2^63 frames, stops, clones,
-// deliveries, restarts, activities or waits in a line.
+// This takes 2^32 characters, messages, lines or scripts, 2^56 passes in one frame, or 2^63 frames,
+// stops, clones, deliveries, restarts, activities or waits in a line.
 fn out_of_numbers() -> never { panic("the story has too many of something to count") }
 
 fn Story.routines(self, actor: Actor) -> [Routine<Action, Condition, Question>] {

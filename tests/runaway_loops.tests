@@ -99,7 +99,7 @@ test "unless the stage has other limits, an uncounted loop gets 250,000 passes i
   expect play(edit stage, edit ground, 1) == "rise rise hop"
 }
 
-test "each turn has its own passes, so a runaway loop doesn't slow another script's" {
+test "each turn counts its own passes towards the two limits" {
   spin = at_once(until(:is_key_down, say("a")))
   climb = at_once(until(:is_out, say("rise"))).act("hop")
   var stage = started([spin, climb], PassLimits { uncounted: 3 }), ground = Ground { depth: 2 }
@@ -130,13 +130,14 @@ test "a count that's as good as forever holds nobody up" {
   expect play(edit stage, edit ground, 2) == "step|" and stage.is_running()
 }
 
-test "unless the stage has other limits, a counted loop gets 10,000,000 passes in a turn" {
+test "however large its share, a counted loop gets 10,000,000 passes in a turn by default" {
   scripts = [
     at_once(Script().repeat(9_999_999, Script())).act("early"),
     at_once(Script().repeat(10_000_000, Script())).act("late"),
   ]
 
-  var stage = started(scripts), ground = Ground {}
+  // With the usual allowance, each turn would have had its share first.
+  var stage = started(scripts, PassLimits { allowance: 1 << 56 }), ground = Ground {}
   expect play(edit stage, edit ground, 2) == "early|late"
 }
 
