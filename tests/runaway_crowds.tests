@@ -1,4 +1,5 @@
 // Runaway loops share a frame's allowance of steps, so that no crowd of them can fill the memory.
+// Each one that runs out of time is listed among the explanations.
 
 import turns { Actor, Event, PassLimits, World }
 
@@ -38,6 +39,10 @@ fn play(edit stage: Stage, is_key_down: Bool = false) -> List<(Text, Action, Int
   runs
 }
 
+const out_of_time = "ran out of time in an all-at-once loop, and goes on in the next frame."
+
+fn texts(stage: Stage) -> List<Text> { stage.explanations().map(explanation => explanation.text) }
+
 // Dog walks, and Cat has just made 300 clones that each run `spin` all at once.
 fn crowd(take spin: Script) -> Stage {
   var story = Story(), keyboard = Keyboard {}
@@ -58,6 +63,7 @@ test "300 runaway clones each get half of what the frame has left, or the least 
   for at, count in moves { expected.push(("Cat clone {at + 1}", :move, count)) }
   expect 1 + moves.sum() == 2_284_047
   expect play(edit stage) == expected
+  expect texts(stage) == List.filled_by(300, at => "Cat clone {at + 1}'s \"spin\" {out_of_time}")
 }
 
 test "300 clones that count to 2^56 don't hold the frame up" {
@@ -90,9 +96,12 @@ test "a script that has had its share goes on in the next frame, and loses no pa
 
   var stage = started(story, PassLimits { allowance: 20, least_share: 4 })
   expect play(edit stage) == [("Ant", :dot, 5), ("Bee", :dot, 3), ("Cow", :dot, 2)]
+  expect texts(stage) == ["Ant", "Bee", "Cow"].map(name => "{name}'s \"draw\" {out_of_time}")
   expect play(edit stage)
     == [("Ant", :dot, 1), ("Ant", :hop, 1), ("Bee", :dot, 3), ("Bee", :hop, 1), ("Cow", :dot, 3)]
+  expect texts(stage) == [`Cow's "draw" ` + out_of_time]
   expect play(edit stage) == [("Cow", :dot, 1), ("Cow", :hop, 1)]
+  expect texts(stage).is_empty()
 }
 
 // This doesn't rely on how shares are worked out. Beyond the allowance, each script only adds the
@@ -119,4 +128,76 @@ test "however many scripts run away, each takes its turn and the frame stays sma
     expect runs.map(run => run.0) == stage.actors().map(actor => stage.name_of(actor))
     expect runs.sum(run => run.2) <= most_moves
   }
+}
+
+// Adds Cat's "spin", which runs the body all at once.
+fn spinner(edit story: Story, trigger: turns.Trigger, take body: Script) -> turns.ScriptId {
+  story.add_script(story.add_character("Cat"), "spin", trigger, at_once(body))
+}
+
+fn text(stage: Stage, script: turns.ScriptId) -> Text? {
+  stage.explain(script.character.original(), script)?.text
+}
+
+test "a runaway is listed until its next turn" {
+  var story = Story()
+  _ = spinner(
+    edit story,
+    :started,
+    Script().forever(act(:move).if_then(:is_key_down, Script().wait(3))),
+  )
+  var stage = started(story)
+  expect play(edit stage) == [("Cat", :move, 250_000)]
+  expect texts(stage) == [`Cat's "spin" ` + out_of_time]
+  expect play(edit stage, is_key_down: true) == [("Cat", :move, 1)]
+  expect texts(stage) == [`Cat's "spin" is waiting for 2 more frames.`]
+}
+
+test "a pass that always ends the turn isn't running out of time, even with no share left" {
+  var story = Story()
+  spin = spinner(edit story, :started, Script().forever(act(:move)))
+  var stage = started(story, each(PassLimits {}, PassLimits { allowance: 0, least_share: 0 }))
+  expect play(edit stage) == [("Cat", :move, 1)]
+  expect texts(stage).is_empty()
+  expect text(stage, spin) == `Cat's "spin" takes a turn in the next frame.`
+}
+
+test "a runaway isn't listed after a restart or a stop, and its restarts are told as usual" {
+  var story = Story()
+  go = story.message("go")
+  spin = spinner(edit story, :heard(go), until_key(act(:move)))
+  var stage = Stage(story)
+  stage.broadcast(go)
+  _ = play(edit stage)
+  expect texts(stage) == [`Cat's "spin" ` + out_of_time]
+  stage.broadcast(go)
+  expect texts(stage).is_empty()
+  _ = play(edit stage)
+  expect texts(stage) == [
+    `Cat's "spin" ran out of time in an all-at-once loop, and goes on in the next frame. It has `
+      + `started over 1 time without finishing, because each "go" sends it back to the top. The `
+      + `last one came from outside the story.`,
+  ]
+
+  stage.stop_all()
+  expect text(stage, spin) == `Cat's "spin" was stopped.`
+  expect texts(stage).is_empty() and not stage.is_running()
+}
+
+test "a broadcaster that waits for a runaway has its usual words" {
+  var story = Story()
+  go = story.message("go")
+  _ = spinner(edit story, :heard(go), until_key(act(:move)))
+  _ = story.add_script(
+    story.add_character("Dog"),
+    "lead",
+    :started,
+    Script().broadcast_and_wait(go),
+  )
+  var stage = started(story)
+  for _ in 0..2 { _ = play(edit stage) }
+  expect texts(stage) == [
+    `Cat's "spin" ` + out_of_time,
+    `Dog's "lead" broadcast "go" and is waiting for Cat's "spin" to finish.`,
+  ]
 }
