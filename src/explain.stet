@@ -14,6 +14,8 @@ pub type Status =
   | in_timed_activity(Size)  // It sits out this many more frames.
   | in_open_activity
   | in_line(Line, Size)  // This is its number in the line, counting from 1.
+  // A pass limit or its share ended its last turn. It takes another in the next frame.
+  | out_of_time
 
 pub data Explanation {
   actor: Actor,
@@ -137,6 +139,7 @@ fn Stage.explanation<Action, Condition: Shown, Question>(
     }
     :in_open_activity => "is waiting for \"{routine.activity_at(task.at - 1).label}\" to finish"
     :in_line(line, position) => @place_in_line(line, position)
+    :out_of_time => "ran out of time in an all-at-once loop, and goes on in the next frame"
   }
 
   var text = "{@name(Instance { actor, index })} {doing}."

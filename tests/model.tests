@@ -57,6 +57,7 @@ pub data Run {
   sent_at: Int = 0,
   arrivals: Int = 0,  // That message has arrived this often, counting the script's own broadcast.
   is_watching: Bool = false,
+  is_out_of_time: Bool = false,  // A pass limit or its share ended its last turn.
   under_way: UnderWay? = none,
   in_line: Int? = none,
   joined_at: Int = 0,  // This counts the joins of all the lines together.
@@ -306,10 +307,8 @@ fn waits_or_stops(blocks: [Block]) -> Bool {
   })
 }
 
-fn Model.is_runaway(self, kind: Loop, passes: Int) -> Bool {
-  kind is :endless
-    or passes >= @limits.any_loop
-    or (kind is :uncounted and passes >= @limits.uncounted)
+fn Model.is_at_limit(self, kind: Loop, passes: Int) -> Bool {
+  passes >= @limits.any_loop or (kind is :uncounted and passes >= @limits.uncounted)
 }
 
 fn Model.steps_in_frame(self) -> Int { @history[@reported..].size + @passes_in_frame }
@@ -320,6 +319,7 @@ fn Model.take_turn(edit self, take run: Run) -> Run? {
   share = max((@limits.allowance - steps_before).floor_div(2), @limits.least_share)
   run.has_begun = true
   run.is_watching = false
+  run.is_out_of_time = false
   if run.under_way.take() is some(doing) {
     @history.push(:finished(run.who, doing.activity.action, doing.number))
   }
@@ -365,9 +365,10 @@ fn Model.take_turn(edit self, take run: Run) -> Run? {
       :end_of_pass(kind) => {
         passes += 1
         @passes_in_frame += 1
-        has_had_share = @steps_in_frame() - steps_before >= share
-        if run.all_at_once_depth == 0 or @is_runaway(kind, passes) or has_had_share {
+        if run.all_at_once_depth == 0 or kind is :endless {
           next = [:wait(1)]
+        } else if @is_at_limit(kind, passes) or @steps_in_frame() - steps_before >= share {
+          return Run { ..run, is_out_of_time: true }
         }
       }
       :wait_until(condition) => {

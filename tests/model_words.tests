@@ -38,6 +38,10 @@ fn doing(plain: Model, run: Run) -> Text {
     return "broadcast \"M{message}\" and is waiting for {listeners(plain, message)} to finish"
   }
 
+  if run.is_out_of_time {
+    return "ran out of time in an all-at-once loop, and goes on in the next frame"
+  }
+
   if run.is_watching and run.to_do[0] is :wait_until(condition) {
     return "is waiting until {condition}"
   }

@@ -250,6 +250,7 @@ fn status_of(plain: Model, who: Who, script: Int, handles: Handles) -> turns.Sta
   run = plain.runs[at]
   if run.waits_for is some(message) { return :waiting_for_listeners(handles.messages[message]) }
   if run.is_watching { return :waiting_for_condition }
+  if run.is_out_of_time { return :out_of_time }
   if run.in_line is some(line) and not plain.is_called(run) {
     return :in_line(handles.lines[line], plain.number_in_line(run))
   }
