@@ -26,6 +26,7 @@ None.
 - Each turn counts its own passes from 0 for the two pass limits. Only its share depends on the turns before it.
 - Every event that a frame returns is one of its steps, including the cuts and deletions at its top, and so is every pass outside an all-at-once block. The `:finished` that opens a turn counts towards that turn's share.
 - A share only ends a turn at the end of a pass. So a turn that has had its share still does the rest of the pass that it's in, or the first pass of the next loop that it meets.
+- A script runs out of time even if the pass that reaches the limit or the share is its loop's last.
 - A broadcast arrives when the round ends, so all of its listeners start in the same frame, wherever they stand in the order.
 - All of a round's broadcasts of a message are one arrival, and each broadcast from outside is one. An explanation names the last sender.
 - A broadcast reaches whoever is on stage when the round ends. That includes a clone made later in that round, and a listener that `stop_other_scripts` stopped in it. Only `stop_all` cancels a broadcast.

@@ -74,7 +74,7 @@ demo/main.stet is a longer story, with clones, conditions, activities, a line, a
 | `broadcast(message)` | Broadcasts from outside, as for a key press |
 | `play_frame()`, `play_frame_in(edit world)` | Play a round, and return its `:acted`, `:cloned`, `:clone_refused`, `:deleted`, `:begun`, `:finished` and `:cut_short` events in order |
 | `mark_done(number)` | Says that an open activity is done, and returns whether that took effect |
-| `explanations()` | Explains each script that's in a wait, an activity or a line, or has started over twice or more without finishing |
+| `explanations()` | Explains each script that's in a wait, an activity or a line, has run out of time, or has started over twice or more without finishing |
 | `explain(actor, script)` | Explains any one script, even if it hasn't started |
 | `actors()`, `name_of(actor)`, `is_running()` | Say who's on stage, what they're called, and whether any script is running |
 
@@ -103,7 +103,13 @@ Inside the block, at any depth, the script goes straight on from the end of a pa
 
 A frame's *steps* are its events and its loops' passes, and it has an allowance of 4,000,000. A turn's *share* is half of what's left when the turn begins, rounded down, and at least 2,000. The pass that has just ended counts. So every script still gets its turn, but a crowd of runaways can slow a later script's large drawing.
 
-To change any of these numbers, give the stage other limits. A turn only gets to `any_loop`'s 10,000,000 if you allow it a larger share.
+A script whose last turn was ended by a pass limit or its share has the status `:out_of_time`, and `explanations()` lists it until its next turn, stop or restart. A pass that always ends the turn doesn't count.
+
+> Cat's "spin" ran out of time in an all-at-once loop, and goes on in the next frame.
+
+**Beware of a wait that doesn't happen.** In this block, a `forever` of a move moves once a frame. Add "if a key is down, wait" to it, and it's no longer in the table's first row. While the key is up it moves 250,000 times a frame, and the character vanishes. A `wait_until` that's already true does the same, as does `delete_this_clone` in an original. So show your users that explanation.
+
+To change the limits, the allowance or the least share, give the stage your own. A turn only gets to `any_loop`'s 10,000,000 if you allow it a larger share.
 
 ```stet fragment
 limits = turns.PassLimits { uncounted: 1000, any_loop: 50_000, allowance: 200_000, least_share: 100 }

@@ -37,7 +37,8 @@ const notable_arrivals = 2
 // A sentence names this many listeners, and counts the rest.
 const named_listeners = 3
 
-// Explains every script that's in the middle of a wait or keeps starting over, in turn order.
+// Explains every script that's in the middle of a wait, has run out of time or keeps starting over,
+// in turn order.
 pub fn Stage.explanations<Action, Condition: Shown, Question>(self) -> List<Explanation> {
   claim never panics except [NoCondition.text]
 
@@ -87,6 +88,7 @@ fn Stage.status(self, task: Task) -> Status {
     :finished => :finished
     :stopped | :interrupted(_) => :stopped
     :starting | :ready | :finishing => :ready
+    :out_of_time => :out_of_time
     :timed(frames) => :in_timed_activity(frames)
     :sleeping(frames) => :sleeping(frames)
     :held_open => :in_open_activity

@@ -49,6 +49,7 @@ type State =
   | interrupted(Int)
   | starting  // It's ready, and hasn't had a turn yet.
   | ready
+  | out_of_time             // It's ready, but a pass limit or its share ended its last turn.
   | watching                // It's at a `wait_until`, and the last answer was no.
   | sleeping(Size)          // It sits out this many more rounds, which is at least 1.
   | awaiting(Message, Int)  // It goes on when this delivery of the message is done.
@@ -548,7 +549,7 @@ fn Kernel.give_turns(
         }
         :awaiting(message, delivery) => if @channels[message.index].done < delivery { continue }
         :queued(line, ticket) => if @queues[line.index].called != ticket { continue }
-        :starting | :ready | :watching | :finishing => {}
+        :starting | :ready | :out_of_time | :watching | :finishing => {}
       }
 
       // Whoever this turn stops is stopped by a block that was in reach when the round began, and
@@ -681,22 +682,19 @@ fn Kernel.take_turn(
         at = if passes_left > 1 { at - repeat.body_size } else { at + 1 }
         passes += 1
         @count_pass(story)
-        if pace is :at_once
-            and passes < @pass_limits.any_loop
-            and not @has_had_share(steps_before) {
-          continue
-        }
-
-        return @pause(story, place, index, :ready, at)
+        if pace is :pass_by_pass { return @pause(story, place, index, :ready, at) }
+        if passes < @pass_limits.any_loop and not @has_had_share(steps_before) { continue }
+        return @pause(story, place, index, :out_of_time, at)
       }
       :begin_forever => {}
       :end_forever(back, pace) | :end_repeat_until(back, pace) => {
         at -= back
         passes += 1
         @count_pass(story)
+        if pace is :pass_by_pass { return @pause(story, place, index, :ready, at) }
         limit = min(@pass_limits.uncounted, @pass_limits.any_loop)
-        if pace is :at_once and passes < limit and not @has_had_share(steps_before) { continue }
-        return @pause(story, place, index, :ready, at)
+        if passes < limit and not @has_had_share(steps_before) { continue }
+        return @pause(story, place, index, :out_of_time, at)
       }
       :skip(count) => at += count
       :skip_if(condition, count) => if ask(@events, actor, :whether(condition)) != 0 { at += count }
@@ -777,7 +775,7 @@ inline fn Kernel.pause(
   at: Size,
 ) {
   proved require @is_sound(story), @is_between_blocks(place, index)
-  proved require state is :ready | :watching | :sleeping(_) | :awaiting(_, _)
+  proved require state is :ready | :out_of_time | :watching | :sleeping(_) | :awaiting(_, _)
   proved require Task { state, at }.can_be_in(story.routines(@members[place].actor)[index])
   proved require state is not :awaiting(message, delivery) or @has_sent(message, delivery)
   claim @is_sound(story)

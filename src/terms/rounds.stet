@@ -13,7 +13,7 @@ spec fn Kernel.state_of(self, place: Int, index: Int) -> State? {
 // Whether a task is owed a turn.
 spec fn Kernel.is_due(self, place: Int, index: Int) -> Bool {
   match @state_of(place, index) {
-    some(:starting | :ready | :watching | :finishing) => true
+    some(:starting | :ready | :out_of_time | :watching | :finishing) => true
     some(:awaiting(message, delivery)) => {
       message.index < @channels.size and @channels[message.index].done >= delivery
     }
@@ -162,7 +162,9 @@ spec fn Routine.can_end_turn(self, at: Int, state: State) -> Bool {
     } else {
       state is :ready
     }
-    some(:end_repeat(_, _) | :end_forever(_, _) | :end_repeat_until(_, _)) => state is :ready
+    some(:end_repeat(_, pace) | :end_forever(_, pace) | :end_repeat_until(_, pace)) => {
+      if pace is :at_once { state is :out_of_time } else { state is :ready }
+    }
     some(:wait_asked(_)) => state is :sleeping(_) | :ready
     some(:activity(activity)) => activity.can_leave_task(state)
     some(:wait_until(_)) => state is :watching
