@@ -1,4 +1,4 @@
-import ./helpers { Script, Story, cast, play, say, started }
+import ./helpers { Script, Story, cast, open, play, say, started, timed }
 
 test "a script can stop itself inside a loop" {
   var story = Story()
@@ -52,4 +52,26 @@ test "a clone that was deleted earlier in the round isn't deleted again" {
   cast(edit story, :started, Script().clone_of(star).clone_of(judge))
   var stage = started(story)
   expect play(edit stage, 3) == "+1 +2|-1 -2|"
+}
+
+test "after the stop sign, the stage runs until it has reported the cuts and deletions" {
+  var story = Story()
+  cast(edit story, :started, Script().clone_myself().then(timed("say", 60)))
+  var stage = started(story)
+  expect play(edit stage, 2) == "+1 (say#1:60|"
+  stage.stop_all()
+  expect stage.is_running()
+  expect play(edit stage, 1) == "say#1! -1" and not stage.is_running()
+}
+
+test "so it does after a green flag that starts nothing" {
+  var story = Story()
+  go = story.message("go")
+  cast(edit story, :heard(go), open("woof"))
+  var stage = started(story)
+  stage.broadcast(go)
+  expect play(edit stage, 1) == "(woof#1"
+  stage.start()
+  expect stage.is_running()
+  expect play(edit stage, 1) == "woof#1!" and not stage.is_running()
 }
