@@ -195,6 +195,12 @@ pub fn Stage.play_frame_in<Action, Condition, Question: Answerable<W>, W: World<
 pub fn Stage.is_running(self) -> Bool {
   claim never panics
 
+  // A program that plays until this is false has had every event, and the end of every activity.
+  claim result or identical(@kernel.reported, @kernel.history())
+  claim result or every number in 1..=@kernel.activities_begun {
+    @kernel.reported.count(event => ends(event, number)) == 1
+  }
+
   @kernel.is_running()
 }
 

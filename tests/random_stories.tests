@@ -240,6 +240,24 @@ fn expect_one_ending_each(history: [Happening]) {
   expect under_way.is_empty()
 }
 
+// Nor does this. A program that has drawn these events shows no activity, and just the clones that
+// are on stage.
+fn expect_nothing_left_over(history: [Happening], stage: Stage) {
+  var activities = Set<Int>(), clones = List<Who>()
+  for event in history {
+    match event {
+      :begun(_, _, number, _) => activities.add(number)
+      :finished(_, _, number) | :cut_short(_, _, number) => _ = activities.swap_remove(number)
+      :cloned(_, child) => clones.push(child)
+      :deleted(who) => clones.retain(clone => clone != who)
+      :acted(_, _) | :clone_refused(_) => {}
+    }
+  }
+
+  expect activities.is_empty()
+  expect clones == stage.actors()[character_count..].map(actor => who_is(actor))
+}
+
 fn status_of(plain: Model, who: Who, script: Int, handles: Handles) -> turns.Status {
   at = plain.find(who, script) else return match plain.has_finished.get((who, script)) {
     none => :not_started
@@ -371,13 +389,19 @@ fn compare(
     }
 
     expect stage.actors().map(actor => who_is(actor)) == plain.actors
-    expect stage.is_running() == not plain.runs.is_empty()
+    expect stage.is_running() == not (plain.runs.is_empty() and plain.endings.is_empty())
+    if not stage.is_running() { expect_nothing_left_over(history, stage) }
     expect_true_explanations(stage, plain, handles)
     expect_no_explanations(stage, world.deleted, handles)
   }
 
   stage.stop_all()
-  history.append(stage.play_frame_in(edit world).map(event => happening(event)))
+  if stage.is_running() {
+    history.append(stage.play_frame_in(edit world).map(event => happening(event)))
+  }
+
+  expect not stage.is_running()
+  expect_nothing_left_over(history, stage)
   expect_no_ghosts(history, max_clones)
   expect_one_ending_each(history)
 }
