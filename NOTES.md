@@ -17,6 +17,7 @@ None.
 11. A line never has two activities under way, and nobody in it is overtaken.
 12. An all-at-once block changes only where its script's turns end. Given the same answers from the world, the script does the same blocks in the same order as it would without it.
 13. No loop goes on in a turn that has had its share of the frame, and runaways cost nobody a turn.
+14. A program that plays while the stage is running hears of every cut and every deletion.
 
 ## Other rules that a user would notice
 - A frame is one round. A program that wants a faster story plays several frames between drawings.

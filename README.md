@@ -76,7 +76,8 @@ demo/main.stet is a longer story, with clones, conditions, activities, a line, a
 | `mark_done(number)` | Says that an open activity is done, and returns whether that took effect |
 | `explanations()` | Explains each script that's in a wait, an activity or a line, has run out of time, or has started over twice or more without finishing |
 | `explain(actor, script)` | Explains any one script, even if it hasn't started |
-| `actors()`, `name_of(actor)`, `is_running()` | Say who's on stage, what they're called, and whether any script is running |
+| `actors()`, `name_of(actor)` | Say who's on stage, and what they're called |
+| `is_running()` | Says whether any script is running, or any event is waiting to be reported, as it may be after the stop sign |
 
 An explanation has a `status` and a count of `restarts` beside its `text`, so you can word it yourself. A listener has also started over if `stop_other_scripts` stops it and its message arrives before the next frame. A script that's waiting for listeners is told if its message has since arrived twice or more, and who sent the last.
 

@@ -93,7 +93,8 @@ pub fn Stage.start(edit self) {
   @kernel.start(@story)
 }
 
-// The stop sign. Stops every script and deletes every clone. The next frame reports the deletions.
+// The stop sign. Stops every script and deletes every clone. The next frame reports the cuts and
+// deletions, and if there are any, the stage is running until then.
 pub fn Stage.stop_all(edit self) {
   claim never panics except [out_of_numbers]
   claim every member in @kernel.members { member.is_idle() }
@@ -191,7 +192,8 @@ pub fn Stage.play_frame_in<Action, Condition, Question: Answerable<W>, W: World<
   events
 }
 
-// Whether any script is running, even if it's only waiting.
+// Whether any script is running, even if it's only waiting, or the next frame has a cut or a
+// deletion to report.
 pub fn Stage.is_running(self) -> Bool {
   claim never panics
 
@@ -199,6 +201,12 @@ pub fn Stage.is_running(self) -> Bool {
   claim result or identical(@kernel.reported, @kernel.history())
   claim result or every number in 1..=@kernel.activities_begun {
     @kernel.reported.count(event => ends(event, number)) == 1
+  }
+
+  // And it isn't kept playing for nothing.
+  claim if result {
+    @kernel.reported.size < @kernel.history().size
+      or any member in @kernel.members { not member.is_idle() }
   }
 
   @kernel.is_running()

@@ -132,7 +132,7 @@ fn Kernel.place_of(self, actor: Actor) -> Size? {
 fn Kernel.is_running(self) -> Bool {
   proved require @cast_size <= @members.size
 
-  @cast().any(member => member.tasks.any(task => task.is_running()))
+  not @events.is_empty() or @cast().any(member => member.tasks.any(task => task.is_running()))
 }
 
 fn Kernel.take_events(edit self) -> List<Event<Action>> {
