@@ -107,9 +107,15 @@ pub fn Model.new(sources: [Source], characters: Size, max_clones: Int, limits: L
   Model { sources, max_clones, limits, actors }
 }
 
-// Only the clones' and activities' numbers, the events and the world carry over to a new play.
 pub fn Model.start(edit self) {
   @stop_all()
+  @forget_play()
+  for who in copy @actors { @begin(who, :started) }
+}
+
+// Only the clones' and activities' numbers, the events and the world carry over to a new play. Once
+// this stage has been stopped and played out, that's also how one that follows it begins.
+pub fn Model.forget_play(edit self) {
   self = Model {
     sources: @sources,
     max_clones: @max_clones,
@@ -122,8 +128,6 @@ pub fn Model.start(edit self) {
     history: @history,
     reported: @reported,
   }
-
-  for who in copy @actors { @begin(who, :started) }
 }
 
 pub fn Model.stop_all(edit self) {

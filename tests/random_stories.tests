@@ -328,11 +328,31 @@ fn model_limits(limits: turns.PassLimits) -> model.Limits {
   model.Limits { uncounted, any_loop, allowance, least_share }
 }
 
+// Presses the stop sign, and plays for as long as the stage is running, which is a frame at most.
+fn play_out(
+  edit stage: Stage,
+  edit plain: Model,
+  edit world: Tally,
+  edit history: List<Happening>,
+) {
+  stage.stop_all()
+  plain.stop_all()
+  if stage.is_running() {
+    events = stage.play_frame_in(edit world).map(event => happening(event))
+    expect events == plain.play_frame()
+    history.append(events)
+  }
+
+  expect not stage.is_running()
+  expect_nothing_left_over(history, stage)
+}
+
 fn compare(
   seed: u64,
   has_activities: Bool = false,
   has_all_at_once: Bool = false,
   has_small_allowance: Bool = false,
+  has_changeovers: Bool = false,
 ) {
   var writer = Writer { rng: random.new(seed), has_activities, has_all_at_once }
   var story = turns.Story<Int, Int, Question>.new()
@@ -357,7 +377,15 @@ fn compare(
   var world = Tally {}, history = List<Happening>()
   expect_true_explanations(stage, plain, handles)
   for step in 0..50 {
-    match if step == 0 {
+    // The history goes on from stage to stage, so its checks see any number that's used again.
+    is_changeover = has_changeovers and writer.rng.below(10) == 0
+    if is_changeover {
+      play_out(edit stage, edit plain, edit world, edit history)
+      stage = turns.Stage.new(story, max_clones, limits)
+      plain.forget_play()
+    }
+
+    match if step == 0 or (is_changeover and step % 2 == 0) {
       0
     } else {
       writer.rng.below(if has_activities { 85 } else { 60 })
@@ -395,13 +423,7 @@ fn compare(
     expect_no_explanations(stage, world.deleted, handles)
   }
 
-  stage.stop_all()
-  if stage.is_running() {
-    history.append(stage.play_frame_in(edit world).map(event => happening(event)))
-  }
-
-  expect not stage.is_running()
-  expect_nothing_left_over(history, stage)
+  play_out(edit stage, edit plain, edit world, edit history)
   expect_no_ghosts(history, max_clones)
   expect_one_ending_each(history)
 }
@@ -445,6 +467,11 @@ test "any story with a small allowance plays as it does on the model" (
   has_all_at_once: Bool,
 ) {
   compare(seed, has_activities, has_all_at_once, has_small_allowance: true)
+}
+
+test "a thousand stories use no number twice on stages that follow each other" {
+  seed = each(0..1000)
+  compare(u64(seed), has_activities: true, has_all_at_once: seed % 2 == 0, has_changeovers: true)
 }
 
 // A world's `holds` can't change it, so this one keeps its diary behind a port.
