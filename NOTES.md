@@ -18,6 +18,7 @@ None.
 12. An all-at-once block changes only where its script's turns end. Given the same answers from the world, the script does the same blocks in the same order as it would without it.
 13. No loop goes on in a turn that has had its share of the frame, and runaways cost nobody a turn.
 14. A program that plays while the stage is running hears of every cut and every deletion.
+15. No number from an earlier stage is used again by one that follows it.
 
 ## Other rules that a user would notice
 - A frame is one round. A program that wants a faster story plays several frames between drawings.
@@ -37,13 +38,13 @@ None.
 - Messages' names have to match exactly, so "Go" and "go" are two messages. So do lines' names, and a line has nothing to do with a message of the same name.
 - A script that broadcasts its own message and waits starts over, and never gets past that block.
 - A deleted clone's place in the pool is free from the next frame.
-- Clones are numbered from 1 across the whole stage, and a number is never used again, even after `start`.
+- Clones are numbered across the whole stage as they're made, and a number is never used again, even after `start`.
 - `start` stops everything first, and every script is then explained as after a new stage's first `start`. The stop sign leaves "has finished" and "was stopped".
 - Clones that `start` or `stop_all` deletes between frames are reported at the top of the next frame.
 - A running script's restart isn't counted if it hadn't yet had a turn since it last started.
 - If `stop_other_scripts` stops a running listener, and its message arrives before the next frame, the listener has started over, even if it hadn't had a turn. Its count of restarts goes on from what it was. After another frame, `stop_all` or `start`, it counts from 0. For a waiting broadcaster, the stop is still the listener's ending.
 - An explanation says that a listener "is in a forever loop" only once a turn has taken it into the loop. Otherwise it says how often the listener has started over, if that's twice or more.
-- Activities are numbered from 1 as they begin, across the stage, and a number is never used again, even after `start`. A status holds no activity's number, because of rule 9.
+- Activities are numbered as they begin, across the stage, and a number is never used again, even after `start`. A status holds no activity's number, because of rule 9.
 - An activity is under way until it's reported as finished. So it still holds its line, and can still be cut short, after its frames are up or the program has said that it's done.
 - An activity that's cut short between frames frees its line at once, though it's reported at the top of the next frame.
 - If several calls between two frames cut activities short, the cuts are reported in turn order across all the calls.

@@ -47,7 +47,7 @@ demo/main.stet is a longer story, with clones, conditions, activities, a line, a
 - **A script starts on its trigger:** `:started` for originals, `:cloned` for clones, or `:heard(message)` for both.
 - **A broadcast arrives when the round ends.** Every listener then starts, or starts over if it's still running, so they all begin in the next frame.
 - **Clones come from a pool** of 300, or of `max_clones` in `Stage.new(story, max_clones: 50)`. If it's full, you get a `:clone_refused` event and the script goes on.
-- **A stage plays the story as it was when the stage was made.** Make a new stage to play what you've added since. On the old one, nobody hears a new message, and `explain` returns none for a new script.
+- **A stage plays the story as it was when the stage was made.** To play what you've added since, make a new stage that follows it (see "Changing stages"). On the old one, nobody hears a new message, and `explain` returns none for a new script.
 
 | Block | What it does | Ends the turn |
 |-|-|-|
@@ -160,6 +160,24 @@ Question is turns.Answerable<Garden> {
 }
 ```
 
+## Changing stages
+To play a story that you've added to or rebuilt, stop the old stage, play it out, and follow it.
+
+```stet fragment
+stage.stop_all()
+while stage.is_running() {
+  for event in stage.play_frame() { show(event) }  // These take down the bubbles and the clones.
+}
+
+stage = turns.Stage.new(story, follows: stage)
+stage.start()
+```
+
+The new stage numbers its activities and clones on from the old one's, so a late `mark_done` for an old sound does nothing. A stage that follows none numbers them from 1.
+
+- **Nothing else carries over,** so give `max_clones` and `pass_limits` again if you have your own.
+- **The old stage is unchanged, but don't play on with it.** The numbers are taken as they stand when it's followed, so any that it gives out later would clash. So would those of two stages that follow the same one.
+
 ## What's proved
 These hold for any story, after any calls on its stage. The claims are in turns.stet, proved.stet and src/, and the words that they use are defined in src/terms/.
 
@@ -214,7 +232,7 @@ These hold for any story, after any calls on its stage. The claims are in turns.
 - That the explanations are true, with their counts and senders, and that nothing from an earlier play shows up in them later.
 - That the example above releases in a separate project, with or without `must only panic explicitly`, and prints what's shown (test/importer.sh).
 
-Besides examples, the tests play four thousand random stories on both the kernel and a plain model (tests/model.tests). Half of them have activities, lines and questions, half have all-at-once blocks, and a quarter have a small allowance. They compare every frame, and after each one, the explanation of every script on stage, word for word. A thousand random scripts are also played with and without their all-at-once blocks.
+Besides examples, the tests play five thousand random stories on both the kernel and a plain model (tests/model.tests). Between them they have activities, lines, questions, all-at-once blocks, small allowances and changes of stage. They compare every frame, and after each one, the explanation of every script on stage, word for word. A thousand random scripts are also played with and without their all-at-once blocks.
 
 ## What panics
 These are checked at run time. A program that says `must only panic explicitly` has nothing to prove about a handle, except that the script it passes to `explain` is the actor's. It can test that with `script.character == actor.character`.

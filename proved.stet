@@ -51,6 +51,15 @@ pub fn play_frame_with_any_answers(
   _ = stage.play_frame_in(edit lamp)
 }
 
+pub fn follow_any_stage(
+  edit stage: turns.Stage<Action, Condition>,
+  story: turns.Story<Action, Condition>,
+) {
+  claim never panics
+
+  stage = turns.Stage.new(story, follows: stage)
+}
+
 // A story can go on growing after a stage is made, so these take any handles. A `claim never
 // panics` on the stage's own methods would say nothing of a handle that a `require` refuses.
 pub fn press_any_key(edit stage: turns.Stage<Action, Condition>, message: turns.Message) {

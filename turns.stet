@@ -63,15 +63,20 @@ pub type Stage<Action: Owned + Copy, Condition: Owned + Copy = NoCondition, Ques
 
 // The stage plays the story as it is now, and doesn't see what's added to it later. It sets aside
 // the tasks for `max_clones` clones. Nothing runs until `start` or `broadcast` is called.
+//
+// If it `follows` an earlier stage, it numbers its activities and clones on from that one's, as
+// they stand now, and takes nothing else from it. Otherwise it numbers them from 1.
 pub fn Stage.new(
   take story: Story<Action, Condition, Question>,
   max_clones: Size = default_max_clones,
   pass_limits: PassLimits = PassLimits {},
+  follows: read Stage<Action, Condition, Question>? = none,
 ) -> Stage<Action, Condition, Question> {
   claim never panics
   claim result.pool_size() == max_clones
 
-  kernel = Kernel<Action, Condition, Question>.new(story, max_clones, pass_limits)
+  used = if follows is some(earlier) { earlier.kernel.last_numbers() } else { LastNumbers {} }
+  kernel = Kernel<Action, Condition, Question>.new(story, max_clones, pass_limits, used)
   Stage { story, kernel }
 }
 
@@ -199,7 +204,7 @@ pub fn Stage.is_running(self) -> Bool {
 
   // A program that plays until this is false has had every event, and the end of every activity.
   claim result or identical(@kernel.reported, @kernel.history())
-  claim result or every number in 1..=@kernel.activities_begun {
+  claim result or every number in @kernel.inherited.activity + 1..=@kernel.activities_begun {
     @kernel.reported.count(event => ends(event, number)) == 1
   }
 

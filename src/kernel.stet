@@ -9,8 +9,10 @@ type Kernel<Action: Owned + Copy, Condition: Owned + Copy, Question: Owned + Cop
   cast_size: Size,
   pass_limits: PassLimits,
   passes_in_round: Size = 0,
-  clones_made: Int = 0,
-  activities_begun: Int = 0,
+  // These two include those of the stages that this one follows, which are `inherited`.
+  clones_made: Int,
+  activities_begun: Int,
+  inherited: ProofOnly<LastNumbers>,
   // The activities' numbers are kept out of the tasks, since larger tasks would slow every story.
   under_way: Map<Instance, Int> = Map(),
   open_activities: Map<Int, Instance> = Map(),  // These are waiting for `mark_done`, by number.
@@ -24,6 +26,9 @@ type Kernel<Action: Owned + Copy, Condition: Owned + Copy, Question: Owned + Cop
   // These are the earlier frames' events.
   reported: ProofOnly<List<Event<Action>>> = proof_only([]),
 }
+
+// The highest numbers that have been given out, or 0 if none has.
+type LastNumbers { clone: Int = 0, activity: Int = 0 }
 
 // An actor has exactly one task for each of its scripts, at the script's index, so there's nowhere
 // to keep a second running instance. A member from the pool has enough for any character, and the
@@ -92,7 +97,9 @@ fn Kernel.new(
   story: Story<Action, Condition, Question>,
   max_clones: Size,
   pass_limits: PassLimits,
+  inherited: LastNumbers,
 ) -> Kernel<Action, Condition, Question> {
+  proved require inherited.clone >= 0, inherited.activity >= 0
   claim result.is_sound(story) and result.is_settled()
   claim result.members.size == story.roles.size + max_clones
 
@@ -108,7 +115,20 @@ fn Kernel.new(
 
   channels = List.filled(story.message_names.size, Channel {})
   queues = List.filled(story.line_names.size, Queue {})
-  Kernel { members, cast_size: story.roles.size, pass_limits, channels, queues }
+  Kernel {
+    members,
+    cast_size: story.roles.size,
+    pass_limits,
+    clones_made: inherited.clone,
+    activities_begun: inherited.activity,
+    inherited: proof_only(inherited),
+    channels,
+    queues,
+  }
+}
+
+fn Kernel.last_numbers(self) -> LastNumbers {
+  LastNumbers { clone: @clones_made, activity: @activities_begun }
 }
 
 fn Kernel.cast(self) -> [Member] {

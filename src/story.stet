@@ -9,8 +9,9 @@ pub type Message { pub readonly index: u32 }
 pub type Line { pub readonly index: u32 }
 pub type ScriptId { pub readonly character: Character, pub readonly index: u32 }
 
-// Whoever runs a script. An original's `clone_number` is 0. A stage numbers all of its clones from
-// 1 and never uses a number twice, so a deleted clone can't be mistaken for a later one.
+// Whoever runs a script. An original's `clone_number` is 0. A stage numbers its clones from 1, or
+// on from the stage that it follows. It never uses a number twice, so a deleted clone can't be
+// mistaken for a later one.
 pub type Actor { pub readonly character: Character, pub readonly clone_number: Int }
 
 Character is Equal

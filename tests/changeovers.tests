@@ -2,8 +2,6 @@
 
 import ./helpers { Script, Stage, Story, open, play, started }
 
-fn stage_after(_earlier: Stage, take story: Story) -> Stage { Stage(story) }
-
 // Dog has barked on a first stage, which has been played out. It has then been given a quiz.
 fn after_barking() -> (Story, Stage) {
   var story = Story()
@@ -26,7 +24,7 @@ fn begin_quiz(edit stage: Stage, edit story: Story) -> Text {
 
 test "an old sound doesn't answer a new question" {
   var (story, first) = after_barking()
-  var second = stage_after(first, story)
+  var second = Stage(story, follows: first)
   expect begin_quiz(edit second, edit story) == "+2 (ask#2"
   expect not second.mark_done(1)
   expect play(edit second, 1) == ""
@@ -36,9 +34,9 @@ test "an old sound doesn't answer a new question" {
 
 test "the numbers go on through a stage that's never played, and one that follows none has its own" {
   var (story, first) = after_barking()
-  var second = stage_after(first, story)
+  var second = Stage(story, follows: first)
   _ = begin_quiz(edit second, edit story)
-  var fourth = stage_after(stage_after(second, story), story), alone = Stage(story)
+  var fourth = Stage(story, follows: Stage(story, follows: second)), alone = Stage(story)
   expect begin_quiz(edit fourth, edit story) == "+3 (ask#3"
   expect begin_quiz(edit alone, edit story) == "+1 (ask#1"
 }
@@ -57,7 +55,7 @@ test "a rebuilt story can follow a stage in mid-play, and takes nothing from it 
     :started,
     Script().clone_myself().clone_myself().then(open("purr")),
   )
-  var second = stage_after(first, rebuilt)
+  var second = Stage(rebuilt, follows: first)
   expect not second.is_running() and second.actors() == [cat.original()]
   second.start()
   expect play(edit second, 1) == "+2 +3 (purr#2"

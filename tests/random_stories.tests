@@ -381,7 +381,7 @@ fn compare(
     is_changeover = has_changeovers and writer.rng.below(10) == 0
     if is_changeover {
       play_out(edit stage, edit plain, edit world, edit history)
-      stage = turns.Stage.new(story, max_clones, limits)
+      stage = turns.Stage.new(story, max_clones, limits, follows: stage)
       plain.forget_play()
     }
 

@@ -36,14 +36,14 @@ spec fn Kernel.is_on_stage(self, actor: Actor) -> Bool {
   }
 }
 
-// Each activity that has begun is either under way, or has been reported once as finished or cut
-// short. No other number has been reported as either.
+// Each activity that has begun on this stage is either under way, or has been reported once as
+// finished or cut short. No other number has been reported as either.
 spec fn Kernel.ends_each_activity_once(self) -> Bool {
   opaque
 
-  @activities_begun >= 0 and every number: Int {
+  0 <= @inherited.activity <= @activities_begun and every number: Int {
     @history().count(event => ends(event, number)) + @under_way.values().count(n => n == number)
-      == Int(0 < number <= @activities_begun)
+      == Int(@inherited.activity < number <= @activities_begun)
   }
 }
 
