@@ -91,6 +91,18 @@ test "a block can't use another story's handle, even if it would never run" {
   }
 }
 
+test "a repeat of 0 drops its body, so another story's handle there isn't noticed" {
+  mixup = Mixup()
+  other = each(
+    Script().broadcast(mixup.other_message),
+    Script().clone_of(mixup.other_character),
+    open("ask", mixup.other_line),
+  )
+  expect panic_of(() => mixup.add(mixup.cat, :started, Script().repeat(0, other))) is none
+  expect panic_of(() => mixup.add(mixup.cat, :started, Script().repeat(1, other)))
+    == "the script uses a handle from another story"
+}
+
 test "nobody hears another story's message when it's broadcast from outside" {
   var mixup = Mixup()
   cast(edit mixup.story, :heard(mixup.go), say("heard"))
