@@ -191,6 +191,9 @@ These hold for any story, after any calls on its stage. The claims are in turns.
 
 **All at once**
 - Putting blocks inside `all_at_once` doesn't add, drop or reorder any of them. All that it can change is whether a loop is set to run at once. How the script then plays is only tested.
+- No loop goes on in a turn that has had its share: the end of the next pass is its last step. That the frame's count of passes is right, which each share comes from, is only tested.
+- A turn adds no more events than its share and one for each step of its script's code, whatever its loops are. That leaves out scripts with a `stop_all`, `stop_other_scripts` or `delete_this_clone`, since those report all that they end.
+- A script that has run out of time is still ready, so all that's said under "Turns" holds for runaways and for everyone after them.
 
 **Broadcasts**
 - When a message arrives, each of its listeners on stage starts from the top, and no other script does. A broadcast from outside arrives at once.

@@ -655,6 +655,19 @@ fn Kernel.take_turn(
     delivery == @channels[message.index].delivered + 1
   }
 
+  // Once the turn has had its share, the end of any pass is its last step.
+  spec had = old @events.size + old @passes_in_round
+  spec share = (old @pass_limits).share_after(had)
+  claim every Kernel.count_pass(_, _) returned steps {
+    steps - had < share
+      or (@events.size + @passes_in_round == steps
+        and @state_of(place, index) is some(:ready | :out_of_time))
+  }
+
+  // So it can't flood the frame, whatever its loops are. Only a stop block makes several events.
+  claim script.has_stop_block()
+    or @events.size - old @events.size <= max(share, 1) + script.ops.size
+
   steps_before = @steps()
   if @members[place].tasks[index].state is :finishing {
     @end_activity(story, place, index, :finished)
@@ -678,6 +691,9 @@ fn Kernel.take_turn(
     }
 
     invariant routine.can_reach(start, at, most_passes)
+    invariant every Kernel.count_pass(_, _) returned steps { steps - had < share }
+    invariant @passes_in_round >= old @passes_in_round
+    invariant script.has_stop_block() or @events.size - old @events.size <= max(share, 1) + at
 
     match routine.ops[at] {
       :act(action) => @act(story, actor, action)
@@ -701,19 +717,19 @@ fn Kernel.take_turn(
         if passes_left > 1 { @set_counter(story, place, counter, passes_left - 1) }
         at = if passes_left > 1 { at - repeat.body_size } else { at + 1 }
         passes += 1
-        @count_pass(story)
+        steps = @count_pass(story)
         if pace is :pass_by_pass { return @pause(story, place, index, :ready, at) }
-        if passes < @pass_limits.any_loop and not @has_had_share(steps_before) { continue }
+        if passes < @pass_limits.any_loop and not @has_had_share(steps_before, steps) { continue }
         return @pause(story, place, index, :out_of_time, at)
       }
       :begin_forever => {}
       :end_forever(back, pace) | :end_repeat_until(back, pace) => {
         at -= back
         passes += 1
-        @count_pass(story)
+        steps = @count_pass(story)
         if pace is :pass_by_pass { return @pause(story, place, index, :ready, at) }
         limit = min(@pass_limits.uncounted, @pass_limits.any_loop)
-        if passes < limit and not @has_had_share(steps_before) { continue }
+        if passes < limit and not @has_had_share(steps_before, steps) { continue }
         return @pause(story, place, index, :out_of_time, at)
       }
       :skip(count) => at += count
@@ -745,20 +761,25 @@ fn Kernel.take_turn(
   @end_task(story, place, index, :finished)
 }
 
-// The frame's steps so far, which are its events and its loops' passes.
-fn Kernel.steps(self) -> Int { @events.size + @passes_in_round }
+type Steps = Int where 0 <= it <= 2 * Size.largest()
 
-// This is about the turn that's under way, which began after `steps_before` of the frame's steps.
-fn Kernel.has_had_share(self, steps_before: Int) -> Bool {
+// The frame's steps so far, which are its events and its loops' passes.
+fn Kernel.steps(self) -> Steps { @events.size + @passes_in_round }
+
+// A turn began when the frame had had `steps_before`, and the frame has now had `steps`.
+fn Kernel.has_had_share(self, steps_before: Steps, steps: Steps) -> Bool {
   left = @pass_limits.allowance - steps_before
-  @steps() - steps_before >= max(left / 2, @pass_limits.least_share)
+  steps - steps_before >= max(left / 2, @pass_limits.least_share)
 }
 
-inline fn Kernel.count_pass(edit self, story: Story<Action, Condition, Question>) {
+// Returns the frame's steps, including this pass.
+inline fn Kernel.count_pass(edit self, story: Story<Action, Condition, Question>) -> Steps {
   proved require @is_sound(story)
   claim @is_sound(story)
+  claim @passes_in_round == old @passes_in_round + 1 and result == @events.size + @passes_in_round
 
   @passes_in_round = Size.of(@passes_in_round + 1) else out_of_numbers()
+  @steps()
 }
 
 inline fn Kernel.act(

@@ -116,10 +116,18 @@ spec fn Kernel.can_stop(
 
 spec fn Story.has_stop_block(self) -> Bool {
   any role in @roles {
-    any routine in role.routines {
-      any op in routine.ops { op is :stop_all | :stop_other_scripts | :delete_this_clone }
-    }
+    any routine in role.routines { routine.has_stop_block() }
   }
+}
+
+spec fn Routine.has_stop_block(self) -> Bool {
+  any op in @ops { op is :stop_all | :stop_other_scripts | :delete_this_clone }
+}
+
+// The share of a turn that begins when the frame has had this many steps.
+spec fn PassLimits.share_after(self, steps: Int) -> Int {
+  half = (@allowance - steps).floor_div(2)
+  if half < @least_share { @least_share } else { half }
 }
 
 // Whether one turn can get from one position to another, if the conditions go its way. It only gets
