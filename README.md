@@ -200,7 +200,7 @@ These hold for any story, after any calls on its stage. The claims are in turns.
 - A script that waits for listeners goes on only after its message has arrived and all of them have ended, so that none is running. It's then ready, unless it's stopped or restarted itself. A later broadcast may have started them afresh by the time it takes its turn.
 
 **Activities**
-- Each activity that has begun is either still under way, with its script in it, or has ended exactly once, as finished or cut short. Its end is never reported twice, and no two activities have the same number. That every cut does reach you, in the frame that's promised above, is only tested.
+- Each activity that has begun is either still under way, with its script in it, or has ended exactly once, as finished or cut short. Its end is never reported twice, and no two activities have the same number. That a cut comes in the frame that's promised above is only tested.
 - A turn stops at an activity's block, and waiting in line doesn't take a script past it. Once the activity has begun, the script gets no turn until its frames are up or it's marked as done, and that turn reports the script's own activity as finished. It can't be reported as finished any sooner.
 - `mark_done` takes effect just if a script is in that open activity and it hasn't been marked yet. It touches no other script, and otherwise changes nothing.
 
@@ -210,6 +210,13 @@ These hold for any story, after any calls on its stage. The claims are in turns.
 
 **The green flag**
 - Whatever was played before, `start` leaves only the originals on stage. Their `:started` scripts are about to start from the top, their other scripts haven't started, and none has any restarts.
+
+**Playing to the end**
+- `is_running()` is true just if a script is running or an event is waiting to be reported.
+- Once it's false, the frames have returned the end of every activity that this stage began, and the deletion of every clone that they announced and that's no longer on stage.
+
+**Changing stages**
+- Every number in a stage's `:begun` and `:cloned` events is above all those that the stage it follows had used by then, and those of the stages before that. That they go on with no gap, and that nothing else carries over, is only tested.
 
 **Clones**
 - A script has at most one running instance for each character or clone, and nobody is on stage twice.
@@ -227,13 +234,13 @@ These hold for any story, after any calls on its stage. The claims are in turns.
 
 ## What's only tested
 - What each block does, such as how many passes a loop makes, which way a branch goes, whom a stop block does stop, that a clone block asks for a clone, and that a `broadcast` block sends its message.
-- Which loops run at once, and where a turn ends in an `all_at_once`, including the four cases for endless loops.
+- Which loops run at once, and where a turn ends in an `all_at_once`, including the four cases for endless loops, and that a turn isn't ended before it has had its share or reached a limit.
 - That a script does and asks the same things in the same order with that block as without it, and that a story without it plays as it always has.
 - Which scripts a new clone sets going.
 - Which events a frame returns, and in what order, and that your `World` has had the earlier ones when it's asked.
 - That a question is asked once each time, and what's done with its answer.
 - That a line keeps moving: the first in a free line does begin, and nobody waits at a line that's empty and free.
-- That the explanations are true, with their counts and senders, and that nothing from an earlier play shows up in them later.
+- That the explanations are true, with their counts and senders and who has run out of time, and that nothing from an earlier play shows up in them later.
 - That the example above releases in a separate project, with or without `must only panic explicitly`, and prints what's shown (test/importer.sh).
 
 Besides examples, the tests play five thousand random stories on both the kernel and a plain model (tests/model.tests). Between them they have activities, lines, questions, all-at-once blocks, small allowances and changes of stage. They compare every frame, and after each one, the explanation of every script on stage, word for word. A thousand random scripts are also played with and without their all-at-once blocks.

@@ -55,6 +55,11 @@ pub type Stage<Action: Owned + Copy, Condition: Owned + Copy = NoCondition, Ques
   claim @kernel.has_sound_activities(@story) and @kernel.ends_each_activity_once()
   claim @kernel.shares_no_line(@story)
   claim @kernel.has_only_endings()
+  // Its numbers are above those that it inherited, and within those that it would hand on.
+  claim @kernel.has_new_numbers()
+  claim every pub method { @kernel.inherited == old @kernel.inherited }
+  // No clone leaves the stage without an event.
+  claim @kernel.accounts_for_clones()
   // A deleted clone does nothing more. `reported` is all that the frames have returned.
   claim is_silent_after_deletions(@kernel.reported)
   claim every pub method except [play_frame, play_frame_in] {
@@ -74,6 +79,13 @@ pub fn Stage.new(
 ) -> Stage<Action, Condition, Question> {
   claim never panics
   claim result.pool_size() == max_clones
+
+  // It inherits the earlier stage's numbers, so its own are above all that the earlier one has
+  // used.
+  claim if follows is some(earlier) {
+    result.kernel.inherited.clone == earlier.kernel.clones_made
+      and result.kernel.inherited.activity == earlier.kernel.activities_begun
+  }
 
   used = if follows is some(earlier) { earlier.kernel.last_numbers() } else { LastNumbers {} }
   kernel = Kernel<Action, Condition, Question>.new(story, max_clones, pass_limits, used)
@@ -202,10 +214,17 @@ pub fn Stage.play_frame_in<Action, Condition, Question: Answerable<W>, W: World<
 pub fn Stage.is_running(self) -> Bool {
   claim never panics
 
-  // A program that plays until this is false has had every event, and the end of every activity.
+  // A program that plays until this is false has had every event, the end of every activity, and
+  // the deletion of every clone that has left.
   claim result or identical(@kernel.reported, @kernel.history())
   claim result or every number in @kernel.inherited.activity + 1..=@kernel.activities_begun {
     @kernel.reported.count(event => ends(event, number)) == 1
+  }
+
+  claim result or every event in @kernel.reported {
+    if event is :cloned(_, clone) {
+      @kernel.is_on_stage(clone) or has_deletion(@kernel.reported, clone)
+    }
   }
 
   // And it isn't kept playing for nothing.

@@ -245,7 +245,9 @@ fn Kernel.end_activity(
 fn Kernel.sort_cuts(edit self) {
   proved require @has_only_endings(), @knows_cut_scripts()
   proved require @has_no_ghosts(), @ends_each_activity_once()
+  proved require @has_new_numbers(), @accounts_for_clones()
   claim @knows_cut_scripts() and @has_no_ghosts() and @ends_each_activity_once()
+  claim @has_new_numbers() and @accounts_for_clones()
 
   @events.sort_by(event => turn_order(event, @cut_scripts))
 }

@@ -9,6 +9,8 @@ spec fn Kernel.is_sound(self, story: Story<Action, Condition, Question>) -> Bool
     and @has_sound_channels(story)
     and @has_true_counts(story)
     and @has_no_ghosts()
+    and @has_new_numbers()
+    and @accounts_for_clones()
     and @has_sound_activities(story)
     and @ends_each_activity_once()
     and @knows_cut_scripts()
@@ -122,6 +124,34 @@ spec fn Kernel.has_no_ghosts(self) -> Bool {
   is_silent_after_deletions(@history()) and every event in @history() {
     if event is :deleted(clone) { @is_gone(clone) }
   }
+}
+
+// Each number that this stage has given out is above those that it inherited, and has been counted.
+spec fn Kernel.has_new_numbers(self) -> Bool {
+  opaque
+
+  @inherited.clone <= @clones_made
+    and @inherited.activity <= @activities_begun
+    and every event in @history() {
+      match event {
+        :cloned(_, clone) => @inherited.clone < clone.clone_number <= @clones_made
+        :begun(_, _, number, _) => @inherited.activity < number <= @activities_begun
+        else => true
+      }
+    }
+}
+
+// Each clone that has been made is still on stage, or there's an event for its deletion.
+spec fn Kernel.accounts_for_clones(self) -> Bool {
+  opaque
+
+  every event in @history() {
+    if event is :cloned(_, clone) { @is_on_stage(clone) or has_deletion(@history(), clone) }
+  }
+}
+
+spec fn has_deletion<Action: Owned + Copy>(events: [Event<Action>], clone: Actor) -> Bool {
+  any event in events { event is :deleted(deleted) and deleted == clone }
 }
 
 spec fn Kernel.history(self) -> [Event<Action>] { @reported + @events }
