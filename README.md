@@ -191,8 +191,8 @@ These hold for any story, after any calls on its stage. The claims are in turns.
 
 **All at once**
 - Putting blocks inside `all_at_once` doesn't add, drop or reorder any of them. All that it can change is whether a loop is set to run at once. How the script then plays is only tested.
-- No loop goes on in a turn that has had its share: the end of the next pass is its last step. That the frame's count of passes is right, which each share comes from, is only tested.
-- A turn adds no more events than its share and one for each step of its script's code, whatever its loops are. That leaves out scripts with a `stop_all`, `stop_other_scripts` or `delete_this_clone`, since those report all that they end.
+- No loop goes on in a turn that has had its share: the first pass to end after that ends the turn. That the frame's count of passes is right, which each share comes from, is only tested.
+- Whatever its loops are, a turn adds no more events than its share (or 1, if that's 0), and one for each of its script's instructions. That leaves out scripts with a `stop_all`, `stop_other_scripts` or `delete_this_clone`, since those report all that they end.
 - A script that has run out of time is still ready, so all that's said under "Turns" holds for runaways and for everyone after them.
 
 **Broadcasts**
@@ -227,7 +227,7 @@ These hold for any story, after any calls on its stage. The claims are in turns.
 - No index, conversion or sum in the package can go out of range. Playing a story and explaining it never panic, apart from the cases under "What panics".
 
 **Where the proofs stop**
-- A script's blocks are turned into a list of simple steps, and the proofs are about those. That the steps do what the blocks say, and that a script picks up at the right one after a `wait` or a pass, is only tested.
+- A script's blocks are turned into a list of simple instructions, and the proofs are about those. That the instructions do what the blocks say, and that a script picks up at the right one after a `wait` or a pass, is only tested.
 - "Could get to a stop block" is meant generously. A stop block inside an `if_then` counts, whatever your world would answer. So does one after a loop in an `all_at_once`, however many passes are left.
 - The claims about turns are about one round of the kernel. That a frame plays exactly one round is only tested.
 - They're checked for the action, condition, question and world types in this project, and aren't checked again for yours.

@@ -213,6 +213,9 @@ pub fn Stage.play_frame_in<Action, Condition, Question: Answerable<W>, W: World<
 // deletion to report.
 pub fn Stage.is_running(self) -> Bool {
   claim never panics
+  claim result
+    == (@kernel.reported.size < @kernel.history().size
+      or any member in @kernel.members { not member.is_idle() })
 
   // A program that plays until this is false has had every event, the end of every activity, and
   // the deletion of every clone that has left.
@@ -225,12 +228,6 @@ pub fn Stage.is_running(self) -> Bool {
     if event is :cloned(_, clone) {
       @kernel.is_on_stage(clone) or has_deletion(@kernel.reported, clone)
     }
-  }
-
-  // And it isn't kept playing for nothing.
-  claim if result {
-    @kernel.reported.size < @kernel.history().size
-      or any member in @kernel.members { not member.is_idle() }
   }
 
   @kernel.is_running()
