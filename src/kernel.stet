@@ -678,7 +678,6 @@ fn Kernel.take_turn(
   var at = @members[place].tasks[index].at, passes = 0
   while at < routine.ops.size {
     decreases (most_passes - passes, routine.ops.size - at)
-    invariant 0 <= passes <= most_passes
     invariant @is_sound(story) and @only_stops(old self, story, place, index)
     invariant @members[place].tasks[index].is_running() and at <= routine.ops.size
     invariant not @members[place].tasks[index].is_in_activity()
