@@ -1,7 +1,7 @@
 # Notes
 
 ## Open questions
-None.
+- Is a warning enough for a stage that's played on after it has been followed, or that's followed twice? A follower takes the numbers as they then stand, and the earlier stage is unchanged, so neither can know what the other gives out later. Rule 15 only covers the numbers used by then, and README.md says so.
 
 ## Rules that must always hold
 1. A script is never running twice for the same character or clone. A broadcast starts it over instead.

@@ -247,7 +247,7 @@ Besides examples, the tests play five thousand random stories on both the kernel
 
 ## What panics
 These are checked at run time. A program that says `must only panic explicitly` has nothing to prove about a handle, except that the script it passes to `explain` is the actor's. It can test that with `script.character == actor.character`.
-- **A handle from another story.** Use a character, message, line or script only with the story that it came from. `add_script` panics on one that's out of range, even in a block, unless that's inside a `repeat` of 0, whose body is dropped. A stage takes it for one that was added later. One that's in range is taken for this story's.
+- **A handle from another story.** Use a character, message, line or script only with the story that it came from. `add_script` panics on one that's out of range, even in a block, unless that's inside a `repeat` of 0, whose body is dropped. A stage takes such a handle for one that was added later. One that's in range is taken for this story's.
 - **Asking about the wrong character.** `name_of` panics if the character was added after the stage was made, and `explain` panics if the script belongs to another character.
 - **A negative wait, length, count or pool size.** Test a child's number with `Size.of` first. Any answer to a question is safe.
 - **Running out** of memory, or of numbers, which takes billions of characters, messages, lines or scripts, 2^56 passes in one frame, or 2^63 frames, stops, clones, broadcasts, restarts, activities or waits in a line.
