@@ -43,10 +43,10 @@ Cat: say("Good dog.")
 demo/main.stet is a longer story, with clones, conditions, activities, a line, a die and a mistake to explain. Build it with `stet build demo/main.stet -o tmp/demo`, and run `tmp/demo`.
 
 ## How a story plays
-- **A frame is one round.** Each script that's ready takes one turn. Characters go in the order that they were added, and then clones, oldest first. Each one's scripts go in the order that they were added.
+- **A frame is one round.** Each script that's ready takes one turn. Characters go in the order that they were added, and then clones, oldest first. Each one's scripts go in the order that they were added. For a faster story, play several frames between drawings.
 - **A script starts on its trigger:** `:started` for originals, `:cloned` for clones, or `:heard(message)` for both.
 - **A broadcast arrives when the round ends.** Every listener then starts, or starts over if it's still running, so they all begin in the next frame.
-- **Clones come from a pool** of 300, or of `max_clones` in `Stage.new(story, max_clones: 50)`. If it's full, you get a `:clone_refused` event and the script goes on.
+- **Clones come from a pool** of 300, or of `max_clones` in `Stage.new(story, max_clones: 50)`. If it's full, you get a `:clone_refused` event and the script goes on. A deleted clone's place is free from the next frame.
 - **A stage plays the story as it was when the stage was made.** To play what you've added since, make a new stage that follows it (see "Changing stages"). On the old one, nobody hears a new message, and `explain` returns none for a new script.
 
 | Block | What it does | Ends the turn |
@@ -70,7 +70,8 @@ demo/main.stet is a longer story, with clones, conditions, activities, a line, a
 
 | Call on a Stage | What it does |
 |-|-|
-| `start()`, `stop_all()` | The green flag, which forgets how the last play's scripts ended, and the stop sign, which doesn't |
+| `stop_all()` | Is the stop sign. It stops every script and deletes every clone. Explanations still say "has finished" or "was stopped" |
+| `start()` | Is the green flag. It stops everything, forgets how the last play's scripts ended, and starts the `:started` ones |
 | `broadcast(message)` | Broadcasts from outside, as for a key press |
 | `play_frame()`, `play_frame_in(edit world)` | Play a round, and return its `:acted`, `:cloned`, `:clone_refused`, `:deleted`, `:begun`, `:finished` and `:cut_short` events in order |
 | `mark_done(number)` | Says that an open activity is done, and returns whether that took effect |
@@ -79,7 +80,7 @@ demo/main.stet is a longer story, with clones, conditions, activities, a line, a
 | `actors()`, `name_of(actor)` | Say who's on stage, and what they're called |
 | `is_running()` | Says whether any script is running, or any event is waiting to be reported, as it may be after the stop sign |
 
-An explanation has a `status` and a count of `restarts` beside its `text`, so you can word it yourself. A listener has also started over if `stop_other_scripts` stops it and its message arrives before the next frame. A script that's waiting for listeners is told if its message has since arrived twice or more, and who sent the last.
+An explanation has a `status` and a count of `restarts` beside its `text`, so you can word it yourself. A listener has also started over if `stop_other_scripts` stops it and its message arrives before the next frame. If a script is waiting for listeners, and its message has arrived twice or more since its own broadcast did, its explanation ends by saying how many more times, and who sent the last.
 
 **Conditions** are your own type too, as in `Story<Action, Condition>`. Positions, keys and variables stay in your program, in a type that meets the `World` trait, and you play with `play_frame_in`. The world is given every event, and has had all the earlier ones whenever it's asked about a condition. So a script can test a variable and set it in one turn, and nobody gets in between.
 
@@ -99,7 +100,7 @@ Inside the block, at any depth, the script goes straight on from the end of a pa
 |-|-|
 | A `forever` with no wait, activity, broadcast-and-wait, `stop_this_script`, `stop_all` or `delete_this_clone` in it | Always. The loops inside it still run at once |
 | Any other `forever`, or a `repeat_until` | If the turn has made 250,000 passes, counting those of all its loops |
-| Any loop | If the turn has made 10,000,000 passes |
+| Any loop | If the turn has made 10,000,000 passes, counted in the same way |
 | Any loop | If the turn has had its share of the frame |
 
 A frame's *steps* are its events and its loops' passes, and it has an allowance of 4,000,000. A turn's *share* is half of what's left when the turn begins, rounded down, and at least 2,000. The pass that has just ended counts. So every script still gets its turn, but a crowd of runaways can slow a later script's large drawing.

@@ -1,6 +1,6 @@
-// A slow, plain kernel, written from the rules in NOTES.md. It uses nothing from the package. It
-// runs trees of blocks, keeps only a list of the scripts that are running, and searches for the
-// rest.
+// A slow, plain kernel, written from the rules in README.md and NOTES.md. It uses nothing from the
+// package. It runs trees of blocks, keeps only a list of the scripts that are running, and searches
+// for the rest.
 
 // Characters, messages, lines, conditions and questions are numbers, and so are actions.
 pub type Block =
