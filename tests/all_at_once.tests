@@ -115,6 +115,13 @@ test "a forever loop with no wait or stop makes one pass a frame, with its inner
   expect play(edit stage, 3) == "step|dot dot dot step|dot dot dot step"
 }
 
+test "a wait in a repeat of 0 doesn't count as a wait in the forever loop around it" {
+  var stage = solo(at_once(Script().forever(say("move").repeat(0, Script().wait(1)))))
+  for _ in 0..2 {
+    expect play(edit stage, 1) == "move" and texts(stage).is_empty()
+  }
+}
+
 test "a full pool of clones in such loops each take one step in every frame" {
   var story = Story()
   ant = story.add_character("Ant")

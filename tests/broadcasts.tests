@@ -91,3 +91,14 @@ test "scripts that wait for each other, or for themselves, take one turn a round
   stage.broadcast(echo)
   expect play(edit stage, 4) == "ping echo|pong echo|ping echo|pong echo"
 }
+
+test "a broadcast reaches a clone that's made later in its round" {
+  var story = Story()
+  go = story.message("go")
+  _ = story.add_script(story.add_character("Cat"), "call", :started, Script().broadcast(go))
+  dog = story.add_character("Dog")
+  _ = story.add_script(dog, "make", :started, Script().clone_myself())
+  _ = story.add_script(dog, "obey", :heard(go), say("hop"))
+  var stage = started(story)
+  expect play(edit stage, 2) == "+1|hop hop1"
+}

@@ -49,6 +49,23 @@ test "deleting a clone stops all its scripts at once, and an original can't be d
   expect stage.actors() == [star.original()] and not stage.is_running()
 }
 
+test "a deleted clone's place is only free from the next frame" {
+  var story = Story()
+  spark = story.add_character("Spark")
+  star = story.add_character("Star")
+  _ = story.add_script(spark, "fade", :cloned, Script().delete_this_clone())
+  _ = story.add_script(star, "make", :started, Script().clone_of(spark).clone_myself())
+  _ = story.add_script(star, "split", :cloned, Script().repeat(2, Script().clone_of(spark)))
+  var stage = started(story, max_clones: 2)
+  expect play(edit stage, 1) == "+1 +2"
+  expect stage.name_of(stage.actors()[2]) == "Spark clone 1"
+  expect stage.name_of(stage.actors()[3]) == "Star clone 2"
+  first = stage.actors()[2]
+  expect stage.play_frame() == [:deleted(first), :clone_refused(spark.original())]
+  expect play(edit stage, 1) == "+3"
+  expect stage.name_of(stage.actors()[3]) == "Spark clone 3"
+}
+
 test "a clone that reuses a place still goes after the older ones" {
   var story = Story()
   spark = story.add_character("Spark")
