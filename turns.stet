@@ -7,7 +7,11 @@
 
 pub module
 
-part src/script, src/story, src/kernel, src/activities, src/world, src/explain
+// These are what a user builds a story from, and asks about it.
+part src/script, src/story, src/world, src/explain
+
+// These are the kernel, which plays it.
+part src/kernel, src/round, src/turn, src/deliveries, src/clones, src/stops, src/activities
 
 // These define the words that the claims use. None of them is compiled.
 part src/terms/soundness, src/terms/rounds, src/terms/broadcasts, src/terms/cast
