@@ -11,7 +11,8 @@ pub module
 part src/script, src/story, src/world, src/explain
 
 // These are the kernel, which plays it.
-part src/kernel, src/round, src/turn, src/deliveries, src/clones, src/stops, src/activities
+part src/kernel, src/round, src/turn, src/passes, src/deliveries, src/clones, src/stops
+part src/activities
 
 // These define the words that the claims use. None of them is compiled.
 part src/terms/soundness, src/terms/rounds, src/terms/broadcasts, src/terms/cast

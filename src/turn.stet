@@ -50,28 +50,29 @@ fn Kernel.take_turn(
   claim script.has_stop_block()
     or @events.size - old @events.size <= max(share, 1) + script.ops.size
 
-  steps_before = @steps()
+  var turn = Turn { steps_before: @steps() }
   if @members[place].tasks[index].state is :finishing {
     @end_activity(story, place, index, :finished)
   }
 
   actor = @members[place].actor
   routine = story.routines(actor)[index]
-  var at = @members[place].tasks[index].at, passes = 0
+  var at = @members[place].tasks[index].at
   while at < routine.ops.size {
-    decreases (most_passes - passes, routine.ops.size - at)
+    decreases (most_passes - turn.passes, routine.ops.size - at)
     invariant @is_sound(story) and @only_stops(old self, story, place, index)
     invariant @members[place].tasks[index].is_running() and at <= routine.ops.size
     invariant not @members[place].tasks[index].is_in_activity()
     invariant @members[place].tasks[index].state is not :queued(_, _)
       or (@is_due(place, index) and @members[place].tasks[index].at == at)
     invariant every to in 0..=routine.ops.size {
-      if routine.can_reach(at, to, most_passes - passes) {
+      if routine.can_reach(at, to, most_passes - turn.passes) {
         routine.can_reach(start, to, most_passes)
       }
     }
 
     invariant routine.can_reach(start, at, most_passes)
+    invariant turn.steps_before == had and 0 <= turn.passes <= most_passes
     invariant every Kernel.count_pass(_, _) returned steps { steps - had < share }
     invariant @passes_in_round >= old @passes_in_round
     invariant script.has_stop_block() or @events.size - old @events.size <= max(share, 1) + at
@@ -97,21 +98,14 @@ fn Kernel.take_turn(
         passes_left = @members[place].counters[counter]
         if passes_left > 1 { @set_counter(story, place, counter, passes_left - 1) }
         at = if passes_left > 1 { at - repeat.body_size } else { at + 1 }
-        passes += 1
-        steps = @count_pass(story)
-        if pace is :pass_by_pass { return @pause(story, place, index, :ready, at) }
-        if passes < @pass_limits.any_loop and not @has_had_share(steps_before, steps) { continue }
-        return @pause(story, place, index, :out_of_time, at)
+        if @end_pass(story, place, index, at, edit turn, :counted, pace) is :turn_ends { return }
+        continue
       }
       :begin_forever => {}
       :end_forever(back, pace) | :end_repeat_until(back, pace) => {
         at -= back
-        passes += 1
-        steps = @count_pass(story)
-        if pace is :pass_by_pass { return @pause(story, place, index, :ready, at) }
-        limit = min(@pass_limits.uncounted, @pass_limits.any_loop)
-        if passes < limit and not @has_had_share(steps_before, steps) { continue }
-        return @pause(story, place, index, :out_of_time, at)
+        if @end_pass(story, place, index, at, edit turn, :uncounted, pace) is :turn_ends { return }
+        continue
       }
       :skip(count) => at += count
       :skip_if(condition, count) => if ask(@events, actor, :whether(condition)) != 0 { at += count }
@@ -140,27 +134,6 @@ fn Kernel.take_turn(
   }
 
   @end_task(story, place, index, :finished)
-}
-
-type Steps = Int where 0 <= it <= 2 * Size.largest()
-
-// The frame's steps so far, which are its events and its loops' passes.
-fn Kernel.steps(self) -> Steps { @events.size + @passes_in_round }
-
-// A turn began when the frame had had `steps_before`, and the frame has now had `steps`.
-fn Kernel.has_had_share(self, steps_before: Steps, steps: Steps) -> Bool {
-  left = @pass_limits.allowance - steps_before
-  steps - steps_before >= max(left / 2, @pass_limits.least_share)
-}
-
-// Returns the frame's steps, including this pass.
-inline fn Kernel.count_pass(edit self, story: Story<Action, Condition, Question>) -> Steps {
-  proved require @is_sound(story)
-  claim @is_sound(story)
-  claim @passes_in_round == old @passes_in_round + 1 and result == @events.size + @passes_in_round
-
-  @passes_in_round = Size.of(@passes_in_round + 1) else out_of_numbers()
-  @steps()
 }
 
 inline fn Kernel.act(
