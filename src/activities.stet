@@ -29,7 +29,7 @@ fn Queue.call_first(edit self) {
 // Counts from 1. It's only right between rounds.
 fn Queue.position(self, ticket: Int) -> Size { @order.partition_point(other => other < ticket) + 1 }
 
-fn Task.is_at_activity(self) -> Bool {
+fn Task.is_in_line_or_activity(self) -> Bool {
   @state is :queued(_, _) | :timed(_) | :held_open | :finishing
 }
 
@@ -56,7 +56,7 @@ fn Kernel.reach_activity(
 ) {
   proved require @is_sound(story), place < @cast_size, index < @members[place].tasks.size
   proved require @members[place].tasks[index].is_running()
-  proved require not @members[place].tasks[index].is_in_activity()
+  proved require not @members[place].tasks[index].has_activity_under_way()
   proved require @members[place].tasks[index].state is not :queued(_, _)
     or (@is_due(place, index) and @members[place].tasks[index].at == at)
   proved require story.routines(@members[place].actor)[index].ops.get(at) is some(:activity(_))
@@ -65,7 +65,8 @@ fn Kernel.reach_activity(
     .can_end_turn(at, @members[place].tasks[index].state)
 
   // Waiting in line doesn't take a task past the block.
-  claim @members[place].tasks[index].at == at + Int(@members[place].tasks[index].is_in_activity())
+  claim @members[place].tasks[index].at
+    == at + Int(@members[place].tasks[index].has_activity_under_way())
 
   // Nobody is overtaken. A task only begins if its ticket is ahead of all the others in its line,
   // and otherwise it takes one that's behind them.
@@ -182,15 +183,15 @@ fn Kernel.mark_done(edit self, story: Story<Action, Condition, Question>, number
   true
 }
 
-// Takes a task out of its line or its activity, just before it's stopped or restarted.
-fn Kernel.cut_short(
+// Takes a task out of its line, or cuts its activity short, just before it's stopped or restarted.
+fn Kernel.leave_line_or_activity(
   edit self,
   story: Story<Action, Condition, Question>,
   place: Size,
   index: Size,
 ) {
   proved require @is_sound(story), place < @cast_size, index < @members[place].tasks.size
-  proved require @members[place].tasks[index].is_at_activity()
+  proved require @members[place].tasks[index].is_in_line_or_activity()
   claim @is_sound(story) and @only_changes(old self, place, index)
   claim @members[place].tasks[index] == Task { ..(old @members)[place].tasks[index], state: :ready }
   claim if (old self).has_only_endings() { @has_only_endings() }
@@ -210,7 +211,7 @@ fn Kernel.end_activity(
   outcome: Outcome,
 ) {
   proved require @is_sound(story), place < @cast_size, index < @members[place].tasks.size
-  proved require @members[place].tasks[index].is_in_activity()
+  proved require @members[place].tasks[index].has_activity_under_way()
 
   // An activity only finishes once its frames are up, or it has been marked as done.
   proved require outcome is :cut_short or @members[place].tasks[index].state is :finishing

@@ -108,7 +108,7 @@ fn Kernel.restart_listener(
     channel.running_listeners = one_more(channel.running_listeners)
   } else if task.state is not :starting {
     restarts = one_more(task.restarts)
-    if task.is_at_activity() { @cut_short(story, place, index) }
+    if task.is_in_line_or_activity() { @leave_line_or_activity(story, place, index) }
     @members[place].tasks[index] = Task { state: :starting, restarts }
   }
 }

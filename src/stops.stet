@@ -64,7 +64,10 @@ fn Kernel.end_task(
   claim if (old self).has_only_endings() { @has_only_endings() }
 
   if not @members[place].tasks[index].is_running() { return }
-  if @members[place].tasks[index].is_at_activity() { @cut_short(story, place, index) }
+  if @members[place].tasks[index].is_in_line_or_activity() {
+    @leave_line_or_activity(story, place, index)
+  }
+
   actor = @members[place].actor
   spec so_far = self
   @members[place].tasks[index].state = ending

@@ -2,7 +2,7 @@
 
 part of turns
 
-spec fn Task.is_in_activity(self) -> Bool { @state is :timed(_) | :held_open | :finishing }
+spec fn Task.has_activity_under_way(self) -> Bool { @state is :timed(_) | :held_open | :finishing }
 
 // `under_way` has just the tasks that are in an activity, and each has its own number. An open
 // activity is in `open_activities` until it's marked as done.
@@ -13,9 +13,10 @@ spec fn Kernel.has_sound_activities(self, story: Story<Action, Condition, Questi
     every index, task in member.tasks {
       if place < @cast_size and not member.is_deleted {
         match @under_way.get(Instance { actor: member.actor, index }) {
-          none => not task.is_in_activity()
+          none => not task.has_activity_under_way()
           some(number) => {
-            task.is_in_activity() and @open_activities.has(number) == (task.state is :held_open)
+            task.has_activity_under_way()
+              and @open_activities.has(number) == (task.state is :held_open)
           }
         }
       }
@@ -98,7 +99,7 @@ spec fn Member.line_in_use<Action: Owned + Copy, Condition: Owned + Copy, Questi
   index: Int,
 ) -> Line? {
   if 0 <= index < @tasks.size
-      and @tasks[index].is_in_activity()
+      and @tasks[index].has_activity_under_way()
       and story.has_instance(@actor, index)
       and story.roles[@actor.character.index].routines[index].ops.get(@tasks[index].at - 1)
         is some(:activity(activity)) {
@@ -142,7 +143,7 @@ spec fn Kernel.is_between_blocks(self, place: Size, index: Size) -> Bool {
   place < min(@cast_size, @members.size)
     and index < @members[place].tasks.size
     and @members[place].tasks[index].is_running()
-    and not @members[place].tasks[index].is_at_activity()
+    and not @members[place].tasks[index].is_in_line_or_activity()
 }
 
 // The task is in the open activity with this number, which hasn't been marked as done.
