@@ -11,8 +11,8 @@ pub module
 part src/script, src/story, src/world, src/explain
 
 // These are the kernel, which plays it.
-part src/kernel, src/round, src/turn, src/passes, src/deliveries, src/clones, src/stops
-part src/activities
+part src/kernel, src/frames, src/round, src/turn, src/passes
+part src/deliveries, src/clones, src/stops, src/activities
 
 // These define the words that the claims use. None of them is compiled.
 part src/terms/soundness, src/terms/rounds, src/terms/broadcasts, src/terms/cast
@@ -50,7 +50,7 @@ pub type Stage<Action: Owned + Copy, Condition: Owned + Copy = NoCondition, Ques
   story: Story<Action, Condition, Question>,
   kernel: Kernel<Action, Condition, Question>,
 }
-  claim @kernel.is_sound(@story) and @kernel.is_settled()
+  claim @kernel.is_sound(@story) and @kernel.is_settled() and not @kernel.is_in_frame
   claim @kernel.runs_nothing_twice(@story)
   claim every pub method { @pool_size() == (old self).pool_size() }
   // A script that waits for listeners goes on when they've ended, and no sooner.
@@ -59,7 +59,6 @@ pub type Stage<Action: Owned + Copy, Condition: Owned + Copy = NoCondition, Ques
   // An activity ends once, when its script leaves it, and a line has one under way at most.
   claim @kernel.has_sound_activities(@story) and @kernel.ends_each_activity_once()
   claim @kernel.shares_no_line(@story)
-  claim @kernel.has_only_endings()
   // Its numbers are above those that it inherited, and within those that it would hand on.
   claim @kernel.has_new_numbers()
   claim every pub method { @kernel.inherited == old @kernel.inherited }
@@ -187,7 +186,7 @@ pub fn Stage.play_frame<Action, Condition: Unaskable, Question: Unaskable>(
     :how_many(question) => question.ask()
   })
 
-  @kernel.take_events()
+  @kernel.close_frame()
 }
 
 // Plays one round, and returns what happened, in order. The world is given each of those events
@@ -209,7 +208,7 @@ pub fn Stage.play_frame_in<Action, Condition, Question: Answerable<W>, W: World<
     }
   })
 
-  events = @kernel.take_events()
+  events = @kernel.close_frame()
   catch_up<Action, Condition, W>(edit world, events, edit applied)
   events
 }

@@ -55,7 +55,7 @@ fn Kernel.reach_activity(
   ask: fn([Event<Action>], Actor, Query<Condition, Question>) -> Size,
 ) {
   proved require @is_sound(story), place < @cast_size, index < @members[place].tasks.size
-  proved require @members[place].tasks[index].is_running()
+  proved require @is_in_frame, @members[place].tasks[index].is_running()
   proved require not @members[place].tasks[index].has_activity_under_way()
   proved require @members[place].tasks[index].state is not :queued(_, _)
     or (@is_due(place, index) and @members[place].tasks[index].at == at)
@@ -141,7 +141,7 @@ fn Kernel.begin_activity(
   at: Size,
   ask: fn([Event<Action>], Actor, Query<Condition, Question>) -> Size,
 ) {
-  proved require @is_sound(story), @is_between_blocks(place, index)
+  proved require @is_sound(story), @is_in_frame, @is_between_blocks(place, index)
   proved require story.routines(@members[place].actor)[index].ops.get(at)
       is some(:activity(activity))
     and (activity.line is not some(line) or @queues[line.index].is_spare())
@@ -194,7 +194,6 @@ fn Kernel.leave_line_or_activity(
   proved require @members[place].tasks[index].is_in_line_or_activity()
   claim @is_sound(story) and @only_changes(old self, place, index)
   claim @members[place].tasks[index] == Task { ..(old @members)[place].tasks[index], state: :ready }
-  claim if (old self).has_only_endings() { @has_only_endings() }
 
   if @members[place].tasks[index].state is :queued(_, _) {
     @leave_line(story, place, index)
@@ -214,10 +213,10 @@ fn Kernel.end_activity(
   proved require @members[place].tasks[index].has_activity_under_way()
 
   // An activity only finishes once its frames are up, or it has been marked as done.
-  proved require outcome is :cut_short or @members[place].tasks[index].state is :finishing
+  proved require outcome is :cut_short
+    or (@is_in_frame and @members[place].tasks[index].state is :finishing)
   claim @is_sound(story) and @only_changes(old self, place, index)
   claim @members[place].tasks[index] == Task { ..(old @members)[place].tasks[index], state: :ready }
-  claim if outcome is :cut_short and (old self).has_only_endings() { @has_only_endings() }
 
   // What's reported is this task's own activity, with this outcome.
   claim @events.size == old @events.size + 1
@@ -234,36 +233,9 @@ fn Kernel.end_activity(
   if task.state is :held_open { _ = @open_activities.swap_remove(number) }
   task.state = :ready
   if activity.line is some(line) { @queues[line.index].user = none }
-  if outcome is :cut_short { @cut_scripts[number] = index }
+  if not @is_in_frame { @cut_scripts[number] = index }
   @events.push(match outcome {
     :finished => :finished(actor, activity.action, number)
     :cut_short => :cut_short(actor, activity.action, number)
   })
-}
-
-// Each call between two frames cuts activities short in turn order. But the next frame reports them
-// all at one moment, so they have to be in turn order across the calls too.
-fn Kernel.sort_cuts(edit self) {
-  proved require @has_only_endings(), @knows_cut_scripts()
-  proved require @has_no_ghosts(), @ends_each_activity_once()
-  proved require @has_new_numbers(), @accounts_for_clones()
-  claim @knows_cut_scripts() and @has_no_ghosts() and @ends_each_activity_once()
-  claim @has_new_numbers() and @accounts_for_clones()
-
-  @events.sort_by(event => turn_order(event, @cut_scripts))
-}
-
-// A clone's deletion comes after all of its scripts.
-fn turn_order<Action: Owned + Copy>(
-  event: Event<Action>,
-  cut_scripts: Map<Int, Size>,
-) -> (Int, u32, Int) {
-  match event {
-    :cut_short(actor, _, number) => {
-      index = cut_scripts.get(number) else panic("each cut notes its script")
-      (actor.clone_number, actor.character.index, index)
-    }
-    :deleted(clone) => (clone.clone_number, clone.character.index, Int.max_value())
-    else => panic("nothing else happens between frames")
-  }
 }

@@ -3,7 +3,8 @@
 part of turns
 
 fn Kernel.make_clone(edit self, story: Story<Action, Condition, Question>, parent: Actor) {
-  proved require @is_sound(story), story.has_character(parent.character), not @is_gone(parent)
+  proved require @is_sound(story), @is_in_frame
+  proved require story.has_character(parent.character), not @is_gone(parent)
   claim @is_sound(story) and @only_stops_in(old self, 0, 0, :stopped)
 
   // A clone is only refused if the pool is used up.
@@ -22,7 +23,6 @@ fn Kernel.make_clone(edit self, story: Story<Action, Condition, Question>, paren
 fn Kernel.delete_clone(edit self, story: Story<Action, Condition, Question>, place: Size) {
   proved require @is_sound(story), story.roles.size <= place < @cast_size
   claim @is_sound(story) and @only_stops_in(old self, place, place + 1, :stopped)
-  claim if (old self).has_only_endings() { @has_only_endings() }
 
   if @members[place].is_deleted { return }
   @stop_member(story, place)

@@ -71,7 +71,6 @@ fn Channel.note_if_done(edit self) {
 fn Kernel.restart_listeners(edit self, story: Story<Action, Condition, Question>) {
   proved require @is_sound(story), not @has_deletions
   claim @is_sound(story) and @members.size == old @members.size
-  claim if (old self).has_only_endings() { @has_only_endings() }
   claim @keeps_deliveries(old self)
   claim every place in 0..@cast_size {
     @members[place].has_heard((old @members)[place], old self, story)
@@ -98,7 +97,6 @@ fn Kernel.restart_listener(
   proved require @is_sound(story), not @has_deletions, place < @cast_size
   proved require story.hears(@members[place].actor, index, message.index)
   claim @is_sound(story) and @members.size == old @members.size
-  claim if (old self).has_only_endings() { @has_only_endings() }
 
   edit task = @members[place].tasks[index]
   if not task.is_running() {

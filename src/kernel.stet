@@ -20,8 +20,10 @@ type Kernel<Action: Owned + Copy, Condition: Owned + Copy, Question: Owned + Cop
   has_deletions: Bool = false,  // Some member on stage is marked as deleted.
   channels: List<Channel>,  // There's one for each message.
   queues: List<Queue>,  // There's one for each line.
+  is_in_frame: Bool = false,
+  // In a frame, these are its events so far. Between frames, they're what the next one opens with.
   events: List<Event<Action>> = [],
-  // Each activity that `events` says was cut short is here, with the index of its script.
+  // Each activity that's been cut short since the last frame is here, with the index of its script.
   cut_scripts: Map<Int, Size> = Map(),
   // These are the earlier frames' events.
   reported: ProofOnly<List<Event<Action>>> = proof_only([]),
@@ -127,14 +129,14 @@ fn Kernel.cast(self) -> [Member] {
   @members[..@cast_size]
 }
 
+// The characters go first, in the order that they were added, and then the clones, oldest first.
+fn Actor.turn_order(self) -> (Int, u32) { (@clone_number, @character.index) }
+
 // Between rounds the cast is sorted, so this is a binary search.
 fn Kernel.place_of(self, actor: Actor) -> Size? {
   proved require @cast_size <= @members.size
 
-  wanted = (actor.clone_number, actor.character.index)
-  place = @cast()
-    .partition_point(other => (other.actor.clone_number, other.actor.character.index) < wanted)
-
+  place = @cast().partition_point(other => other.actor.turn_order() < actor.turn_order())
   member = try @cast().get(place)
   if member.actor == actor { place } else { none }
 }
@@ -143,14 +145,6 @@ fn Kernel.is_running(self) -> Bool {
   proved require @cast_size <= @members.size
 
   not @events.is_empty() or @cast().any(member => member.tasks.any(task => task.is_running()))
-}
-
-fn Kernel.take_events(edit self) -> List<Event<Action>> {
-  @reported = proof_only(@reported + @events)
-  events = replace(edit @events, [])
-  if not @cut_scripts.is_empty() { @cut_scripts.clear() }
-  @events.reserve(events.size)  // The next frame is likely to be as busy as this one.
-  events
 }
 
 fn Kernel.start(edit self, story: Story<Action, Condition, Question>) {

@@ -2,22 +2,22 @@
 
 part of turns
 
-// `ask` is given the frame's events so far.
+// Opens a frame, which the caller closes, and plays its round. `ask` is given the events so far.
 fn Kernel.play_round(
   edit self,
   story: Story<Action, Condition, Question>,
   ask: fn([Event<Action>], Actor, Query<Condition, Question>) -> Size,
 ) {
-  proved require @is_sound(story), @has_only_endings()
+  proved require @is_sound(story), not @is_in_frame
   claim @is_sound(story) and @members.size == old @members.size
-  claim @is_settled()
+  claim @is_settled() and @is_in_frame
   claim @releases_nobody_early(old self, story) and @holds_nobody_up_for_nothing(story)
   claim terminates
   claim Kernel.give_turns.calls.size == 1
   claim never uses Kernel.take_turn except [Kernel.give_turns]
   claim never uses Kernel.begin_activity except [Kernel.reach_activity]
 
-  if not @cut_scripts.is_empty() { @sort_cuts() }
+  @open_frame()
   @epoch = one_more(@epoch)
   @passes_in_round = 0
   @give_turns(story, ask)
@@ -29,7 +29,7 @@ fn Kernel.give_turns(
   story: Story<Action, Condition, Question>,
   ask: fn([Event<Action>], Actor, Query<Condition, Question>) -> Size,
 ) {
-  proved require @is_sound(story)
+  proved require @is_sound(story), @is_in_frame
   claim @is_sound(story) and @members.size == old @members.size
 
   // Turns go strictly forward through the cast, so no task gets two.
@@ -135,7 +135,6 @@ inline fn Kernel.count_down(
 fn Kernel.settle(edit self, story: Story<Action, Condition, Question>) {
   proved require @is_sound(story)
   claim @is_sound(story) and @members.size == old @members.size
-  claim if (old self).has_only_endings() { @has_only_endings() }
   claim @is_settled()
 
   // Deleted clones leave, the listeners of each message that was sent start over, and that's all

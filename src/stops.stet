@@ -5,7 +5,6 @@ part of turns
 fn Kernel.stop_all(edit self, story: Story<Action, Condition, Question>) {
   proved require @is_sound(story)
   claim @is_sound(story) and @only_stops_in(old self, 0, @cast_size, :stopped)
-  claim if (old self).has_only_endings() { @has_only_endings() }
   claim every member in @members { member.is_idle() }
   claim every place in story.roles.size..@cast_size { @members[place].is_deleted }
   claim every channel in @channels { not channel.is_sent }
@@ -44,7 +43,6 @@ fn Kernel.stop_others(
 fn Kernel.stop_member(edit self, story: Story<Action, Condition, Question>, place: Size) {
   proved require @is_sound(story), place < @cast_size
   claim @is_sound(story) and @only_stops_in(old self, place, place + 1, :stopped)
-  claim if (old self).has_only_endings() { @has_only_endings() }
   claim @members[place].is_idle()
 
   for index in 0..@members[place].tasks.size { @end_task(story, place, index, :stopped) }
@@ -61,7 +59,6 @@ fn Kernel.end_task(
   proved require @is_sound(story), place < @cast_size, index < @members[place].tasks.size
   proved require ending is :finished | :stopped | :interrupted(_)
   claim @is_sound(story) and @members.size == old @members.size
-  claim if (old self).has_only_endings() { @has_only_endings() }
 
   if not @members[place].tasks[index].is_running() { return }
   if @members[place].tasks[index].is_in_line_or_activity() {

@@ -10,7 +10,7 @@ fn Kernel.take_turn(
   index: Size,
   ask: fn([Event<Action>], Actor, Query<Condition, Question>) -> Size,
 ) {
-  proved require @is_sound(story), place < @cast_size
+  proved require @is_sound(story), @is_in_frame, place < @cast_size
 
   // A task that's asleep, is waiting for listeners or has been stopped gets no turn.
   proved require @is_due(place, index)
@@ -142,7 +142,7 @@ inline fn Kernel.act(
   actor: Actor,
   take action: Action,
 ) {
-  proved require @is_sound(story), not @is_gone(actor)
+  proved require @is_sound(story), @is_in_frame, not @is_gone(actor)
   claim @is_sound(story)
 
   @events.push(:acted(actor, action))

@@ -52,15 +52,13 @@ spec fn ends<Action: Owned + Copy>(event: Event<Action>, number: Int) -> Bool {
   event is :finished(_, _, ended) | :cut_short(_, _, ended) and ended == number
 }
 
-spec fn Kernel.knows_cut_scripts(self) -> Bool {
-  every event in @events {
-    if event is :cut_short(_, _, number) { @cut_scripts.has(number) }
+// Between frames, the only events are cuts and deletions, and each cut's script has been noted.
+// That's what `open_frame` needs to sort them, and it's why code that makes any other event
+// requires `is_in_frame`.
+spec fn Kernel.can_order_endings(self) -> Bool {
+  @is_in_frame or every event in @events {
+    event is :deleted(_) or (event is :cut_short(_, _, number) and @cut_scripts.has(number))
   }
-}
-
-// This is true between frames.
-spec fn Kernel.has_only_endings(self) -> Bool {
-  every event in @events { event is :cut_short(_, _, _) | :deleted(_) }
 }
 
 // Each line knows whose activity is under way in it, and who holds each of its tickets.

@@ -13,7 +13,7 @@ spec fn Kernel.is_sound(self, story: Story<Action, Condition, Question>) -> Bool
     and @accounts_for_clones()
     and @has_sound_activities(story)
     and @ends_each_activity_once()
-    and @knows_cut_scripts()
+    and @can_order_endings()
     and @has_sound_lines(story)
 }
 
