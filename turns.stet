@@ -8,7 +8,7 @@
 pub module
 
 // These are what a user builds a story from, and asks about it.
-part src/script, src/story, src/world, src/explain
+part src/script, src/code, src/story, src/world, src/explain
 
 // These are the kernel, which plays it.
 part src/kernel, src/frames, src/round, src/turn, src/passes

@@ -1,96 +1,15 @@
-// Scripts, which are compiled to flat code as they're built.
+// The blocks that scripts are built from. Each is compiled to flat code as it's added.
 
 part of turns
 
 // A list of blocks. Each call adds one to the end and returns the longer script, so calls chain. A
 // script can also be the body of a loop, or a piece of another script.
 pub type Script<Action: Owned + Copy, Condition: Owned + Copy = NoCondition, Question: Owned + Copy = NoQuestion> {
-  ops: List<Op<Action, Condition, Question>>,
-  // How deeply its `repeat` loops nest, which is how many counters a running copy needs.
-  depth: Size,
+  code: Code<Action, Condition, Question>,
 }
-  claim is_valid_code(@ops, @depth) and @depth <= @ops.size
+  claim is_valid_code(@code.ops, @code.depth) and @code.depth <= @code.ops.size
 
-// Jumps are relative, and loops number their counters from the inside out, so code can be moved
-// into another script unchanged. An op that jumps back ends the turn, unless its loop runs at
-// once and the turn is within its `PassLimits`. That's what keeps an endless loop from holding up
-// the others.
-type Op<Action: Owned + Copy, Condition: Owned + Copy, Question: Owned + Copy> =
-  | act(Action)
-  | wait(Size)
-  | wait_asked(Question)
-  | activity(Box<Activity<Action, Question>>)  // Without the Box, every op would be larger.
-  | begin_repeat(Size, Repeat)
-  | begin_repeat_asked(Question, Repeat)
-  | end_repeat(Repeat, Pace)
-  // This does nothing, but without it a task that's paused just before the loop would be at the
-  // same position as one that's between two passes, and an explanation couldn't tell them apart.
-  | begin_forever
-  // These hold the number of ops to go back by, or to pass over.
-  | end_forever(Size, Pace)
-  | end_repeat_until(Size, Pace)
-  | skip(Size)
-  | skip_if(Condition, Size)
-  | skip_unless(Condition, Size)
-  | wait_until(Condition)
-  | broadcast(Message)
-  | broadcast_and_wait(Message)
-  | clone_myself
-  | clone_of(Character)
-  | delete_this_clone
-  | stop_this_script
-  | stop_other_scripts
-  | stop_all
-
-type Activity<Action: Owned + Copy, Question: Owned + Copy> {
-  action: Action,
-  label: Text,
-  length: Length<Question>,
-  line: Line?,
-}
-
-type Length<Question: Owned + Copy> = open | frames(Size) | asked(Question)
-type Repeat { counter: Size, body_size: Size }
-
-// An all-at-once block has no op. It sets the pace of the loops inside it, so a task has nothing to
-// remember when it waits there, or to forget when it starts over.
-type Pace = pass_by_pass | at_once
-
-// Whether it can make its own script wait, or stop it.
-fn Op.is_wait_or_stop(self) -> Bool {
-  self is :wait(_) | :wait_asked(_) | :wait_until(_) | :activity(_) | :broadcast_and_wait(_)
-    or self is :delete_this_clone | :stop_this_script | :stop_all
-}
-
-spec fn Op.differs_only_in_pace(self, other: Op<Action, Condition, Question>) -> Bool {
-  match other {
-    :end_repeat(repeat, _) => self is :end_repeat(same, _) and same == repeat
-    :end_forever(back, _) => self is :end_forever(same, _) and same == back
-    :end_repeat_until(back, _) => self is :end_repeat_until(same, _) and same == back
-    else => identical(self, other)
-  }
-}
-
-// No jump leaves the code, and no loop uses a counter beyond the first `counter_count`.
-spec fn is_valid_code<Action: Owned + Copy, Condition: Owned + Copy, Question: Owned + Copy>(
-  ops: [Op<Action, Condition, Question>],
-  counter_count: Int,
-) -> Bool {
-  every at, op in ops {
-    match op {
-      :begin_repeat(_, repeat) => repeat.counter < counter_count
-      :begin_repeat_asked(_, repeat) => {
-        repeat.counter < counter_count and at + repeat.body_size + 1 < ops.size
-      }
-      :end_repeat(repeat, _) => repeat.counter < counter_count and repeat.body_size <= at
-      :end_forever(back, _) | :end_repeat_until(back, _) => back <= at
-      :skip(count) | :skip_if(_, count) | :skip_unless(_, count) => at + count < ops.size
-      else => true
-    }
-  }
-}
-
-pub fn Script.new() -> Script<Action, Condition, Question> { Script { ops: [], depth: 0 } }
+pub fn Script.new() -> Script<Action, Condition, Question> { Script { code: Code {} } }
 
 // Reports an action to the program that plays the story. The turn goes on.
 pub fn Script.act(take self, take action: Action) -> Script<Action, Condition, Question> {
@@ -146,18 +65,13 @@ pub fn Script.open_activity(
   @add(:activity(Box.of(Activity { action, label, length: :open, line })))
 }
 
-// Runs the body that many times. The end of each pass ends the turn.
+// Runs the body that many times. Outside an `all_at_once`, the end of each pass ends the turn.
 pub fn Script.repeat(
   take self,
   times: Size,
   take body: Script<Action, Condition, Question>,
 ) -> Script<Action, Condition, Question> {
-  if times == 0 { return self }
-  repeat = Repeat { counter: body.depth, body_size: body.ops.size }
-  @depth = max(@depth, body.depth + 1)
-  @ops.push(:begin_repeat(times, repeat))
-  @ops.append(take body.ops)
-  @ops.push(:end_repeat(repeat, :pass_by_pass))
+  if times > 0 { @code.append_repeat(:fixed(times), take body.code) }
   self
 }
 
@@ -167,35 +81,34 @@ pub fn Script.repeat_asked(
   take question: Question,
   take body: Script<Action, Condition, Question>,
 ) -> Script<Action, Condition, Question> {
-  repeat = Repeat { counter: body.depth, body_size: body.ops.size }
-  @depth = max(@depth, body.depth + 1)
-  @ops.push(:begin_repeat_asked(question, repeat))
-  @ops.append(take body.ops)
-  @ops.push(:end_repeat(repeat, :pass_by_pass))
+  @code.append_repeat(:asked(question), take body.code)
   self
 }
 
-// Runs the body until the script is stopped. The end of each pass ends the turn.
+// Runs the body until the script is stopped. Outside an `all_at_once`, the end of each pass ends
+// the turn.
 pub fn Script.forever(
   take self,
   take body: Script<Action, Condition, Question>,
 ) -> Script<Action, Condition, Question> {
-  body_size = body.ops.size
-  @add(:begin_forever).then(body).add(:end_forever(body_size, :pass_by_pass))
+  distance = body.code.size()
+  @code.push(:begin_forever)
+  @code.append(take body.code)
+  @code.push(:end_forever(distance, :pass_by_pass))
+  self
 }
 
-// Runs the body until the condition holds, which is asked before each pass. The end of each pass
-// ends the turn.
+// Runs the body until the condition holds, which is asked before each pass. Outside an
+// `all_at_once`, the end of each pass ends the turn.
 pub fn Script.repeat_until(
   take self,
   take condition: Condition,
   take body: Script<Action, Condition, Question>,
 ) -> Script<Action, Condition, Question> {
-  distance = body.ops.size + 1
-  @depth = max(@depth, body.depth)
-  @ops.push(:skip_if(condition, distance))
-  @ops.append(take body.ops)
-  @ops.push(:end_repeat_until(distance, :pass_by_pass))
+  distance = body.code.size() + 1
+  @code.push(:skip_if(condition, distance))
+  @code.append(take body.code)
+  @code.push(:end_repeat_until(distance, :pass_by_pass))
   self
 }
 
@@ -208,17 +121,19 @@ pub fn Script.all_at_once(
   take body: Script<Action, Condition, Question>,
 ) -> Script<Action, Condition, Question> {
   // It adds the body's own code, and changes nothing but the pace of the body's loops.
-  claim result.ops.size == old @ops.size + old body.ops.size
-  claim identical(result.ops[..old @ops.size], old @ops)
-  claim every at, op in old body.ops { result.ops[old @ops.size + at].differs_only_in_pace(op) }
+  claim result.code.ops.size == old @code.ops.size + old body.code.ops.size
+  claim identical(result.code.ops[..old @code.ops.size], old @code.ops)
+  claim every at, op in old body.code.ops {
+    result.code.ops[old @code.ops.size + at].differs_only_in_pace(op)
+  }
 
-  for at in 0..body.ops.size {
-    body.ops[at] = match body.ops[at] {
+  for at in 0..body.code.ops.size {
+    body.code.ops[at] = match body.code.ops[at] {
       :end_repeat(repeat, _) => :end_repeat(repeat, :at_once)
       :end_repeat_until(back, _) => :end_repeat_until(back, :at_once)
       // One that has no other way to end its turn keeps its pace, or it would always run to the
       // limit.
-      :end_forever(back, _) if body.ops[at - back..at].any(op => op.is_wait_or_stop()) =>
+      :end_forever(back, _) if body.code.ops[at - back..at].any(op => op.is_wait_or_stop()) =>
         :end_forever(back, :at_once)
       else => continue
     }
@@ -240,9 +155,8 @@ pub fn Script.if_then(
   take condition: Condition,
   take body: Script<Action, Condition, Question>,
 ) -> Script<Action, Condition, Question> {
-  @depth = max(@depth, body.depth)
-  @ops.push(:skip_unless(condition, body.ops.size))
-  @ops.append(take body.ops)
+  @code.push(:skip_unless(condition, body.code.size()))
+  @code.append(take body.code)
   self
 }
 
@@ -252,11 +166,10 @@ pub fn Script.if_else(
   take body: Script<Action, Condition, Question>,
   take otherwise: Script<Action, Condition, Question>,
 ) -> Script<Action, Condition, Question> {
-  @depth = max(@depth, max(body.depth, otherwise.depth))
-  @ops.push(:skip_unless(condition, body.ops.size + 1))
-  @ops.append(take body.ops)
-  @ops.push(:skip(otherwise.ops.size))
-  @ops.append(take otherwise.ops)
+  @code.push(:skip_unless(condition, body.code.size() + 1))
+  @code.append(take body.code)
+  @code.push(:skip(otherwise.code.size()))
+  @code.append(take otherwise.code)
   self
 }
 
@@ -307,17 +220,17 @@ pub fn Script.then(
   take self,
   take next: Script<Action, Condition, Question>,
 ) -> Script<Action, Condition, Question> {
-  @depth = max(@depth, next.depth)
-  @ops.append(take next.ops)
+  @code.append(take next.code)
   self
 }
 
+// Adds a block that's a single op.
 fn Script.add(
   take self,
   take op: Op<Action, Condition, Question>,
 ) -> Script<Action, Condition, Question> {
-  proved require is_valid_code(@ops + [op], @depth)
+  proved require is_valid_code(@code.ops + [op], @code.depth)
 
-  @ops.push(op)
+  @code.push(op)
   self
 }

@@ -116,14 +116,14 @@ pub fn Story.add_script(
     panic("the message is from another story")
   }
 
-  if not script.ops.all(op => @has_handle_in(op)) {
+  if not script.code.ops.all(op => @has_handle_in(op)) {
     panic("the script uses a handle from another story")
   }
 
   edit role = @roles[character.index]
   first_counter = role.counter_count
-  role.counter_count = Size.of(first_counter + script.depth) else out_of_numbers()
-  role.routines.push(Routine { name, trigger, ops: take script.ops, first_counter })
+  role.counter_count = Size.of(first_counter + script.code.depth) else out_of_numbers()
+  role.routines.push(Routine { name, trigger, ops: take script.code.ops, first_counter })
   ScriptId { character, index: handle_index(role.routines.size - 1) }
 }
 
