@@ -177,7 +177,7 @@ pub fn Stage.mark_done(edit self, activity: Int) -> Bool {
 pub fn Stage.play_frame<Action, Condition: Unaskable, Question: Unaskable>(
   edit self,
 ) -> List<Event<Action>> {
-  claim never panics except [out_of_numbers, NoCondition.ask]
+  claim never panics except [out_of_numbers]
   claim identical(@kernel.reported, old @kernel.reported + result)
   claim never uses Kernel.end_task except [Kernel.give_turns]
 

@@ -40,7 +40,7 @@ const named_listeners = 3
 // Explains every script that's in the middle of a wait, has run out of time or keeps starting over,
 // in turn order.
 pub fn Stage.explanations<Action, Condition: Shown, Question>(self) -> List<Explanation> {
-  claim never panics except [NoCondition.text]
+  claim never panics
 
   var found = List<Explanation>(), groups = Map<u32, Text>()
   for member in @kernel.cast() {
@@ -63,7 +63,7 @@ pub fn Stage.explain<Action, Condition: Shown, Question>(
   script: ScriptId,
 ) -> Explanation? {
   require script.character == actor.character, "the script belongs to another character"
-  claim never panics except [NoCondition.text]
+  claim never panics
   claim (result is not none)
     == (@story.has_script(script) and @kernel.cast().any(member => member.actor == actor))
 

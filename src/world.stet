@@ -27,22 +27,21 @@ fn catch_up<Action: Owned + Copy, Condition: Owned + Copy, W: World<Action, Cond
   }
 }
 
-// The Condition of a story that asks about nothing. No value of this type can be made.
-pub type NoCondition { unmakeable: Bool }
-
-// The same, for the Question of a story that asks for no numbers. Its methods can never run. They
-// don't panic, since that would cost a caller its proof that a frame never does.
+// The Condition of a story that has no conditions, and the Question of one that asks for no
+// numbers. No value of either can be made, so their methods never run. They don't panic, since that
+// would cost a caller its proof that playing and explaining never do.
+pub type NoCondition { unmakeable: Size }
 pub type NoQuestion { unmakeable: Size }
 
 // Only those two meet this, so a story that asks anything can't be played without a World.
 trait Unaskable { ask(self) -> Size }
 
 pub NoCondition is Unaskable {
-  fn ask(self) -> Size { panic("a NoCondition can't be made") }
+  fn ask(self) -> Size { @unmakeable }
 }
 
 NoCondition is Shown {
-  fn text(self) -> Text { panic("a NoCondition can't be made") }
+  fn text(self) -> Text { "" }
 }
 
 pub NoQuestion is Unaskable {
