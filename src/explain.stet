@@ -47,7 +47,7 @@ pub fn Stage.explanations<Action, Condition: Shown, Question>(self) -> List<Expl
     for index in 0..@story.routines(member.actor).size {
       task = member.tasks[index]
       if task.is_running() and (@status(task) is not :ready or task.restarts >= notable_restarts) {
-        found.push(@explanation(member, index, edit groups))
+        found.push(@describe_task(member, index, edit groups))
       }
     }
   }
@@ -70,7 +70,7 @@ pub fn Stage.explain<Action, Condition: Shown, Question>(
   if not @story.has_script(script) { return none }
   place = try @kernel.place_of(actor)
   var groups = Map<u32, Text>()
-  @explanation(@kernel.members[place], script.index, edit groups)
+  @describe_task(@kernel.members[place], script.index, edit groups)
 }
 
 // The name that explanations use, such as "Cat" or "Cat clone 3". The clone may have been deleted.
@@ -108,7 +108,7 @@ fn Stage.status(self, task: Task) -> Status {
 }
 
 // Hundreds of clones may wait for the same listeners, so `groups` keeps the words for each message.
-fn Stage.explanation<Action, Condition: Shown, Question>(
+fn Stage.describe_task<Action, Condition: Shown, Question>(
   self,
   member: Member,
   index: Size,
@@ -132,7 +132,7 @@ fn Stage.explanation<Action, Condition: Shown, Question>(
       "is waiting until {condition}"
     }
     :waiting_for_listeners(message) => {
-      group = groups.get_or_insert_by(message.index, () => @running_listeners(message))
+      group = groups.get_or_insert_by(message.index, () => @listeners_in_words(message))
       "broadcast {@quoted(message)} and is waiting for {group} to finish"
     }
     :in_timed_activity(frames) => {
@@ -144,7 +144,7 @@ fn Stage.explanation<Action, Condition: Shown, Question>(
     :out_of_time => "ran out of time in an all-at-once loop, and goes on in the next frame"
   }
 
-  var text = "{@name(Instance { actor, index })} {doing}."
+  var text = "{@script_in_words(Instance { actor, index })} {doing}."
   restarts = if task.is_running() { task.restarts } else { 0 }
   if restarts > 0 and routine.trigger is :heard(message) {
     text.add(" {@why_restarted(message, restarts)}")
@@ -166,7 +166,7 @@ fn Stage.place_in_line(self, line: Line, position: Size) -> Text {
 
   place = "is number {position.with_commas()} in line for \"{@story.line_names[line.index]}\""
   user = @kernel.queues[line.index].user else return place
-  "{place}, which {@name(user)} is using"
+  "{place}, which {@script_in_words(user)} is using"
 }
 
 fn Stage.why_not_started(self, actor: Actor, trigger: Trigger) -> Text {
@@ -199,15 +199,16 @@ fn Stage.last_sender(self, message: Message) -> Text {
   proved require @story.has_message(message)
 
   sender = @kernel.channels[message.index].last_sender else return "outside the story"
-  @name(sender)
+  @script_in_words(sender)
 }
 
-fn Stage.running_listeners(self, message: Message) -> Text {
+// Names the first few of a message's running listeners, and counts the rest.
+fn Stage.listeners_in_words(self, message: Message) -> Text {
   proved require @kernel.has_running_listener(@story, message.index)
 
   proof count_tells_if_any_runs(@kernel, @story)
   count = @kernel.channels[message.index].running_listeners
-  var names = @first_listeners(message, min(count, named_listeners))
+  var names = @first_listener_names(message, min(count, named_listeners))
   if count > names.size {
     names.push((count - names.size).with_noun("more script", "more scripts"))
   }
@@ -217,13 +218,13 @@ fn Stage.running_listeners(self, message: Message) -> Text {
 }
 
 // Names a message's running listeners in turn order, and looks no further once it has enough.
-fn Stage.first_listeners(self, message: Message, wanted: Int) -> List<Text> {
+fn Stage.first_listener_names(self, message: Message, wanted: Int) -> List<Text> {
   var names = List<Text>()
   for member in @kernel.cast() {
     for index, routine in @story.routines(member.actor) {
       task = member.tasks[index]
       if routine.trigger != :heard(message) or not task.is_running() { continue }
-      names.push(@name(Instance { actor: member.actor, index }) + routine.warning(task))
+      names.push(@script_in_words(Instance { actor: member.actor, index }) + routine.warning(task))
       if names.size == wanted { return names }
     }
   }
@@ -250,7 +251,8 @@ fn Routine.is_in_forever(self, at: Size) -> Bool {
   false
 }
 
-fn Stage.name(self, instance: Instance) -> Text {
+// Names a script and its actor, as in Cat's "dance".
+fn Stage.script_in_words(self, instance: Instance) -> Text {
   proved require @story.has_instance(instance.actor, instance.index)
 
   routine = @story.routines(instance.actor)[instance.index]
