@@ -50,20 +50,18 @@ pub type Stage<Action: Owned + Copy, Condition: Owned + Copy = NoCondition, Ques
   story: Story<Action, Condition, Question>,
   kernel: Kernel<Action, Condition, Question>,
 }
+  // Among much else, `is_sound` says that each activity ends once, that no clone leaves without an
+  // event, and that no number is used again.
   claim @kernel.is_sound(@story) and @kernel.is_settled() and not @kernel.is_in_frame
   claim @kernel.runs_nothing_twice(@story)
   claim every pub method { @pool_size() == (old self).pool_size() }
   // A script that waits for listeners goes on when they've ended, and no sooner.
   claim @kernel.holds_nobody_up_for_nothing(@story)
   claim every pub method { @kernel.releases_nobody_early((old self).kernel, @story) }
-  // An activity ends once, when its script leaves it, and a line has one under way at most.
-  claim @kernel.has_sound_activities(@story) and @kernel.ends_each_activity_once()
+  // A line has one activity under way at most.
   claim @kernel.shares_no_line(@story)
-  // Its numbers are above those that it inherited, and within those that it would hand on.
-  claim @kernel.has_new_numbers()
+  // Its numbers always count on from the same ones.
   claim every pub method { @kernel.inherited == old @kernel.inherited }
-  // No clone leaves the stage without an event.
-  claim @kernel.accounts_for_clones()
   // A deleted clone does nothing more. `reported` is all that the frames have returned.
   claim is_silent_after_deletions(@kernel.reported)
   claim every pub method except [play_frame, play_frame_in] {

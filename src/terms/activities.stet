@@ -42,7 +42,7 @@ spec fn Kernel.is_on_stage(self, actor: Actor) -> Bool {
 spec fn Kernel.ends_each_activity_once(self) -> Bool {
   opaque
 
-  0 <= @inherited.activity <= @activities_begun and every number: Int {
+  every number: Int {
     @history().count(event => ends(event, number)) + @under_way.values().count(n => n == number)
       == Int(@inherited.activity < number <= @activities_begun)
   }

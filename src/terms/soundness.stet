@@ -2,6 +2,8 @@
 
 part of turns
 
+// Stage claims this, and README.md's "What's proved" rests on its parts. So don't drop one just
+// because no other proof needs it.
 spec fn Kernel.is_sound(self, story: Story<Action, Condition, Question>) -> Bool {
   @has_room(story)
     and @is_in_order(story)
@@ -131,7 +133,7 @@ spec fn Kernel.has_new_numbers(self) -> Bool {
   opaque
 
   @inherited.clone <= @clones_made
-    and @inherited.activity <= @activities_begun
+    and 0 <= @inherited.activity <= @activities_begun
     and every event in @history() {
       match event {
         :cloned(_, clone) => @inherited.clone < clone.clone_number <= @clones_made
