@@ -1,12 +1,6 @@
 import turns
-import ./helpers { Script, Stage, Story, at_once, cast, open, play, repeat, say, started, text }
-import ./helpers { texts, timed }
-
-fn solo(take script: Script) -> Stage {
-  var story = Story()
-  _ = story.add_script(story.add_character("Cat"), "walk", :started, script)
-  started(story)
-}
+import ./helpers { Script, Stage, Story, at_once, cast, open, play, repeat, say, solo, started }
+import ./helpers { text, texts, timed }
 
 test "the block does its loop in one turn, and other scripts keep their pace" {
   var story = Story()
@@ -40,7 +34,7 @@ test "a piece that's used in the block keeps its own pace before and after it" {
 test "a wait in the block ends the turn, and the script goes on inside it" {
   var stage = solo(at_once(repeat(2, say("step").wait(2))).act("hop"))
   expect play(edit stage, 1) == "step"
-  expect texts(stage) == [`Cat's "walk" is waiting for 1 more frame.`]
+  expect texts(stage) == [`Cat's "play" is waiting for 1 more frame.`]
   expect play(edit stage, 5) == "|step||hop|"
 }
 

@@ -1,10 +1,4 @@
-import ./helpers { Script, Stage, Story, play, say, started }
-
-fn solo(take script: Script) -> Stage {
-  var story = Story()
-  _ = story.add_script(story.add_character("Cat"), "solo", :started, script)
-  started(story)
-}
+import ./helpers { Script, Story, play, say, solo, started }
 
 test "a script runs without a break until it waits" {
   var stage = solo(say("a").act("b").wait(3).act("c").wait(1).act("d").wait(0).act("e"))

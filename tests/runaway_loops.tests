@@ -1,7 +1,7 @@
 // Loops in an all-at-once block that only the world can end, or that nothing does.
 
 import turns { Actor, Answerable, Event, PassLimits, World }
-import ./helpers { word_for }
+import ./helpers { words_for }
 
 type Condition = is_out | is_key_down
 type Question = next_number
@@ -61,7 +61,7 @@ fn started(scripts: [Script], limits: PassLimits = PassLimits {}) -> Stage {
 }
 
 fn play(edit stage: Stage, edit ground: Ground, frames: Size) -> Text {
-  List.filled_by(frames, _ => stage.play_frame_in(edit ground).map(word_for).join(" ")).join("|")
+  List.filled_by(frames, _ => words_for(stage.play_frame_in(edit ground))).join("|")
 }
 
 test "a loop until the world says so is done in one turn" {

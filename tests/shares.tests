@@ -1,19 +1,14 @@
 // A frame has an allowance of steps, and a turn's loops end once it has had its share of them.
 
 import turns { PassLimits }
-import ./helpers { Script, Stage, Story, at_once, cast, open, play, repeat, say, texts, timed }
-
-fn started_with(take story: Story, limits: PassLimits) -> Stage {
-  var stage = Stage(story, pass_limits: limits)
-  stage.start()
-  stage
-}
+import ./helpers { Script, Stage, Story, at_once, cast, open, play, repeat, say, started, texts }
+import ./helpers { timed }
 
 test "a share only ends a turn at the end of a pass, and does so even at a loop's last" {
   var story = Story()
   draw = at_once(say("dot").act("dot").act("dot").repeat(2, say("hop"))).act("done")
   _ = story.add_script(story.add_character("Cat"), "draw", :started, draw)
-  var stage = started_with(story, PassLimits { allowance: 0, least_share: 2 })
+  var stage = started(story, limits: PassLimits { allowance: 0, least_share: 2 })
   for frame in ["dot dot dot hop", "hop"] {
     expect play(edit stage, 1) == frame
     expect texts(stage)
@@ -26,7 +21,7 @@ test "a share only ends a turn at the end of a pass, and does so even at a loop'
 test "the finish that opens a turn counts towards that turn's share" {
   var story = Story()
   cast(edit story, :started, timed("say", 1).all_at_once(repeat(9, say("dot"))))
-  var stage = started_with(story, PassLimits { allowance: 10, least_share: 0 })
+  var stage = started(story, limits: PassLimits { allowance: 10, least_share: 0 })
   expect play(edit stage, 3) == "(say#1:1|say#1) dot dot|dot dot dot"
 }
 
@@ -34,7 +29,7 @@ test "a pass outside an all-at-once block is one of the frame's steps" {
   var story = Story()
   cast(edit story, :started, repeat(2, say("step")))
   cast(edit story, :started, at_once(repeat(20, say("dot"))))
-  var stage = started_with(story, PassLimits { allowance: 11, least_share: 0 })
+  var stage = started(story, limits: PassLimits { allowance: 11, least_share: 0 })
   expect play(edit stage, 3) == "step dot dot|step dot dot|dot dot dot"
 }
 
@@ -43,7 +38,7 @@ fn restarted_drawing() -> (Story, Stage) {
   var story = Story()
   cast(edit story, :started, Script().clone_myself().then(open("woof")))
   cast(edit story, :started, at_once(repeat(9, say("dot"))))
-  var stage = started_with(story, PassLimits { allowance: 12, least_share: 0 })
+  var stage = started(story, limits: PassLimits { allowance: 12, least_share: 0 })
   expect play(edit stage, 1) == "+1 (woof#1 dot dot dot"
   stage.start()
   (story, stage)
