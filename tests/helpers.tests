@@ -95,6 +95,8 @@ fn signed(word: Str, actor: turns.Actor) -> Text {
   if actor.is_clone() { "{word}{actor.clone_number}" } else { word }
 }
 
+pub const out_of_time = "ran out of time in an all-at-once loop, and goes on in the next frame."
+
 pub fn texts<Condition: Owned + Copy + Shown, Question: Owned + Copy>(
   stage: turns.Stage<Text, Condition, Question>,
 ) -> List<Text> {

@@ -62,3 +62,16 @@ pub fn play_in(edit stage: Stage, edit room: Room, frames: Size) -> Text {
 
   lines.join("|")
 }
+
+// Plays a frame that's too long to write down, in a new room. Gives each unbroken run of one
+// actor's action, with its length.
+pub fn runs_in_frame(edit stage: Stage, is_key_down: Bool = false) -> List<(Text, Text, Int)> {
+  var room = Room { is_key_down }, runs = List<(Text, Text, Int)>()
+  events = stage.play_frame_in(edit room)
+  for run in events.chunks_by(event => event) {
+    :acted(actor, word) = run[0] else panic("this frame should only have actions")
+    runs.push((stage.name_of(actor), word, run.size))
+  }
+
+  runs
+}

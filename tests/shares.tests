@@ -1,8 +1,8 @@
-// A frame has an allowance of steps, and a turn's loops end once it has had its share of them.
+// What counts as one of a frame's steps, and just where a turn's share of them ends it.
 
 import turns { PassLimits }
-import ./helpers { Script, Stage, Story, at_once, cast, open, play, repeat, say, started, texts }
-import ./helpers { timed }
+import ./helpers { Script, Stage, Story, at_once, cast, open, out_of_time, play, repeat, say }
+import ./helpers { started, texts, timed }
 
 test "a share only ends a turn at the end of a pass, and does so even at a loop's last" {
   var story = Story()
@@ -11,8 +11,7 @@ test "a share only ends a turn at the end of a pass, and does so even at a loop'
   var stage = started(story, limits: PassLimits { allowance: 0, least_share: 2 })
   for frame in ["dot dot dot hop", "hop"] {
     expect play(edit stage, 1) == frame
-    expect texts(stage)
-      == [`Cat's "draw" ran out of time in an all-at-once loop, and goes on in the next frame.`]
+    expect texts(stage) == [`Cat's "draw" ` + out_of_time]
   }
 
   expect play(edit stage, 1) == "done" and texts(stage).is_empty()
