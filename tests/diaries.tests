@@ -5,7 +5,7 @@ import random
 import turns { Actor, Answerable, Event, World }
 import ./model { Block, Source }
 import ./story_builder { Handles, happening }
-import ./story_writer { Writer, limits_for }
+import ./story_writer { Mix, Writer, limits_for }
 
 // A world's `holds` can't change it, so this one keeps its diary behind a port.
 port Diary {
@@ -84,8 +84,9 @@ fn diary_of(blocks: [Block], limits: turns.PassLimits) -> List<Text> {
 
 test "a script does and asks the same things in the same order without its all-at-once blocks" {
   seed = each(0..1000)
-  var writer = Writer { rng: random.new(u64(seed)), has_activities: true, has_all_at_once: true }
+  mix = Mix { has_activities: true, has_all_at_once: true, has_small_allowance: each(false, true) }
+  var writer = Writer { rng: random.new(u64(seed)), mix }
   blocks = writer.blocks(0) + [:all_at_once(writer.blocks(0))] + writer.blocks(0)
-  limits = limits_for(u64(seed), has_small_allowance: each(false, true))
+  limits = limits_for(u64(seed), mix)
   expect diary_of(blocks, limits) == diary_of(without_all_at_once(blocks), limits)
 }

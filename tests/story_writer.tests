@@ -1,4 +1,4 @@
-// Writes random stories, as the model's trees of blocks.
+// Writes random stories, as the model's trees of blocks, and picks what a program does with them.
 
 import random
 import turns
@@ -9,13 +9,17 @@ pub const character_count = 3
 pub const message_count = 3
 pub const line_count = 2
 
-// Actions are numbered in the order that they're written, across the whole story.
-pub data Writer {
-  rng: random.Rng,
-  has_activities: Bool,
-  has_all_at_once: Bool,
-  actions_written: Int = 0,
+// What a story and its playing have beyond the basic blocks and calls. Each one that's left out
+// makes more room for the rest.
+pub data Mix {
+  has_activities: Bool = false,  // These bring lines, questions and `mark_done` with them.
+  has_all_at_once: Bool = false,
+  has_small_allowance: Bool = false,
+  has_changeovers: Bool = false,
 }
+
+// Actions are numbered in the order that they're written, across the whole story.
+pub data Writer { rng: random.Rng, mix: Mix, actions_written: Int = 0 }
 
 pub fn Writer.blocks(edit self, depth: Int) -> List<Block> {
   var blocks = List<Block>()
@@ -24,7 +28,7 @@ pub fn Writer.blocks(edit self, depth: Int) -> List<Block> {
 }
 
 fn Writer.block(edit self, depth: Int) -> Block {
-  if @has_all_at_once and depth < 3 {
+  if @mix.has_all_at_once and depth < 3 {
     match @rng.below(10) {
       0..=1 => return :all_at_once(@blocks(depth))
       2 => return :repeat(@rng.below(5), @blocks(depth + 1))
@@ -33,7 +37,7 @@ fn Writer.block(edit self, depth: Int) -> Block {
     }
   }
 
-  if @has_activities {
+  if @mix.has_activities {
     match @rng.below(20) {
       0..=5 => return :activity(@activity())
       6 => return :wait_asked(@rng.below(3))
@@ -94,10 +98,35 @@ pub fn Writer.story(edit self) -> List<Source> {
   sources
 }
 
+// What a program does next with its stage.
+pub type Call = start | stop_all | broadcast | play_frame | mark_done
+
+// Each call comes up in proportion to its weight.
+const basic_calls: List<(Call, Int)> = [
+  (:start, 2),
+  (:stop_all, 1),
+  (:broadcast, 6),
+  (:play_frame, 51),
+]
+
+// These are added for activities. The extra broadcasts cut more of them short.
+const activity_calls: List<(Call, Int)> = [(:broadcast, 6), (:mark_done, 19)]
+
+pub fn Writer.call(edit self) -> Call {
+  calls = if @mix.has_activities { basic_calls + activity_calls } else { basic_calls }
+  var roll = @rng.below(calls.sum(((_, weight)) => weight))
+  for (call, weight) in calls {
+    if roll < weight { return call }
+    roll -= weight
+  }
+
+  panic("the roll is below the total of the weights")
+}
+
 // These limits are low enough that some turns reach each of them. A small allowance ends many turns
 // before the other limits can, so it's optional.
-pub fn limits_for(seed: u64, has_small_allowance: Bool) -> turns.PassLimits {
+pub fn limits_for(seed: u64, mix: Mix) -> turns.PassLimits {
   limits = turns.PassLimits { uncounted: Size(seed % 11), any_loop: Size(seed % 29) }
-  if not has_small_allowance { return limits }
+  if not mix.has_small_allowance { return limits }
   turns.PassLimits { ..limits, allowance: Size(seed % 41), least_share: Size(seed % 7) }
 }
