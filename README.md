@@ -1,7 +1,20 @@
 # turns
-A cooperative kernel for children's sprite scripts. Dozens of scripts run together with no locks, because they take turns: a script keeps its turn until it waits or reaches the end of a loop. You build the scripts by calls and play a frame at a time. The kernel tells you what everyone did, and can say in plain words why a script is waiting or keeps starting over. It draws nothing and reads no clock.
+This Stet package runs the scripts of children's stories and games, in which dozens of characters move and talk at once. The scripts need no locks, because they take turns: a script keeps its turn until it waits or reaches the end of a loop.
 
-Add it to a Stet program with `stet add PATH club/turns`, where PATH is this folder.
+The package tells your program what everyone did in each frame, and can say in plain words why a script is waiting or keeps starting over. It draws nothing and reads no clock, so the pictures, the sounds and the pace are up to you.
+
+## A first story
+A *story* has characters, and each character has *scripts*. A script is a list of *blocks*, such as an action, a wait or a loop, and you add each block with a call. To play a story, you put it on a *stage* and ask for one frame at a time. Each frame returns a list of *events*, which say who did what.
+
+Make a program and add the package to it. Write the path of this folder in place of PATH.
+
+```sh
+stet new first_story tool empty
+cd first_story
+stet add PATH club/turns
+```
+
+Replace src/main.stet with this story, in which Cat calls to Dog and waits until Dog has hopped twice.
 
 ```stet
 import club/turns
@@ -30,6 +43,9 @@ fn main() {
   }
 }
 ```
+
+Run it with `stet run src/main.stet`. It prints each action, and explains why Cat is waiting.
+
 ```text
 Cat: say("Jump!")
   Cat's "lead" broadcast "jump" and is waiting for Dog's "obey" to finish.
@@ -40,14 +56,18 @@ Dog: hop
 Cat: say("Good dog.")
 ```
 
-demo/main.stet is a longer story, with clones, conditions, activities, a line, a die and a mistake to explain. Build it with `stet build demo/main.stet -o tmp/demo`, and run `tmp/demo`.
+demo/main.stet is a longer story, with clones, conditions, activities, a line, a die and a mistake to explain. To play it, run `stet run demo/main.stet` in this package's folder.
 
 ## How a story plays
+A character can be copied while the story plays. The copy is a *clone*, and the character itself is the *original*. An *actor* is either one, and runs its own instance of each of the character's scripts.
+
 - **A frame is one round.** Each script that's ready takes one turn. Characters go in the order that they were added, and then clones, oldest first. Each one's scripts go in the order that they were added. For a faster story, play several frames between drawings.
 - **A script starts on its trigger:** `:started` for originals, `:cloned` for clones, or `:heard(message)` for both.
 - **A broadcast arrives when the round ends.** Every listener then starts, or starts over if it's still running, so they all begin in the next frame.
 - **Clones come from a pool** of 300, or of `max_clones` in `Stage.new(story, max_clones: 50)`. If it's full, you get a `:clone_refused` event and the script goes on. A deleted clone's place is free from the next frame.
 - **A stage plays the story as it was when the stage was made.** To play what you've added since, make a new stage that follows it (see "Changing stages"). On the old one, nobody hears a new message, and `explain` returns none for a new script.
+
+These are the blocks, which are methods of `Script`. The later sections explain all-at-once blocks, activities and questions.
 
 | Block | What it does | Ends the turn |
 |-|-|-|
@@ -68,10 +88,12 @@ demo/main.stet is a longer story, with clones, conditions, activities, a line, a
 | `stop_this_script()`, `stop_all()` | Stop this script, or stop all of them and delete the clones | Yes |
 | `then(script)` | Adds another script's blocks | No |
 
+Your program plays the story with these calls.
+
 | Call on a Stage | What it does |
 |-|-|
-| `stop_all()` | Is the stop sign. It stops every script and deletes every clone. Explanations still say "has finished" or "was stopped" |
-| `start()` | Is the green flag. It stops everything, forgets how the last play's scripts ended, and starts the `:started` ones |
+| `stop_all()` | Stops every script and deletes every clone. This is the *stop sign*, after which explanations still say "has finished" or "was stopped" |
+| `start()` | Stops everything, forgets how the last play's scripts ended, and starts the `:started` ones. This is the *green flag* |
 | `broadcast(message)` | Broadcasts from outside, as for a key press |
 | `play_frame()`, `play_frame_in(edit world)` | Play a round, and return its `:acted`, `:cloned`, `:clone_refused`, `:deleted`, `:begun`, `:finished` and `:cut_short` events in order |
 | `mark_done(number)` | Says that an open activity is done, and returns whether that took effect |
@@ -176,23 +198,25 @@ stage.start()
 
 The new stage numbers its activities and clones on from the old one's, so a late `mark_done` for an old sound does nothing. A stage that follows none numbers them from 1.
 
-- **A rebuilt story needs fresh handles.** Get its characters, messages, lines and scripts from it again. An old handle that's in range is taken for whatever now has its place, with no warning.
+- **A rebuilt story needs fresh handles.** Those are the values that a story gives you for its characters, messages, lines and scripts, so get them from it again. An old handle that's in range is taken for whatever now has its place, with no warning.
 - **Nothing else carries over,** so give `max_clones` and `pass_limits` again if you have your own.
-- **The old stage is unchanged, but don't play on with it.** The numbers are taken as they stand when it's followed, so any that it gives out later would clash. So would those of two stages that follow the same one.
+- **Don't play on with the old stage, or follow it twice.** It's unchanged, and its numbers are taken as they stand when it's followed, so any that it gives out later would clash. So would those of two stages that follow the same one.
 
 ## What's proved
-These hold for any story, after any calls on its stage. The claims are in turns.stet, proved.stet and src/, and the words that they use are defined in src/terms/.
+Stet's prover has checked that these hold for any story, after any calls on its stage. It does that for the action, condition, question and world types in this project, and doesn't do it again for yours. The claims are in turns.stet, proved.stet and src/, and the words that they use are defined in src/terms/.
+
+As you build a script, its blocks are turned into a flat list of simple *instructions*, which is what a turn runs. Most blocks make one, and a loop or a branch makes one or two besides those of its body. The proofs are about those instructions, and those about turns are about one round.
 
 **Turns**
-- A round always ends, whatever loops the scripts have, even in an `all_at_once`, as long as your `World`'s methods and your questions' `answer` return. That doesn't mean that it ends soon, or fits in memory: see "Speed".
+- A round always ends, whatever loops the scripts have, even in an `all_at_once`, as long as your `World`'s methods and your questions' `answer` return. That doesn't mean that it ends soon, or fits in memory: see "Speed and limits".
 - No script of a character or clone gets two turns in a round. Turns go in one order: the characters, and then the clones by number.
-- A script that's ready when a round begins gets its turn, unless it's stopped. It can only be stopped if a ready script could get, in that turn, to a `stop_all`, or to a `stop_other_scripts` or `delete_this_clone` of the same original or clone. So in a story without those blocks, nobody ever loses a turn.
+- A script that's ready when a round begins gets its turn, unless it's stopped. It can only be stopped if a ready script could get, in that turn, to a `stop_all`, or to a `stop_other_scripts` or `delete_this_clone` of the same original or clone. So in a story without those blocks, nobody ever loses a turn. "Could get to" is meant generously: a stop block inside an `if_then` counts, whatever your world would answer, and so does one after a loop in an `all_at_once`, however many passes are left.
 - A script gets no turn while it's stopped, finished, or waiting for frames to pass or listeners to end. One that's in a line gets none until it's first and the line is free.
 - Each round takes one frame off a `wait` or a timed activity, unless its script is stopped or restarted.
 
 **All at once**
-- Putting blocks inside `all_at_once` doesn't add, drop or reorder any of them. All that it can change is whether a loop is set to run at once. How the script then plays is only tested.
-- No loop goes on in a turn that has had its share: the first pass to end after that ends the turn. That the frame's count of passes is right, which each share comes from, is only tested.
+- Putting blocks inside `all_at_once` doesn't add, drop or reorder any of them. All that it can change is whether a loop is set to run at once.
+- No loop goes on in a turn that has had its share, by the frame's own count of steps. The first pass to end after that ends the turn.
 - Whatever its loops are, a turn adds no more events than its share (or 1, if that's 0), and one for each of its script's instructions. That leaves out scripts with a `stop_all`, `stop_other_scripts` or `delete_this_clone`, since those report all that they end.
 - A script that has run out of time is still ready, so all that's said under "Turns" holds for runaways and for everyone after them.
 
@@ -201,7 +225,7 @@ These hold for any story, after any calls on its stage. The claims are in turns.
 - A script that waits for listeners goes on only after its message has arrived and all of them have ended, so that none is running. It's then ready, unless it's stopped or restarted itself. A later broadcast may have started them afresh by the time it takes its turn.
 
 **Activities**
-- Each activity that has begun is either still under way, with its script in it, or has ended exactly once, as finished or cut short. Its end is never reported twice, and no two activities have the same number. That a cut comes in the frame that's promised above is only tested.
+- Each activity that has begun is either still under way, with its script in it, or has ended exactly once, as finished or cut short. Its end is never reported twice, and no two activities have the same number.
 - A turn stops at an activity's block, and waiting in line doesn't take a script past it. Once the activity has begun, the script gets no turn until its frames are up or it's marked as done, and that turn reports the script's own activity as finished. It can't be reported as finished any sooner.
 - `mark_done` takes effect just if a script is in that open activity and it hasn't been marked yet. It touches no other script, and otherwise changes nothing.
 
@@ -217,7 +241,7 @@ These hold for any story, after any calls on its stage. The claims are in turns.
 - Once it's false, the frames have returned the end of every activity that this stage began, and the deletion of every clone that they announced and that's no longer on stage.
 
 **Changing stages**
-- Every number in a stage's `:begun` and `:cloned` events is above all those that the stage it follows had used by then, and those of the stages before that. That they go on with no gap, and that nothing else carries over, is only tested.
+- Every number in a stage's `:begun` and `:cloned` events is above all those that the stage it follows had used by then, and those of the stages before that.
 
 **Clones**
 - A script has at most one running instance for each character or clone, and nobody is on stage twice.
@@ -227,34 +251,32 @@ These hold for any story, after any calls on its stage. The claims are in turns.
 **Panics**
 - No index, conversion or sum in the package can go out of range. Playing a story and explaining it never panic, apart from the cases under "What panics".
 
-**Where the proofs stop**
-- A script's blocks are turned into a list of simple instructions, and the proofs are about those. That the instructions do what the blocks say, and that a script picks up at the right one after a `wait` or a pass, is only tested.
-- "Could get to a stop block" is meant generously. A stop block inside an `if_then` counts, whatever your world would answer. So does one after a loop in an `all_at_once`, however many passes are left.
-- The claims about turns are about one round of the kernel. That a frame plays exactly one round is only tested.
-- They're checked for the action, condition, question and world types in this project, and aren't checked again for yours.
-
 ## What's only tested
-- What each block does, such as how many passes a loop makes, which way a branch goes, whom a stop block does stop, that a clone block asks for a clone, and that a `broadcast` block sends its message.
-- Which loops run at once, and where a turn ends in an `all_at_once`, including the four cases for endless loops, and that a turn isn't ended before it has had its share or reached a limit.
-- That a script does and asks the same things in the same order with that block as without it, and that a story without it plays as it always has.
-- Which scripts a new clone sets going.
-- Which events a frame returns, and in what order, and that your `World` has had the earlier ones when it's asked.
-- That a question is asked once each time, and what's done with its answer.
-- That a line keeps moving: the first in a free line does begin, and nobody waits at a line that's empty and free.
-- That the explanations are true, with their counts and senders and who has run out of time, and that nothing from an earlier play shows up in them later.
-- That the example above releases in a separate project, with or without `must only panic explicitly`, and prints what's shown (test/importer.sh).
+No proof covers the rest of this page. The tests check these things.
 
-Besides examples, the tests play five thousand random stories on both the kernel and a plain model (tests/model.tests). Between them they have activities, lines, questions, all-at-once blocks, small allowances and changes of stage. They compare every frame, and after each one, the explanation of every script on stage, word for word. A thousand random scripts are also played with and without their all-at-once blocks.
+- **Blocks.** The instructions do what their blocks say. A loop makes the right number of passes, a branch goes the right way, a stop block stops the right scripts, a clone block asks for a clone, and a `broadcast` block sends its message. After a `wait` or a pass, a script picks up at the right instruction.
+- **Frames.** A frame plays exactly one round, and returns the right events in the right order. A cut comes in the frame that "Activities and lines" promises.
+- **All at once.** The right loops run at once, and their turns end in the four cases that are listed, and no sooner. The frame's count of passes, which each share comes from, is right. A script does and asks the same things in the same order with the block as without it.
+- **Clones.** A new clone sets the right scripts going.
+- **Your world.** It has had the earlier events whenever it's asked. A question is asked once each time, and its answer is used as described.
+- **Lines.** A line keeps moving. The first in a free line does begin, and nobody waits at a line that's empty and free.
+- **Explanations.** They're true, with their counts, their senders and who has run out of time. Nothing from an earlier play shows up in them later.
+- **Changing stages.** The numbers go on with no gap, and nothing else carries over.
+- **The first story.** It runs in a separate project and prints what's shown. It also releases there, with or without `must only panic explicitly` (test/importer.sh).
+
+Besides hand-written examples, the tests play five thousand random stories on both the package and a slow, plain model (tests/model.tests). Between them they have activities, lines, questions, all-at-once blocks, small allowances and changes of stage. They compare every frame, and after each one, the explanation of every script on stage, word for word. A thousand random scripts are also played with and without their all-at-once blocks.
+
+To check all this yourself, run `stet prove --thorough` and `stet test --thorough --scripts` in this folder. The proofs take about ten minutes the first time.
 
 ## What panics
-These are checked at run time. A program that says `must only panic explicitly` has nothing to prove about a handle, except that the script it passes to `explain` is the actor's. It can test that with `script.character == actor.character`.
+The mistakes below are caught at run time, and cause a panic. A program that says `must only panic explicitly` has nothing to prove about a handle, except that the script it passes to `explain` is the actor's. It can test that with `script.character == actor.character`.
 - **A handle from another story.** Use a character, message, line or script only with the story that it came from. `add_script` panics on one that's out of range, even in a block, unless that's inside a `repeat` of 0, whose body is dropped. A stage takes such a handle for one that was added later. One that's in range is taken for this story's.
 - **Asking about the wrong character.** `name_of` panics if the character was added after the stage was made, and `explain` panics if the script belongs to another character.
 - **A negative wait, length, count or pool size.** Test a child's number with `Size.of` first. Any answer to a question is safe.
 - **Running out** of memory, or of numbers, which takes billions of characters, messages, lines or scripts, 2^56 passes in one frame, or 2^63 frames, stops, clones, broadcasts, restarts, activities or waits in a line.
 - **Your own code,** if your `World`, a question's `answer` or a condition's `text` panics.
 
-## Speed
+## Speed and limits
 A round allocates only its list of events, any copies that your actions need, and room for more activities or longer lines than it has had before. These times are from bench/main.stet, in which every character has eight scripts.
 
 | On stage | Events in a frame | A frame takes about |
@@ -265,4 +287,6 @@ A round allocates only its list of events, any copies that your actions need, an
 
 In an `all_at_once`, 172,800 passes of one action take about 3 ms. With the default limits, 300 runaway clones that each repeat one action make a frame of 2.3 million events, which takes about 0.1 s and 90 MB. Once the allowance is spent, each further runaway still adds its 2,000 steps and the rest of its pass. So lower `least_share` if your pool is far larger: 100,000 of those clones take seconds, and 4 GB.
 
-Explaining every script on the largest of those stages takes a fraction of a second. The exception is a broadcaster whose listeners are all far back among the clones, since `explain` searches the stage for the first three. `explanations()` only does that once for each message.
+Explaining every script on the largest of those stages takes a fraction of a second. The exception is a broadcaster whose listeners are all far back among the clones, since `explain` searches the stage for the first three. With 100,000 clones waiting for such a listener, calling `explain` for each takes about 40 s in all. `explanations()` only searches once for each message, and takes under 0.1 s.
+
+Building a story is only slow far beyond a child's. Naming 80,000 messages takes about 6 s, and nesting 4,000 `forever` loops, each in an `all_at_once`, takes about half a minute.

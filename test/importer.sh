@@ -1,6 +1,6 @@
 #!/bin/sh
-# Releases README.md's example in a separate project, as it stands and under the strict `must` line,
-# and checks that it prints what README.md shows.
+# Follows README.md's commands to run its example in a separate project, and checks that it prints
+# what README.md shows. Then does the same for a release, with and without the strict `must` line.
 set -eu
 
 package=$PWD
@@ -11,9 +11,11 @@ trap 'rm -rf "$work"' EXIT
 block() { sed -n "/^\`\`\`$1\$/,/^\`\`\`\$/p" "$package/README.md" | sed '1d;$d'; }
 
 block text > "$work/expected"
-stet new "$work/importer" tool empty
-cd "$work/importer"
-stet add "$package" club/turns
+cd "$work"
+eval "$(block sh | sed 's/PATH/"$package"/')"
+block stet > src/main.stet
+stet run src/main.stet > "$work/printed"
+diff "$work/expected" "$work/printed"
 
 for top in '// This importer allows guards.' 'must only panic explicitly'; do
   { printf '%s\n\n' "$top"; block stet; } > src/main.stet
