@@ -29,6 +29,8 @@ inline fn Kernel.end_pass(
   proved require @is_sound(story), @is_between_blocks(place, index)
   proved require at <= story.routines(@members[place].actor)[index].ops.size
   proved require turn.passes <= @pass_limits.any_loop
+  claim @is_sound(story) and @only_changes(old self, place, index)
+  claim @events.size == old @events.size
 
   turn.passes += 1
   steps = @count_pass(story)

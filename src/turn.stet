@@ -62,7 +62,7 @@ fn Kernel.take_turn(
     decreases (most_passes - turn.passes, routine.ops.size - at)
     invariant @is_sound(story) and @only_stops(old self, story, place, index)
     invariant @members[place].tasks[index].is_running() and at <= routine.ops.size
-    invariant not @members[place].tasks[index].has_activity_under_way()
+    invariant not @members[place].tasks[index].has_activity_under_way() and not @is_gone(actor)
     invariant @members[place].tasks[index].state is not :queued(_, _)
       or (@is_due(place, index) and @members[place].tasks[index].at == at)
     invariant every to in 0..=routine.ops.size {
