@@ -252,7 +252,7 @@ As you build a script, its blocks are turned into a flat list of simple *instruc
 - No index, conversion or sum in the package can go out of range. Playing a story and explaining it never panic, apart from the cases under "What panics".
 
 ## What's only tested
-No proof covers the rest of this page. The tests check these things.
+The tests check these rules, but no proof does.
 
 - **Blocks.** The instructions do what their blocks say. A loop makes the right number of passes, a branch goes the right way, a stop block stops the right scripts, a clone block asks for a clone, and a `broadcast` block sends its message. After a `wait` or a pass, a script picks up at the right instruction.
 - **Frames.** A frame plays exactly one round, and returns the right events in the right order. A cut comes in the frame that "Activities and lines" promises.

@@ -51,7 +51,7 @@ pub type Stage<Action: Owned + Copy, Condition: Owned + Copy = NoCondition, Ques
   kernel: Kernel<Action, Condition, Question>,
 }
   // Among much else, `is_sound` says that each activity ends once, that no clone leaves without an
-  // event, and that no number is used again.
+  // event, and that its numbers are above those that it inherited.
   claim @kernel.is_sound(@story) and @kernel.is_settled() and not @kernel.is_in_frame
   claim @kernel.runs_nothing_twice(@story)
   claim every pub method { @pool_size() == (old self).pool_size() }

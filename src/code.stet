@@ -1,4 +1,5 @@
-// The flat code that scripts are compiled to, and that a turn runs.
+// The flat code that scripts are compiled to, and that a turn runs. README.md calls its ops
+// instructions.
 
 part of turns
 
